@@ -1,0 +1,2 @@
+# handfixes
+A Stet package that keeps manual corrections on top of regularly regenerated records.

@@ -1,0 +1,3 @@
+// Keeps manual corrections on top of records that an import regenerates.
+
+pub module
