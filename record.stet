@@ -1,0 +1,19 @@
+// Records, and how their values are compared.
+
+// Field names with their values. Parts of a record, such as its key, have this type too.
+pub type Record = Map<Text, Text>
+
+// A field that's absent counts as blank, since exports differ on whether they write empty fields.
+pub fn value_of(record: Record, field: Str) -> Str { record.get(field) else "" }
+
+// Whether the record has every one of these values.
+pub fn holds(record: Record, values: Record) -> Bool {
+  values.all((field, value) => value_of(record, field) == value)
+}
+
+// Returns the record's values for these fields, including the blank ones.
+pub fn pick(record: Record, fields: [Text]) -> Record {
+  var values = Record()
+  for field in fields { values[field] = value_of(record, field) }
+  values
+}

@@ -1,0 +1,67 @@
+// One dataset as it arrived, indexed by the fields that identify its records.
+
+import ./record { Record, holds, pick, value_of }
+
+// The names of fields that together tell one record from the others.
+pub type Identity = List<Text> where not it.is_empty()
+
+// The rows that have each combination of an identity's values.
+type Index { fields: List<Text>, rows: Map<List<Text>, List<Size>> }
+
+pub type Source {
+  pub readonly records: List<Record>,
+  pub readonly key: Identity,
+  pub readonly fallbacks: List<Identity>,
+  indexes: List<Index>,
+}
+
+// The fallbacks find a record whose key has changed or is blank. Put the most reliable one first.
+pub fn Source.new(
+  take records: List<Record>,
+  take key: Identity,
+  take fallbacks: List<Identity> = [],
+) -> Source {
+  var indexes: List<Index> = [Index.new(records, key)]
+  for fields in fallbacks { indexes.push(Index.new(records, fields)) }
+  Source { records, key, fallbacks, indexes }
+}
+
+fn Index.new(records: [Record], fields: [Text]) -> Index {
+  var rows = Map<List<Text>, List<Size>>()
+  for row, record in records { rows.get_or_insert(index_key(record, fields), []).push(row) }
+  Index { fields: copy fields, rows }
+}
+
+fn index_key(record: Record, fields: [Text]) -> List<Text> {
+  fields.map(field => copy value_of(record, field))
+}
+
+// Returns the rows that have all of these values, in order. That takes one lookup if the values
+// include the key or a fallback, and otherwise a pass over the records.
+pub fn Source.rows_with(self, values: Record) -> List<Size> {
+  for index in @indexes {
+    if index.fields.all(field => values.has(field)) {
+      rows = index.rows.get(index_key(values, index.fields)) else return []
+      return rows.filter(row => holds(@records[row], values))
+    }
+  }
+
+  var rows = List<Size>()
+  for row, record in @records {
+    if holds(record, values) { rows.push(row) }
+  }
+
+  rows
+}
+
+// Returns the record's values for the key and then for each fallback. An identity with a blank in
+// it is left out, or all the records that lack an e-mail address would count as the same one.
+internal fn Source.identities_of(self, record: Record) -> List<Record> {
+  var identities = List<Record>()
+  for index in @indexes {
+    values = pick(record, index.fields)
+    if values.all((_, value) => not value.is_blank()) { identities.push(values) }
+  }
+
+  identities
+}
