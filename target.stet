@@ -1,0 +1,59 @@
+// Finds a fix's record again in a later dataset.
+
+import ./record { Record, holds }
+import ./source { Source }
+
+// A record's values for its key or for one fallback. `namesakes` counts the other records that are
+// known to have them too, so that one of those isn't taken for the record once that's gone.
+pub data Clue { values: Record, namesakes: Size = 0 }
+
+pub type Location = nowhere | one(Size) | several(List<Size>)
+
+// Returns the clues to a row's record, or none if nothing tells it from the other records.
+pub fn clues_to(source: Source, row: Size) -> List<Clue>? {
+  var clues = source.identities_of(source.records[row]).map(values => {
+    Clue { values, namesakes: source.rows_with(values).count(other => other != row) }
+  })
+
+  // A clue that's shared can't single the record out, so it mustn't hide one that can.
+  clues.sort_by(clue => clue.namesakes > 0)
+  if clues.any(clue => clue.namesakes == 0) { clues } else { none }
+}
+
+// Returns the rows that match, unless the known namesakes could account for them all.
+fn Clue.candidates(self, source: Source) -> List<Size> {
+  rows = source.rows_with(@values)
+  if rows.size > @namesakes { rows } else { [] }
+}
+
+// The first clue that finds anything decides.
+pub fn locate(clues: [Clue], source: Source) -> Location {
+  for clue in clues {
+    rows = clue.candidates(source)
+    if rows.size > 1 { return :several(rows) }
+    if rows.size == 1 {
+      rivals = rivals_of(rows[0], clues, source)
+      return if rivals.is_empty() { :one(rows[0]) } else { :several(in_order(rows + rivals)) }
+    }
+  }
+
+  :nowhere
+}
+
+// Returns the rows that the other clues find instead of this one. When a source renumbers its
+// records, the old key leads to a stranger, and this is what gives that away.
+fn rivals_of(row: Size, clues: [Clue], source: Source) -> List<Size> {
+  var rivals = List<Size>()
+  for clue in clues {
+    if not holds(source.records[row], clue.values) { rivals.append(clue.candidates(source)) }
+  }
+
+  rivals
+}
+
+fn in_order(take rows: List<Size>) -> List<Size> {
+  var sorted = rows
+  sorted.sort()
+  sorted.dedup()
+  sorted
+}
