@@ -2,9 +2,26 @@
 
 pub module
 
+import ./fix
+import ./ledger
 import ./record
+import ./report
 import ./source
+import ./target
 
 pub type Record = record.Record
 pub type Identity = source.Identity
 pub type Source = source.Source
+
+pub type Ledger = ledger.Ledger
+pub type Refusal = ledger.Refusal
+
+pub type Fix = fix.Fix
+pub type FixId = fix.FixId
+pub type Action = fix.Action
+pub type Clue = target.Clue
+
+pub type Report = report.Report
+pub type Review = report.Review
+pub type Reason = fix.Reason
+pub type Difference = fix.Difference

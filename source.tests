@@ -1,4 +1,4 @@
-import ./helpers { people, rec, recs }
+import ./tests/helpers { people, rec, recs }
 
 test "rows are found by the key, by a fallback or by any other field" {
   source = people(["id=1 name=Ann city=Bath", "id=2 name=Bo city=Bath", "id=3 name=Ann"])

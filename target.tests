@@ -1,4 +1,4 @@
-import ./helpers { people }
+import ./tests/helpers { people }
 
 // Where the first record of one dataset is in another.
 fn follow(before: [Str], after: [Str]) -> Location {

@@ -1,7 +1,6 @@
 // Short ways to write test data.
 
-import ./record { Record }
-import ./source { Source }
+import handfixes { Fix, FixId, Reason, Record, Report, Source }
 
 // Reads a record such as "id=1 name=Ann".
 pub fn rec(text: Str) -> Record {
@@ -18,3 +17,7 @@ pub fn recs(lines: [Str]) -> List<Record> { lines.map(line => rec(line)) }
 
 // A dataset whose key is id, and whose fallbacks are email and then name.
 pub fn people(lines: [Str]) -> Source { Source(recs(lines), ["id"], [["email"], ["name"]]) }
+
+pub fn ids(fixes: [Fix]) -> List<FixId> { fixes.map(fix => fix.id) }
+
+pub fn reasons(report: Report) -> List<Reason> { report.review.map(review => review.reason) }

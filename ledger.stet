@@ -1,0 +1,65 @@
+// The fixes for one dataset, which outlive each import of it.
+
+import ./fix { Action, Fix, FixId }
+import ./record { Record, pick, value_of }
+import ./report { Report, report_on }
+import ./source { Source }
+import ./target { Clue, clues_to }
+
+pub type Ledger { pub readonly fixes: List<Fix>, last_id: FixId }
+
+// Why a call was refused. The ledger is then as it was.
+pub type Refusal = no_such_row(row: Int) | not_identifiable | nothing_to_change
+
+Refusal is Shown {
+  fn text(self) -> Text {
+    match self {
+      :no_such_row(row) => "the source has no row {row}"
+      :not_identifiable => "no key or fallback tells this record from the others"
+      :nothing_to_change => "the source already has those values"
+    }
+  }
+}
+
+pub fn Ledger.new() -> Ledger { Ledger { fixes: [], last_id: 0 } }
+
+// Stores new values for some fields of a source row. The fix is based on what those fields hold
+// now, and on any other fields that `also_based_on` names.
+pub fn Ledger.correct(
+  edit self,
+  source: Source,
+  row: Int,
+  values: Record,
+  note: Str = "",
+  also_based_on: [Text] = [],
+) -> FixId fails Refusal {
+  clues = identify(source, row)
+  record = source.records[row]
+
+  // A form may send back the whole record, and the fields that it didn't change aren't fixes.
+  changes = values.filter((field, value) => value_of(record, field) != value)
+  if changes.is_empty() { fail Refusal.nothing_to_change }
+  @store(note, :correct(changes), clues, pick(record, changes.keys() + also_based_on))
+}
+
+fn identify(source: Source, row: Int) -> List<Clue> fails Refusal {
+  if not 0 <= row < source.records.size { fail Refusal.no_such_row(row) }
+  clues_to(source, row) else fail Refusal.not_identifiable
+}
+
+fn Ledger.store(
+  edit self,
+  note: Str,
+  take action: Action,
+  take clues: List<Clue>,
+  take basis: Record,
+) -> FixId {
+  @last_id += 1
+  @fixes.push(Fix { id: @last_id, note, action, clues, basis })
+  @last_id
+}
+
+// Lays the fixes over a fresh dataset.
+pub fn Ledger.reconcile(edit self, source: Source) -> Report {
+  report_on(source, @fixes, @fixes.map(fix => fix.judge(source)))
+}

@@ -1,0 +1,80 @@
+import handfixes { Difference, Ledger }
+import ./helpers { ids, people, reasons, rec, recs }
+
+// Fix 1 changes Ann's city from Bth to Bath.
+fn with_city_fixed() -> Ledger {
+  var ledger = Ledger()
+  _ = ledger.correct(people(["id=1 name=Ann city=Bth"]), 0, rec("city=Bath"), "a typo")
+  ledger
+}
+
+test "a correction outlasts an import, and leaves the other values alone" {
+  var ledger = with_city_fixed()
+  report = ledger.reconcile(people(["id=2 name=Bo city=Bth", "id=1 name=Anne city=Bth age=40"]))
+  expect report.records == recs(["id=2 name=Bo city=Bth", "id=1 name=Anne city=Bath age=40"])
+  expect ids(report.applied) == [1] and report.applied[0].note == "a typo"
+  expect report.review.is_empty() and report.missing.is_empty()
+}
+
+test "a correction follows its record to a new key" {
+  var ledger = with_city_fixed()
+  report = ledger.reconcile(people(["id=9 name=Ann city=Bth"]))
+  expect report.records == recs(["id=9 name=Ann city=Bath"])
+}
+
+test "a correction is held while the value that it replaced is different" {
+  var ledger = with_city_fixed()
+  report = ledger.reconcile(people(["id=1 name=Ann city=York"]))
+  expect report.records == recs(["id=1 name=Ann city=York"]) and report.applied.is_empty()
+  expect reasons(report)
+    == [:changed(0, [Difference { field: "city", expected: "Bth", found: "York" }])]
+
+  expect ids(ledger.reconcile(people(["id=1 name=Ann city=Bth"])).applied) == [1]
+}
+
+test "a correction can be based on other fields too, even blank ones" {
+  var ledger = Ledger()
+  source = people(["id=1 city=Bth"])
+  _ = ledger.correct(source, 0, rec("city=Bath"), also_based_on: ["street"])
+  expect ids(ledger.reconcile(source).applied) == [1]
+  expect reasons(ledger.reconcile(people(["id=1 city=Bth street=High"])))
+    == [:changed(0, [Difference { field: "street", expected: "", found: "High" }])]
+}
+
+test "a correction that matches several records is held, even if only one has the mistake" {
+  var ledger = with_city_fixed()
+  source = people(["id=1 name=Ann city=Bth", "id=1 name=Ann city=York"])
+  report = ledger.reconcile(source)
+  expect report.records == source.records and reasons(report) == [:several_matches([0, 1])]
+}
+
+test "a correction waits for a record that has gone missing" {
+  var ledger = with_city_fixed()
+  report = ledger.reconcile(people([]))
+  expect ids(report.missing) == [1] and report.records.is_empty() and report.review.is_empty()
+  expect ledger.reconcile(people(["id=1 city=Bth"])).records == recs(["id=1 city=Bath"])
+}
+
+test "a correction can fill a field in or blank it" {
+  var ledger = Ledger()
+  source = people(["id=1 city=Bth"])
+  _ = ledger.correct(source, 0, rec("city= age=40"))
+  expect ledger.reconcile(source).records == recs(["id=1 city= age=40"])
+}
+
+test "values that a correction merely repeats aren't part of it" {
+  var ledger = Ledger()
+  _ = ledger.correct(people(["id=1 city=Bth age=40"]), 0, rec("id=1 city=Bath age=40"))
+  report = ledger.reconcile(people(["id=1 city=Bth age=41"]))
+  expect report.records == recs(["id=1 city=Bath age=41"])
+}
+
+test "a correction that couldn't work is refused" {
+  var ledger = Ledger()
+  source = people(["id=1 city=Bath", "id=2", "id=2"])
+  expect ledger.correct(source, -1, rec("city=York")) fails :no_such_row(-1)
+  expect ledger.correct(source, 3, rec("city=York")) fails :no_such_row(3)
+  expect ledger.correct(source, 1, rec("city=York")) fails :not_identifiable
+  expect ledger.correct(source, 0, rec("city=Bath age=")) fails :nothing_to_change
+  expect ledger.fixes.is_empty()
+}
