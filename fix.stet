@@ -9,7 +9,14 @@ pub type FixId = Int
 pub type Action = correct(Record)
 
 // `clues` find the fix's record, and `basis` has the source values that prompted the fix.
-pub data Fix { id: FixId, note: Text, action: Action, clues: List<Clue>, basis: Record }
+pub data Fix {
+  id: FixId,
+  note: Text,
+  action: Action,
+  clues: List<Clue>,
+  basis: Record,
+  is_retired: Bool = false,
+}
 
 pub data Difference { field: Text, expected: Text, found: Text }
 
@@ -17,10 +24,20 @@ pub data Difference { field: Text, expected: Text, found: Text }
 pub type Reason =
   | changed(row: Size, differences: List<Difference>)
   | several_matches(rows: List<Size>)
+  | mistake_returned
 
-pub type Verdict = applies(row: Size) | held(Reason) | missing
+pub type Verdict = applies(row: Size) | held(Reason) | missing | retired
 
 internal fn Fix.judge(self, source: Source) -> Verdict {
+  verdict = @weigh(source)
+  if not @is_retired { return verdict }
+
+  // The source was right once, so the old value may be a real change this time. A person decides.
+  if verdict is :applies(_) { :held(:mistake_returned) } else { :retired }
+}
+
+// Returns the verdict that the fix gets if it hasn't retired before.
+fn Fix.weigh(self, source: Source) -> Verdict {
   row = match locate(@clues, source) {
     :nowhere => return :missing
     :several(rows) => return :held(:several_matches(rows))
@@ -28,6 +45,7 @@ internal fn Fix.judge(self, source: Source) -> Verdict {
   }
 
   record = source.records[row]
+  if @action is :correct(changes) and holds(record, changes) { return :retired }
   if holds(record, @basis) { return :applies(row) }
   :held(:changed(row, differences(record, @basis)))
 }

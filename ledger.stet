@@ -33,18 +33,13 @@ pub fn Ledger.correct(
   note: Str = "",
   also_based_on: [Text] = [],
 ) -> FixId fails Refusal {
-  clues = identify(source, row)
-  record = source.records[row]
+  record = source.records.get(row) else fail Refusal.no_such_row(row)
 
   // A form may send back the whole record, and the fields that it didn't change aren't fixes.
   changes = values.filter((field, value) => value_of(record, field) != value)
   if changes.is_empty() { fail Refusal.nothing_to_change }
+  clues = clues_to(source, row, changes) else fail Refusal.not_identifiable
   @store(note, :correct(changes), clues, pick(record, changes.keys() + also_based_on))
-}
-
-fn identify(source: Source, row: Int) -> List<Clue> fails Refusal {
-  if not 0 <= row < source.records.size { fail Refusal.no_such_row(row) }
-  clues_to(source, row) else fail Refusal.not_identifiable
 }
 
 fn Ledger.store(
@@ -59,7 +54,13 @@ fn Ledger.store(
   @last_id
 }
 
-// Lays the fixes over a fresh dataset.
+// Lays the fixes over a fresh dataset. A fix that the source has made unnecessary is marked as
+// retired, but stays in the ledger, so a report that's lost can be had again.
 pub fn Ledger.reconcile(edit self, source: Source) -> Report {
-  report_on(source, @fixes, @fixes.map(fix => fix.judge(source)))
+  verdicts = @fixes.map(fix => fix.judge(source))
+  for at, verdict in verdicts {
+    if verdict is :retired { @fixes[at].is_retired = true }
+  }
+
+  report_on(source, @fixes, verdicts)
 }

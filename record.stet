@@ -17,3 +17,7 @@ pub fn pick(record: Record, fields: [Text]) -> Record {
   for field in fields { values[field] = value_of(record, field) }
   values
 }
+
+pub fn overwrite(edit record: Record, values: Record) {
+  for field, value in values { record[field] = value }
+}

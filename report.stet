@@ -1,7 +1,7 @@
 // What an import returns: the corrected data, and what became of each fix.
 
 import ./fix { Fix, Reason, Verdict }
-import ./record { Record }
+import ./record { Record, overwrite }
 import ./source { Source }
 
 pub data Review { fix: Fix, reason: Reason }
@@ -11,6 +11,7 @@ pub data Report {
   records: List<Record>,
   applied: List<Fix> = [],
   review: List<Review> = [],
+  retired: List<Fix> = [],
   missing: List<Fix> = [],
 }
 
@@ -21,6 +22,7 @@ pub fn report_on(source: Source, fixes: [Fix], verdicts: [Verdict]) -> Report {
     match verdicts[at] {
       :applies(_) => report.applied.push(fix)
       :held(reason) => report.review.push(Review { fix, reason })
+      :retired => report.retired.push(fix)
       :missing => report.missing.push(fix)
     }
   }
@@ -33,7 +35,7 @@ fn corrected(source: Source, fixes: [Fix], verdicts: [Verdict]) -> List<Record> 
   for at, fix in fixes {
     :applies(row) = verdicts[at] else continue
     match fix.action {
-      :correct(changes) => for field, value in changes { records[row][field] = value }
+      :correct(changes) => overwrite(edit records[row], changes)
     }
   }
 

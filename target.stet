@@ -1,6 +1,6 @@
 // Finds a fix's record again in a later dataset.
 
-import ./record { Record, holds }
+import ./record { Record, holds, overwrite }
 import ./source { Source }
 
 // A record's values for its key or for one fallback. `namesakes` counts the other records that are
@@ -9,15 +9,23 @@ pub data Clue { values: Record, namesakes: Size = 0 }
 
 pub type Location = nowhere | one(Size) | several(List<Size>)
 
-// Returns the clues to a row's record, or none if nothing tells it from the other records.
-pub fn clues_to(source: Source, row: Size) -> List<Clue>? {
-  var clues = source.identities_of(source.records[row]).map(values => {
-    Clue { values, namesakes: source.rows_with(values).count(other => other != row) }
-  })
+// Returns the clues to a row's record, or none if nothing tells it from the other records. They
+// include what the changes make of its identities, in case the source makes the same changes.
+pub fn clues_to(source: Source, row: Size, changes: Record = Record()) -> List<Clue>? {
+  var record = copy source.records[row]
+  var clues = source.identities_of(record).map(values => clue_to(source, row, values))
+  if not clues.any(clue => clue.namesakes == 0) { return none }
+
+  overwrite(edit record, changes)
+  for values in source.identities_of(record) { clues.push_unique(clue_to(source, row, values)) }
 
   // A clue that's shared can't single the record out, so it mustn't hide one that can.
   clues.sort_by(clue => clue.namesakes > 0)
-  if clues.any(clue => clue.namesakes == 0) { clues } else { none }
+  clues
+}
+
+fn clue_to(source: Source, row: Size, values: Record) -> Clue {
+  Clue { values, namesakes: source.rows_with(values).count(other => other != row) }
 }
 
 // Returns the rows that match, unless the known namesakes could account for them all.

@@ -1,0 +1,52 @@
+import handfixes { Difference, Ledger }
+import ./helpers { ids, people, reasons, rec, recs }
+
+// Fix 1 changed a city from Bth to Bath, and then the source did the same.
+fn with_retired_fix() -> Ledger {
+  var ledger = Ledger()
+  _ = ledger.correct(people(["id=1 city=Bth"]), 0, rec("city=Bath"))
+  expect ids(ledger.reconcile(people(["id=1 city=Bath"])).retired) == [1]
+  ledger
+}
+
+test "a retired fix stays retired, wherever the source goes next" {
+  var ledger = with_retired_fix()
+  source = each(people(["id=1 city=Bath"]), people(["id=1 city=York"]), people([]))
+  report = ledger.reconcile(source)
+  expect report.records == source.records and ids(report.retired) == [1]
+  expect report.review.is_empty() and report.missing.is_empty()
+}
+
+test "a retired fix asks for review when the old value comes back" {
+  var ledger = with_retired_fix()
+  report = ledger.reconcile(people(["id=1 city=Bth"]))
+  expect report.records == recs(["id=1 city=Bth"]) and reasons(report) == [:mistake_returned]
+}
+
+test "a fix that the source has only partly made is held" {
+  var ledger = Ledger()
+  _ = ledger.correct(people(["id=1 city=Bth age=4"]), 0, rec("city=Bath age=40"))
+  report = ledger.reconcile(people(["id=1 city=Bath age=4"]))
+  expect reasons(report)
+    == [:changed(0, [Difference { field: "city", expected: "Bth", found: "Bath" }])]
+}
+
+test "a fix to the only identity retires when the source makes it too" {
+  var ledger = Ledger()
+  _ = ledger.correct(people(["name=Jhon"]), 0, rec("name=John"))
+  expect ledger.reconcile(people(["name=Jhon"])).records == recs(["name=John"])
+  expect ids(ledger.reconcile(people(["name=John"])).retired) == [1]
+}
+
+test "a record that always had the corrected name doesn't retire the fix" {
+  var ledger = Ledger()
+  _ = ledger.correct(people(["id=1 name=Jhon", "id=2 name=John"]), 0, rec("name=John"))
+  expect ids(ledger.reconcile(people(["id=2 name=John"])).missing) == [1]
+}
+
+test "a corrected key is held once the source gives that key to another record" {
+  var ledger = Ledger()
+  _ = ledger.correct(people(["id=1 name=Ann"]), 0, rec("id=7"))
+  report = ledger.reconcile(people(["id=1 name=Ann", "id=7 name=Bo"]))
+  expect reasons(report) == [:several_matches([0, 1])]
+}
