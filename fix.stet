@@ -6,7 +6,7 @@ import ./target { Clue, locate }
 
 pub type FixId = Int
 
-pub type Action = correct(Record)
+pub type Action = correct(Record) | suppress
 
 // `clues` find the fix's record, and `basis` has the source values that prompted the fix.
 pub data Fix {

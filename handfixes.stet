@@ -22,6 +22,7 @@ pub type Action = fix.Action
 pub type Clue = target.Clue
 
 pub type Report = report.Report
+pub type Origin = report.Origin
 pub type Review = report.Review
 pub type Reason = fix.Reason
 pub type Difference = fix.Difference

@@ -42,6 +42,21 @@ pub fn Ledger.correct(
   @store(note, :correct(changes), clues, pick(record, changes.keys() + also_based_on))
 }
 
+// Leaves a source row out of the corrected data. The fix is based on the fields that `based_on`
+// names, or else on every field of the dataset apart from the key.
+pub fn Ledger.suppress(
+  edit self,
+  source: Source,
+  row: Int,
+  note: Str = "",
+  based_on: [Text]? = none,
+) -> FixId fails Refusal {
+  record = source.records.get(row) else fail Refusal.no_such_row(row)
+  clues = clues_to(source, row) else fail Refusal.not_identifiable
+  all_but_key = source.fields.filter(field => not source.key.has(field))
+  @store(note, :suppress, clues, pick(record, based_on else all_but_key))
+}
+
 fn Ledger.store(
   edit self,
   note: Str,

@@ -6,9 +6,14 @@ import ./source { Source }
 
 pub data Review { fix: Fix, reason: Reason }
 
-// Every fix is in just one of the lists after `records`, and each list has the oldest fix first.
+// Where a record of the corrected data came from.
+pub type Origin = source(row: Size)
+
+// `origins` has an item for each of `records`. Every fix is in just one of the other lists, each of
+// which has the oldest fix first.
 pub data Report {
-  records: List<Record>,
+  records: List<Record> = [],
+  origins: List<Origin> = [],
   applied: List<Fix> = [],
   review: List<Review> = [],
   retired: List<Fix> = [],
@@ -17,7 +22,13 @@ pub data Report {
 
 // `verdicts` has one for each fix.
 pub fn report_on(source: Source, fixes: [Fix], verdicts: [Verdict]) -> Report {
-  var report = Report { records: corrected(source, fixes, verdicts) }
+  var report = Report {}
+  for row, kept in take corrected(source, fixes, verdicts) {
+    record = take kept else continue
+    report.records.push(record)
+    report.origins.push(:source(row))
+  }
+
   for at, fix in fixes {
     match verdicts[at] {
       :applies(_) => report.applied.push(fix)
@@ -30,14 +41,16 @@ pub fn report_on(source: Source, fixes: [Fix], verdicts: [Verdict]) -> Report {
   report
 }
 
-fn corrected(source: Source, fixes: [Fix], verdicts: [Verdict]) -> List<Record> {
-  var records = copy source.records
+// Returns each source row with its corrections, or none where it's suppressed.
+fn corrected(source: Source, fixes: [Fix], verdicts: [Verdict]) -> List<Record?> {
+  var rows = source.records.map(record => some(record))
   for at, fix in fixes {
     :applies(row) = verdicts[at] else continue
     match fix.action {
-      :correct(changes) => overwrite(edit records[row], changes)
+      :correct(changes) => if edit rows[row] is some(record) { overwrite(edit record, changes) }
+      :suppress => rows[row] = none
     }
   }
 
-  records
+  rows
 }

@@ -12,6 +12,8 @@ pub type Source {
   pub readonly records: List<Record>,
   pub readonly key: Identity,
   pub readonly fallbacks: List<Identity>,
+  // Every field name that any record has.
+  pub readonly fields: List<Text>,
   indexes: List<Index>,
 }
 
@@ -22,8 +24,18 @@ pub fn Source.new(
   take fallbacks: List<Identity> = [],
 ) -> Source {
   var indexes: List<Index> = [Index.new(records, key)]
-  for fields in fallbacks { indexes.push(Index.new(records, fields)) }
-  Source { records, key, fallbacks, indexes }
+  for fallback in fallbacks { indexes.push(Index.new(records, fallback)) }
+  fields = field_names(records)
+  Source { records, key, fallbacks, fields, indexes }
+}
+
+fn field_names(records: [Record]) -> List<Text> {
+  var names = Set<Text>()
+  for record in records {
+    for name, _ in record { names.add(name) }
+  }
+
+  names.keys()
 }
 
 fn Index.new(records: [Record], fields: [Text]) -> Index {
