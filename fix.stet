@@ -6,9 +6,10 @@ import ./target { Clue, locate }
 
 pub type FixId = Int
 
-pub type Action = correct(Record) | suppress
+pub type Action = correct(Record) | suppress | add(Record)
 
-// `clues` find the fix's record, and `basis` has the source values that prompted the fix.
+// `clues` find the fix's record, and `basis` has the source values that prompted the fix. An
+// addition has no basis but the absence of its record.
 pub data Fix {
   id: FixId,
   note: Text,
@@ -24,28 +25,40 @@ pub data Difference { field: Text, expected: Text, found: Text }
 pub type Reason =
   | changed(row: Size, differences: List<Difference>)
   | several_matches(rows: List<Size>)
+  | now_in_source(row: Size, differences: List<Difference>)
   | mistake_returned
 
-pub type Verdict = applies(row: Size) | held(Reason) | missing | retired
+pub type Verdict = applies(row: Size) | adds | held(Reason) | missing | retired
 
 internal fn Fix.judge(self, source: Source) -> Verdict {
   verdict = @weigh(source)
   if not @is_retired { return verdict }
 
   // The source was right once, so the old value may be a real change this time. A person decides.
-  if verdict is :applies(_) { :held(:mistake_returned) } else { :retired }
+  if verdict is :applies(_) | :adds { :held(:mistake_returned) } else { :retired }
 }
 
 // Returns the verdict that the fix gets if it hasn't retired before.
 fn Fix.weigh(self, source: Source) -> Verdict {
-  row = match locate(@clues, source) {
-    :nowhere => return :missing
-    :several(rows) => return :held(:several_matches(rows))
-    :one(row) => row
+  match locate(@clues, source) {
+    :nowhere => if @action is :add(_) { :adds } else { :missing }
+    :several(rows) => :held(:several_matches(rows))
+    :one(row) => @weigh_record(row, source.records[row])
+  }
+}
+
+fn Fix.weigh_record(self, row: Size, record: Record) -> Verdict {
+  match @action {
+    :add(added) => {
+      // The source may know what the person had to leave blank.
+      known = added.filter((_, value) => not value.is_blank())
+      if holds(record, known) { return :retired }
+      return :held(:now_in_source(row, differences(record, known)))
+    }
+    :correct(changes) => if holds(record, changes) { return :retired }
+    :suppress => {}
   }
 
-  record = source.records[row]
-  if @action is :correct(changes) and holds(record, changes) { return :retired }
   if holds(record, @basis) { return :applies(row) }
   :held(:changed(row, differences(record, @basis)))
 }

@@ -4,12 +4,12 @@ import ./fix { Action, Fix, FixId }
 import ./record { Record, pick, value_of }
 import ./report { Report, report_on }
 import ./source { Source }
-import ./target { Clue, clues_to }
+import ./target { Clue, clues_to, clues_to_absent }
 
 pub type Ledger { pub readonly fixes: List<Fix>, last_id: FixId }
 
 // Why a call was refused. The ledger is then as it was.
-pub type Refusal = no_such_row(row: Int) | not_identifiable | nothing_to_change
+pub type Refusal = no_such_row(row: Int) | not_identifiable | nothing_to_change | already_in_source
 
 Refusal is Shown {
   fn text(self) -> Text {
@@ -17,6 +17,7 @@ Refusal is Shown {
       :no_such_row(row) => "the source has no row {row}"
       :not_identifiable => "no key or fallback tells this record from the others"
       :nothing_to_change => "the source already has those values"
+      :already_in_source => "the source already has that record"
     }
   }
 }
@@ -55,6 +56,16 @@ pub fn Ledger.suppress(
   clues = clues_to(source, row) else fail Refusal.not_identifiable
   all_but_key = source.fields.filter(field => not source.key.has(field))
   @store(note, :suppress, clues, pick(record, based_on else all_but_key))
+}
+
+// Adds a record that the source lacks. If you don't know what key the source will give it, leave
+// the key blank, and it's known by its fallbacks.
+pub fn Ledger.add(edit self, source: Source, record: Record, note: Str = "") -> FixId
+    fails Refusal {
+  clues = clues_to_absent(source, record)
+  best = clues.first() else fail Refusal.not_identifiable
+  if best.namesakes > 0 { fail Refusal.already_in_source }
+  @store(note, :add(record), clues, Record())
 }
 
 fn Ledger.store(

@@ -1,13 +1,13 @@
 // What an import returns: the corrected data, and what became of each fix.
 
-import ./fix { Fix, Reason, Verdict }
+import ./fix { Fix, FixId, Reason, Verdict }
 import ./record { Record, overwrite }
 import ./source { Source }
 
 pub data Review { fix: Fix, reason: Reason }
 
 // Where a record of the corrected data came from.
-pub type Origin = source(row: Size)
+pub type Origin = source(row: Size) | added(id: FixId)
 
 // `origins` has an item for each of `records`. Every fix is in just one of the other lists, each of
 // which has the oldest fix first.
@@ -32,6 +32,12 @@ pub fn report_on(source: Source, fixes: [Fix], verdicts: [Verdict]) -> Report {
   for at, fix in fixes {
     match verdicts[at] {
       :applies(_) => report.applied.push(fix)
+      :adds => {
+        :add(record) = fix.action else panic("only an addition adds")
+        report.records.push(record)
+        report.origins.push(:added(fix.id))
+        report.applied.push(fix)
+      }
       :held(reason) => report.review.push(Review { fix, reason })
       :retired => report.retired.push(fix)
       :missing => report.missing.push(fix)
@@ -49,6 +55,7 @@ fn corrected(source: Source, fixes: [Fix], verdicts: [Verdict]) -> List<Record?>
     match fix.action {
       :correct(changes) => if edit rows[row] is some(record) { overwrite(edit record, changes) }
       :suppress => rows[row] = none
+      :add(_) => panic("an addition has no source row")
     }
   }
 

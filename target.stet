@@ -28,6 +28,12 @@ fn clue_to(source: Source, row: Size, values: Record) -> Clue {
   Clue { values, namesakes: source.rows_with(values).count(other => other != row) }
 }
 
+// Returns the clues by which to notice a record that the source may add one day.
+pub fn clues_to_absent(source: Source, record: Record) -> List<Clue> {
+  source.identities_of(record)
+    .map(values => { Clue { values, namesakes: source.rows_with(values).size } })
+}
+
 // Returns the rows that match, unless the known namesakes could account for them all.
 fn Clue.candidates(self, source: Source) -> List<Size> {
   rows = source.rows_with(@values)
