@@ -26,6 +26,7 @@ pub type Reason =
   | changed(row: Size, differences: List<Difference>)
   | several_matches(rows: List<Size>)
   | now_in_source(row: Size, differences: List<Difference>)
+  | conflict(row: Size, others: List<FixId>)
   | mistake_returned
 
 pub type Verdict = applies(row: Size) | adds | held(Reason) | missing | retired

@@ -1,0 +1,48 @@
+// Fixes that are each in order, but can't both apply.
+
+import ./fix { Fix, FixId, Verdict }
+import ./record { holds }
+import ./source { Source }
+
+// Whether two corrections give one field different values.
+fn disagree(a: Fix, b: Fix) -> Bool {
+  :correct(ours) = a.action else return false
+  :correct(theirs) = b.action else return false
+  ours.any((field, value) => theirs.get(field) is some(other) and other != value)
+}
+
+// Returns a verdict for each fix. Corrections that disagree about a record are all held, which
+// happens when the source merges records that were corrected apart.
+pub fn judge_together(fixes: [Fix], source: Source) -> List<Verdict> {
+  var verdicts = fixes.map(fix => fix.judge(source))
+  var fixes_by_row = Map<Size, List<Size>>()
+  for at, verdict in verdicts {
+    if verdict is :applies(row) { fixes_by_row.get_or_insert(row, []).push(at) }
+  }
+
+  for row, group in fixes_by_row {
+    for at in group {
+      others = group.filter(other => disagree(fixes[at], fixes[other]))
+      if others.is_empty() { continue }
+      verdicts[at] = :held(:conflict(row, others.map(other => fixes[other].id)))
+    }
+  }
+
+  verdicts
+}
+
+// Returns a fix that a new one would contradict, or whose record it would add a second time.
+pub fn rival_of(fix: Fix, fixes: [Fix], source: Source) -> FixId? {
+  verdict = fix.judge(source)
+  rival = try fixes.first_where(other => match verdict {
+    // Judging a fix takes longest, so the clues first rule out those for other records.
+    :applies(row) => other.clues.any(clue => holds(source.records[row], clue.values))
+      and disagree(fix, other)
+      and other.judge(source) == verdict
+    :adds =>
+      other.action is :add(added) and not other.is_retired and holds(added, fix.clues[0].values)
+    :held(_) | :missing | :retired => false
+  })
+
+  rival.id
+}
