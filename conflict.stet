@@ -31,18 +31,20 @@ pub fn judge_together(fixes: [Fix], source: Source) -> List<Verdict> {
   verdicts
 }
 
-// Returns a fix that a new one would contradict, or whose record it would add a second time.
+// Returns another fix that this one would contradict, or whose record it would add a second time.
 pub fn rival_of(fix: Fix, fixes: [Fix], source: Source) -> FixId? {
   verdict = fix.judge(source)
-  rival = try fixes.first_where(other => match verdict {
-    // Judging a fix takes longest, so the clues first rule out those for other records.
-    :applies(row) => other.clues.any(clue => holds(source.records[row], clue.values))
-      and disagree(fix, other)
-      and other.judge(source) == verdict
-    :adds =>
-      other.action is :add(added) and not other.is_retired and holds(added, fix.clues[0].values)
-    :held(_) | :missing | :retired => false
-  })
+  rival = try fixes.first_where(
+    other => other.id != fix.id and match verdict {
+      // Judging a fix takes longest, so the clues first rule out those for other records.
+      :applies(row) => other.clues.any(clue => holds(source.records[row], clue.values))
+        and disagree(fix, other)
+        and other.judge(source) == verdict
+      :adds =>
+        other.action is :add(added) and not other.is_retired and holds(added, fix.clues[0].values)
+      :held(_) | :missing | :retired => false
+    }
+  )
 
   rival.id
 }

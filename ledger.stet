@@ -2,10 +2,10 @@
 
 import ./conflict { judge_together, rival_of }
 import ./fix { Action, Fix, FixId }
-import ./record { Record, pick, value_of }
+import ./record { Record, holds, pick, value_of }
 import ./report { Report, report_on }
 import ./source { Source }
-import ./target { Clue, clues_to, clues_to_absent }
+import ./target { Clue, clues_to, clues_to_absent, locate }
 
 pub type Ledger { pub readonly fixes: List<Fix>, last_id: FixId }
 
@@ -17,6 +17,8 @@ pub type Refusal =
   | already_in_source
   | no_such_fix(id: FixId)
   | conflicts_with(id: FixId)
+  | row_needed
+  | addition_has_no_row
 
 Refusal is Shown {
   fn text(self) -> Text {
@@ -27,6 +29,8 @@ Refusal is Shown {
       :already_in_source => "the source already has that record"
       :no_such_fix(id) => "there is no fix {id}"
       :conflicts_with(id) => "it conflicts with fix {id}, which has to be removed first"
+      :row_needed => "the fix doesn't match exactly one record, so say which row it's for"
+      :addition_has_no_row => "an added record can't be tied to a source row"
     }
   }
 }
@@ -71,10 +75,14 @@ pub fn Ledger.suppress(
 // the key blank, and it's known by its fallbacks.
 pub fn Ledger.add(edit self, source: Source, record: Record, note: Str = "") -> FixId
     fails Refusal {
+  @store(source, note, :add(record), identify_addition(source, record), Record())
+}
+
+fn identify_addition(source: Source, record: Record) -> List<Clue> fails Refusal {
   clues = clues_to_absent(source, record)
   best = clues.first() else fail Refusal.not_identifiable
   if best.namesakes > 0 { fail Refusal.already_in_source }
-  @store(source, note, :add(record), clues, Record())
+  clues
 }
 
 fn Ledger.store(
@@ -90,6 +98,35 @@ fn Ledger.store(
   @fixes.push(fix)
   @last_id += 1
   @last_id
+}
+
+// Says that a fix is still right, and bases it on this source, which should be the one that the
+// reviewer saw. `row` picks its record if it matches several or none. To confirm an addition says
+// that the source's records which resemble it are different ones.
+pub fn Ledger.confirm(edit self, id: FixId, source: Source, row: Int? = none) fails Refusal {
+  at = @position(id)
+  fix = renewed(@fixes[at], source, row)
+  if rival_of(fix, @fixes, source) is some(rival) { fail Refusal.conflicts_with(rival) }
+  @fixes[at] = fix
+}
+
+fn renewed(fix: Fix, source: Source, chosen_row: Int?) -> Fix fails Refusal {
+  if fix.action is :add(added) {
+    if chosen_row is not none { fail Refusal.addition_has_no_row }
+    return Fix { ..fix, clues: identify_addition(source, added), is_retired: false }
+  }
+
+  row = chosen_row else matched_row(fix, source)
+  record = source.records.get(row) else fail Refusal.no_such_row(row)
+  changes = if fix.action is :correct(values) { copy values } else { Record() }
+  if fix.action is :correct(_) and holds(record, changes) { fail Refusal.nothing_to_change }
+  clues = clues_to(source, row, changes) else fail Refusal.not_identifiable
+  Fix { ..fix, clues, basis: pick(record, fix.basis.keys()), is_retired: false }
+}
+
+fn matched_row(fix: Fix, source: Source) -> Size fails Refusal {
+  :one(row) = locate(fix.clues, source) else fail Refusal.row_needed
+  row
 }
 
 // Takes a fix out for good, and returns it. Its id is never used again.

@@ -1,12 +1,5 @@
 import handfixes { Difference, Ledger }
-import ./helpers { ids, people, reasons, rec, recs }
-
-// Fix 1 adds the record to an empty source.
-fn with_added(record: Str) -> Ledger {
-  var ledger = Ledger()
-  _ = ledger.add(people([]), rec(record))
-  ledger
-}
+import ./helpers { ids, people, reasons, rec, recs, with_added }
 
 test "added records come after the source's, oldest first" {
   var ledger = with_added("id=9 name=Cy")

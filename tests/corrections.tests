@@ -1,12 +1,5 @@
 import handfixes { Difference, Ledger }
-import ./helpers { ids, people, reasons, rec, recs }
-
-// Fix 1 changes Ann's city from Bth to Bath.
-fn with_city_fixed() -> Ledger {
-  var ledger = Ledger()
-  _ = ledger.correct(people(["id=1 name=Ann city=Bth"]), 0, rec("city=Bath"), "a typo")
-  ledger
-}
+import ./helpers { ids, people, reasons, rec, recs, with_city_fixed }
 
 test "a correction outlasts an import, and leaves the other values alone" {
   var ledger = with_city_fixed()

@@ -1,6 +1,6 @@
 // Short ways to write test data.
 
-import handfixes { Fix, FixId, Reason, Record, Report, Source }
+import handfixes { Fix, FixId, Ledger, Reason, Record, Report, Source }
 
 // Reads a record such as "id=1 name=Ann".
 pub fn rec(text: Str) -> Record {
@@ -21,3 +21,17 @@ pub fn people(lines: [Str]) -> Source { Source(recs(lines), ["id"], [["email"], 
 pub fn ids(fixes: [Fix]) -> List<FixId> { fixes.map(fix => fix.id) }
 
 pub fn reasons(report: Report) -> List<Reason> { report.review.map(review => review.reason) }
+
+// Fix 1 changes Ann's city from Bth to Bath.
+pub fn with_city_fixed() -> Ledger {
+  var ledger = Ledger()
+  _ = ledger.correct(people(["id=1 name=Ann city=Bth"]), 0, rec("city=Bath"), "a typo")
+  ledger
+}
+
+// Fix 1 adds the record to an empty source.
+pub fn with_added(record: Str) -> Ledger {
+  var ledger = Ledger()
+  _ = ledger.add(people([]), rec(record))
+  ledger
+}
