@@ -12,4 +12,4 @@
 4. Importing the same data twice changes nothing: the same answer, and the same stored fixes.
 5. The corrected data differs from the source only where an applied fix says so.
 6. A fix retires only when the source itself says what the fix said.
-7. A fix doesn't jump to a record that was seen beside its own, however alike they look.
+7. When its record goes, a fix doesn't jump to a namesake that was there when the record was found.

@@ -2,7 +2,7 @@
 
 import ./record { Record, holds, value_of }
 import ./source { Source }
-import ./target { Clue, locate }
+import ./target { Clue, locate, with_namesakes }
 
 pub type FixId = Int
 
@@ -62,6 +62,16 @@ fn Fix.weigh_record(self, row: Size, record: Record) -> Verdict {
 
   if holds(record, @basis) { return :applies(row) }
   :held(:changed(row, differences(record, @basis)))
+}
+
+// Returns the fix as an import leaves it. Its basis and its clues' values stay as a person last saw
+// them, so a wrong match on one night doesn't lead it astray for good.
+internal fn Fix.after_import(self, source: Source) -> Fix {
+  Fix {
+    ..self,
+    clues: with_namesakes(@clues, source),
+    is_retired: @is_retired or @judge(source) is :retired,
+  }
 }
 
 fn differences(record: Record, values: Record) -> List<Difference> {

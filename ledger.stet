@@ -142,10 +142,6 @@ fn Ledger.position(self, id: FixId) -> Size fails Refusal {
 // Lays the fixes over a fresh dataset. A fix that the source has made unnecessary is marked as
 // retired, but stays in the ledger, so a report that's lost can be had again.
 pub fn Ledger.reconcile(edit self, source: Source) -> Report {
-  verdicts = judge_together(@fixes, source)
-  for at, verdict in verdicts {
-    if verdict is :retired { @fixes[at].is_retired = true }
-  }
-
-  report_on(source, @fixes, verdicts)
+  @fixes = @fixes.map(fix => fix.after_import(source))
+  report_on(source, @fixes, judge_together(@fixes, source))
 }

@@ -65,6 +65,18 @@ fn rivals_of(row: Size, clues: [Clue], source: Source) -> List<Size> {
   rivals
 }
 
+// Returns the clues with the namesakes that this source shows beside their record. Nothing is
+// learned from several matches, or one night of doubled rows would strand every fix.
+pub fn with_namesakes(clues: [Clue], source: Source) -> List<Clue> {
+  :one(row) = locate(clues, source) else return copy clues
+  clues.map(clue => clue.with_namesakes_of(row, source))
+}
+
+fn Clue.with_namesakes_of(self, row: Size, source: Source) -> Clue {
+  if not holds(source.records[row], @values) { return self }
+  Clue { ..self, namesakes: max(@namesakes, source.rows_with(@values).size - 1) }
+}
+
 fn in_order(take rows: List<Size>) -> List<Size> {
   var sorted = rows
   sorted.sort()

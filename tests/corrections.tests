@@ -71,3 +71,18 @@ test "a correction that couldn't work is refused" {
   expect ledger.correct(source, 0, rec("city=Bath age=")) fails :nothing_to_change
   expect ledger.fixes.is_empty()
 }
+
+test "a correction doesn't jump to a namesake that arrived after it was written" {
+  var ledger = with_city_fixed()
+  _ = ledger.reconcile(people(["id=1 name=Ann city=Bth", "id=2 name=Ann city=Bth"]))
+  _ = ledger.reconcile(people(["id=1 name=Ann city=Bth"]))
+  report = ledger.reconcile(people(["id=2 name=Ann city=Bth"]))
+  expect report.records == recs(["id=2 name=Ann city=Bth"]) and ids(report.missing) == [1]
+}
+
+test "a night of doubled rows leaves no mark" {
+  var ledger = with_city_fixed()
+  ann = "id=1 name=Ann city=Bth"
+  expect reasons(ledger.reconcile(people([ann, ann]))) == [:several_matches([0, 1])]
+  expect ledger.fixes == with_city_fixed().fixes
+}
