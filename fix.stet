@@ -16,7 +16,7 @@ pub data Fix {
   action: Action,
   clues: List<Clue>,
   basis: Record,
-  is_retired: Bool = false,
+  is_retired: Bool,
 }
 
 pub data Difference { field: Text, expected: Text, found: Text }

@@ -1,5 +1,6 @@
 // The fixes for one dataset, which outlive each import of it.
 
+import json { Json }
 import ./conflict { judge_together, rival_of }
 import ./fix { Action, Fix, FixId }
 import ./record { Record, holds, pick, value_of }
@@ -8,6 +9,11 @@ import ./source { Source }
 import ./target { Clue, clues_to, clues_to_absent, locate }
 
 pub type Ledger { pub readonly fixes: List<Fix>, last_id: FixId }
+  // No two fixes share an id, and a new fix can't get one that's in use. Loading tests this too.
+  claim every at in 1..@fixes.size { @fixes[at - 1].id < @fixes[at].id }
+  claim every fix in @fixes { fix.id <= @last_id }
+
+pub Ledger is Json { is_saved = true }
 
 // Why a call was refused. The ledger is then as it was.
 pub type Refusal =
@@ -36,6 +42,12 @@ Refusal is Shown {
 }
 
 pub fn Ledger.new() -> Ledger { Ledger { fixes: [], last_id: 0 } }
+
+// Returns the ledger as indented JSON, which suits version control.
+pub fn Ledger.to_json(self) -> Text { json.pretty(json.encode(self)) }
+
+// Reads what `to_json` wrote. An unknown field is refused, since the next save would lose it.
+pub fn Ledger.from_json(text: [u8]) -> Ledger fails json.Error { json.decode_strict<Ledger>(text) }
 
 // Stores new values for some fields of a source row. The fix is based on what those fields hold
 // now, and on any other fields that `also_based_on` names.
@@ -93,7 +105,7 @@ fn Ledger.store(
   take clues: List<Clue>,
   take basis: Record,
 ) -> FixId fails Refusal {
-  fix = Fix { id: @last_id + 1, note, action, clues, basis }
+  fix = Fix { id: @last_id + 1, note, action, clues, basis, is_retired: false }
   if rival_of(fix, @fixes, source) is some(rival) { fail Refusal.conflicts_with(rival) }
   @fixes.push(fix)
   @last_id += 1

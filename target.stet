@@ -5,7 +5,7 @@ import ./source { Source }
 
 // A record's values for its key or for one fallback. `namesakes` counts the other records that are
 // known to have them too, so that one of those isn't taken for the record once that's gone.
-pub data Clue { values: Record, namesakes: Size = 0 }
+pub data Clue { values: Record, namesakes: Size }
 
 pub type Location = nowhere | one(Size) | several(List<Size>)
 
