@@ -29,6 +29,24 @@ pub type Reason =
   | conflict(row: Size, others: List<FixId>)
   | mistake_returned
 
+Reason is Shown {
+  fn text(self) -> Text {
+    match self {
+      :changed(row, found) => "row {row} has changed: {describe(found)}"
+      :several_matches(rows) => "it matches rows {listed(rows)}"
+      :now_in_source(row, found) => "row {row} may be the added record, but {describe(found)}"
+      :conflict(row, others) => "it disagrees about row {row} with fix {listed(others)}"
+      :mistake_returned => "it had retired, but the source has gone back to how it was"
+    }
+  }
+}
+
+fn describe(found: [Difference]) -> Text {
+  found.map(each => "{each.field} is \"{each.found}\" instead of \"{each.expected}\"").join(", ")
+}
+
+fn listed(numbers: [Int]) -> Text { numbers.map(number => "{number}").join(", ") }
+
 pub type Verdict = applies(row: Size) | adds | held(Reason) | missing | retired
 
 internal fn Fix.judge(self, source: Source) -> Verdict {

@@ -1,4 +1,4 @@
-import handfixes { Ledger }
+import handfixes { Difference, Ledger, Reason }
 import ./helpers { ids, people, reasons, rec, recs, with_added, with_city_fixed }
 
 test "a confirmed fix applies again, until the source next changes" {
@@ -55,4 +55,12 @@ test "a confirmation that couldn't work is refused, and changes nothing" {
   expect ledger.confirm(3, source) fails :already_in_source
   expect ledger.confirm(3, source, row: 4) fails :addition_has_no_row
   expect ledger.fixes == before
+}
+
+test "a reason tells the reviewer what's wrong" {
+  city = Difference { field: "city", expected: "Bth", found: "" }
+  expect "{Reason.changed(3, [city])}" == `row 3 has changed: city is "" instead of "Bth"`
+  expect "{Reason.now_in_source(3, [city])}".starts_with("row 3 may be the added record, but city")
+  expect "{Reason.several_matches([0, 4])}" == "it matches rows 0, 4"
+  expect "{Reason.conflict(3, [7])}" == "it disagrees about row 3 with fix 7"
 }
