@@ -8,16 +8,25 @@ pub fn value_of(record: Record, field: Str) -> Str { record.get(field) else "" }
 
 // Whether the record has every one of these values.
 pub fn holds(record: Record, values: Record) -> Bool {
+  claim result == every field, value in values { (record.get(field) else "") == value }
+
   values.all((field, value) => value_of(record, field) == value)
 }
 
 // Returns the record's values for these fields, including the blank ones.
 pub fn pick(record: Record, fields: [Text]) -> Record {
+  claim every field: Text { result.has(field) == fields.has(field) }
+  claim holds(record, result)
+
   var values = Record()
   for field in fields { values[field] = value_of(record, field) }
   values
 }
 
 pub fn overwrite(edit record: Record, values: Record) {
+  claim every field: Text {
+    record.get(field) == if values.has(field) { values.get(field) } else { (old record).get(field) }
+  }
+
   for field, value in values { record[field] = value }
 }

@@ -16,6 +16,21 @@ pub type Source {
   pub readonly fields: List<Text>,
   indexes: List<Index>,
 }
+  claim every index in @indexes { index.covers(@records) }
+
+// Every row is listed under its values, and no list repeats a row or has one that doesn't exist.
+spec fn Index.covers(self, records: [Record]) -> Bool {
+  (every row, record in records {
+    @rows.get(index_key(record, @fields)) is some(listed) and listed.has(row)
+  })
+    and every _, listed in @rows { are_rows(listed, records.size) }
+}
+
+spec fn are_rows(rows: [Size], count: Int) -> Bool {
+  (every row in rows { row < count }) and every i in 0..rows.size {
+    every j in 0..i { rows[j] < rows[i] }
+  }
+}
 
 // The fallbacks find a record whose key has changed or is blank. Put the most reliable one first.
 pub fn Source.new(
@@ -39,6 +54,8 @@ fn field_names(records: [Record]) -> List<Text> {
 }
 
 fn Index.new(records: [Record], fields: [Text]) -> Index {
+  claim result.covers(records)
+
   var rows = Map<List<Text>, List<Size>>()
   for row, record in records { rows.get_or_insert(index_key(record, fields), []).push(row) }
   Index { fields: copy fields, rows }
@@ -48,11 +65,24 @@ fn index_key(record: Record, fields: [Text]) -> List<Text> {
   fields.map(field => copy value_of(record, field))
 }
 
+proof fn same_key(record: Record, values: Record, fields: [Text]) {
+  claim if holds(record, values) and fields.all(field => values.has(field)) {
+    index_key(record, fields) == index_key(values, fields)
+  }
+}
+
 // Returns the rows that have all of these values, in order. That takes one lookup if the values
 // include the key or a fallback, and otherwise a pass over the records.
 pub fn Source.rows_with(self, values: Record) -> List<Size> {
+  claim are_rows(result, @records.size)
+  claim every row, record in @records { result.has(row) == holds(record, values) }
+
   for index in @indexes {
     if index.fields.all(field => values.has(field)) {
+      prove every record in @records {
+        if holds(record, values) { index_key(record, index.fields) == index_key(values, index.fields) }
+      } by { same_key(record, values, index.fields) }
+
       rows = index.rows.get(index_key(values, index.fields)) else return []
       return rows.filter(row => holds(@records[row], values))
     }
