@@ -14,21 +14,24 @@ fn disagree(a: Fix, b: Fix) -> Bool {
 // Returns a verdict for each fix. Corrections that disagree about a record are all held, which
 // happens when the source merges records that were corrected apart.
 pub fn judge_together(fixes: [Fix], source: Source) -> List<Verdict> {
-  var verdicts = fixes.map(fix => fix.judge(source))
+  claim result.size == fixes.size
+  claim every at, fix in fixes {
+    identical(result[at], fix.judge(source))
+      or (fix.judge(source) is :applies(_) and result[at] is :held(:conflict(_, _)))
+  }
+
+  alone = fixes.map(fix => fix.judge(source))
   var fixes_by_row = Map<Size, List<Size>>()
-  for at, verdict in verdicts {
+  for at, verdict in alone {
     if verdict is :applies(row) { fixes_by_row.get_or_insert(row, []).push(at) }
   }
 
-  for row, group in fixes_by_row {
-    for at in group {
-      others = group.filter(other => disagree(fixes[at], fixes[other]))
-      if others.is_empty() { continue }
-      verdicts[at] = :held(:conflict(row, others.map(other => fixes[other].id)))
-    }
-  }
-
-  verdicts
+  List.filled_by(fixes.size, at => {
+    :applies(row) = alone[at] else return alone[at]
+    others = fixes_by_row[row].filter(other => disagree(fixes[at], fixes[other]))
+    if others.is_empty() { return :applies(row) }
+    :held(:conflict(row, others.map(other => fixes[other].id)))
+  })
 }
 
 // Returns another fix that this one would contradict, or whose record it would add a second time.

@@ -50,11 +50,44 @@ fn listed(numbers: [Int]) -> Text { numbers.map(number => "{number}").join(", ")
 pub type Verdict = applies(row: Size) | adds | held(Reason) | missing | retired
 
 internal fn Fix.judge(self, source: Source) -> Verdict {
+  spec location = locate(@clues, source)
+
+  claim if result is :applies(row) { location == :one(row) and holds(source.records[row], @basis) }
+
+  claim if result is :applies(_) { not @is_retired and @action is not :add(_) }
+  claim (result is :adds) == (not @is_retired and @action is :add(_) and location is :nowhere)
+  claim (result is :missing)
+    == (not @is_retired and @action is not :add(_) and location is :nowhere)
+
+  claim if not @is_retired and location is :several(rows) {
+    result == :held(:several_matches(rows))
+  }
+
+  claim if not @is_retired {
+    (result is :retired) == (location is :one(row) and @is_needless_for(source.records[row]))
+  }
+
+  // A fix that's still needed does apply while its basis holds.
+  claim if not @is_retired and @action is not :add(_) and location is :one(row) {
+    if holds(source.records[row], @basis) { result == :applies(row) or result is :retired }
+  }
+
   verdict = @weigh(source)
   if not @is_retired { return verdict }
 
   // The source was right once, so the old value may be a real change this time. A person decides.
   if verdict is :applies(_) | :adds { :held(:mistake_returned) } else { :retired }
+}
+
+// Whether the source's record says what the fix says.
+pub spec fn Fix.is_needless_for(self, record: Record) -> Bool {
+  match @action {
+    :correct(changes) => every field, value in changes { value_of(record, field) == value }
+    :add(added) => every field, value in added {
+      value.is_blank() or value_of(record, field) == value
+    }
+    :suppress => false
+  }
 }
 
 // Returns the verdict that the fix gets if it hasn't retired before.

@@ -154,6 +154,12 @@ fn Ledger.position(self, id: FixId) -> Size fails Refusal {
 // Lays the fixes over a fresh dataset. A fix that the source has made unnecessary is marked as
 // retired, but stays in the ledger, so a report that's lost can be had again.
 pub fn Ledger.reconcile(edit self, source: Source) -> Report {
+  // No fix is lost or reworded, and each is still based on the values that a person saw.
+  claim @fixes.size == (old @fixes).size
+  claim every at, fix in @fixes {
+    identical(fix, Fix { ..(old @fixes)[at], clues: fix.clues, is_retired: fix.is_retired })
+  }
+
   @fixes = @fixes.map(fix => fix.after_import(source))
   report_on(source, @fixes, judge_together(@fixes, source))
 }

@@ -49,6 +49,28 @@ pub fn report_on(source: Source, fixes: [Fix], verdicts: [Verdict]) -> Report {
 
 // Returns each source row with its corrections, or none where it's suppressed.
 fn corrected(source: Source, fixes: [Fix], verdicts: [Verdict]) -> List<Record?> {
+  claim result.size == source.records.size
+
+  // A row is only left out by a suppression that applies to it.
+  claim every row, kept in result {
+    (kept is none)
+      == any at, fix in fixes { verdicts[at] == :applies(row) and fix.action is :suppress }
+  }
+
+  // Each value is the source's, or comes from a correction that applies to its row.
+  claim every row, kept in result {
+    every field: Text {
+      if kept is some(record) and record.get(field) != source.records[row].get(field) {
+        any at, fix in fixes {
+          verdicts[at] == :applies(row)
+            and fix.action is :correct(changes)
+            and changes.has(field)
+            and changes.get(field) == record.get(field)
+        }
+      }
+    }
+  }
+
   var rows = source.records.map(record => some(record))
   for at, fix in fixes {
     :applies(row) = verdicts[at] else continue

@@ -22,8 +22,7 @@ pub type Source {
 spec fn Index.covers(self, records: [Record]) -> Bool {
   (every row, record in records {
     @rows.get(index_key(record, @fields)) is some(listed) and listed.has(row)
-  })
-    and every _, listed in @rows { are_rows(listed, records.size) }
+  }) and every _, listed in @rows { are_rows(listed, records.size) }
 }
 
 spec fn are_rows(rows: [Size], count: Int) -> Bool {
@@ -80,8 +79,12 @@ pub fn Source.rows_with(self, values: Record) -> List<Size> {
   for index in @indexes {
     if index.fields.all(field => values.has(field)) {
       prove every record in @records {
-        if holds(record, values) { index_key(record, index.fields) == index_key(values, index.fields) }
-      } by { same_key(record, values, index.fields) }
+        if holds(record, values) {
+          index_key(record, index.fields) == index_key(values, index.fields)
+        }
+      } by {
+        same_key(record, values, index.fields)
+      }
 
       rows = index.rows.get(index_key(values, index.fields)) else return []
       return rows.filter(row => holds(@records[row], values))

@@ -36,12 +36,36 @@ pub fn clues_to_absent(source: Source, record: Record) -> List<Clue> {
 
 // Returns the rows that match, unless the known namesakes could account for them all.
 fn Clue.candidates(self, source: Source) -> List<Size> {
+  claim if @namesakes == 0 { result == source.rows_with(@values) }
+
   rows = source.rows_with(@values)
   if rows.size > @namesakes { rows } else { [] }
 }
 
+// Whether this row, and no other, has the clue's values.
+pub spec fn Clue.singles_out(self, row: Int, source: Source) -> Bool {
+  0 <= row < source.records.size
+    and every other, record in source.records { holds(record, @values) == (other == row) }
+}
+
 // The first clue that finds anything decides.
 pub fn locate(clues: [Clue], source: Source) -> Location {
+  // A record is only found by a clue that it has never been known to share.
+  claim if result is :one(row) {
+    any clue in clues { clue.namesakes == 0 and clue.singles_out(row, source) }
+  }
+
+  // If such a clue fits any record, then something is found, and it's not one that the clue misses.
+  claim every clue in clues {
+    if clue.namesakes == 0 and source.records.any(record => holds(record, clue.values)) {
+      match result {
+        :nowhere => false
+        :one(row) => holds(source.records[row], clue.values)
+        :several(_) => true
+      }
+    }
+  }
+
   for clue in clues {
     rows = clue.candidates(source)
     if rows.size > 1 { return :several(rows) }
@@ -57,6 +81,12 @@ pub fn locate(clues: [Clue], source: Source) -> Location {
 // Returns the rows that the other clues find instead of this one. When a source renumbers its
 // records, the old key leads to a stranger, and this is what gives that away.
 fn rivals_of(row: Size, clues: [Clue], source: Source) -> List<Size> {
+  claim every clue in clues {
+    if result.is_empty() and not holds(source.records[row], clue.values) {
+      clue.candidates(source).is_empty()
+    }
+  }
+
   var rivals = List<Size>()
   for clue in clues {
     if not holds(source.records[row], clue.values) { rivals.append(clue.candidates(source)) }
