@@ -160,6 +160,9 @@ pub fn Ledger.reconcile(edit self, source: Source) -> Report {
     identical(fix, Fix { ..(old @fixes)[at], clues: fix.clues, is_retired: fix.is_retired })
   }
 
+  claim every at, fix in @fixes { identical(fix, (old @fixes)[at].after_import(source)) }
+  claim identical(result, report_on(source, @fixes, judge_together(@fixes, source)))
+
   @fixes = @fixes.map(fix => fix.after_import(source))
   report_on(source, @fixes, judge_together(@fixes, source))
 }

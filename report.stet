@@ -22,6 +22,25 @@ pub data Report {
 
 // `verdicts` has one for each fix.
 pub fn report_on(source: Source, fixes: [Fix], verdicts: [Verdict]) -> Report {
+  spec rows = corrected(source, fixes, verdicts)
+
+  claim result.applied.size + result.review.size + result.retired.size + result.missing.size
+    == fixes.size
+  claim result.origins.size == result.records.size
+  claim every at, origin in result.origins {
+    match origin {
+      :source(row) => row < rows.size and identical(rows[row], some(result.records[at]))
+      :added(id) => any i, fix in fixes {
+        fix.id == id
+          and verdicts[i] is :adds
+          and fix.action is :add(added)
+          and identical(added, result.records[at])
+      }
+    }
+  }
+
+  claim every row, kept in rows { kept is none or result.origins.has(:source(row)) }
+
   var report = Report {}
   for row, kept in take corrected(source, fixes, verdicts) {
     record = take kept else continue

@@ -36,7 +36,11 @@ pub fn clues_to_absent(source: Source, record: Record) -> List<Clue> {
 
 // Returns the rows that match, unless the known namesakes could account for them all.
 fn Clue.candidates(self, source: Source) -> List<Size> {
-  claim if @namesakes == 0 { result == source.rows_with(@values) }
+  claim if source.rows_with(@values).size > @namesakes {
+    result == source.rows_with(@values)
+  } else {
+    result.is_empty()
+  }
 
   rows = source.rows_with(@values)
   if rows.size > @namesakes { rows } else { [] }
@@ -48,8 +52,30 @@ pub spec fn Clue.singles_out(self, row: Int, source: Source) -> Bool {
     and every other, record in source.records { holds(record, @values) == (other == row) }
 }
 
+// Whether the clue at `first` is the first to find anything, finds just this row, and has no rival.
+spec fn leads_to(clues: [Clue], first: Int, row: Size, source: Source) -> Bool {
+  0 <= first < clues.size
+    and row < source.records.size
+    and clues[first].candidates(source) == [row]
+    and every at, clue in clues {
+      if at < first or not holds(source.records[row], clue.values) {
+        clue.candidates(source).is_empty()
+      }
+    }
+}
+
 // The first clue that finds anything decides.
 pub fn locate(clues: [Clue], source: Source) -> Location {
+  claim if result is :one(row) {
+    any first in 0..clues.size { leads_to(clues, first, row, source) }
+  }
+
+  claim every first in 0..clues.size {
+    every row in 0..source.records.size {
+      if leads_to(clues, first, row, source) { result == :one(row) }
+    }
+  }
+
   // A record is only found by a clue that it has never been known to share.
   claim if result is :one(row) {
     any clue in clues { clue.namesakes == 0 and clue.singles_out(row, source) }
@@ -81,10 +107,8 @@ pub fn locate(clues: [Clue], source: Source) -> Location {
 // Returns the rows that the other clues find instead of this one. When a source renumbers its
 // records, the old key leads to a stranger, and this is what gives that away.
 fn rivals_of(row: Size, clues: [Clue], source: Source) -> List<Size> {
-  claim every clue in clues {
-    if result.is_empty() and not holds(source.records[row], clue.values) {
-      clue.candidates(source).is_empty()
-    }
+  claim result.is_empty() == every clue in clues {
+    holds(source.records[row], clue.values) or clue.candidates(source).is_empty()
   }
 
   var rivals = List<Size>()
@@ -98,8 +122,21 @@ fn rivals_of(row: Size, clues: [Clue], source: Source) -> List<Size> {
 // Returns the clues with the namesakes that this source shows beside their record. Nothing is
 // learned from several matches, or one night of doubled rows would strand every fix.
 pub fn with_namesakes(clues: [Clue], source: Source) -> List<Clue> {
+  claim result.size == clues.size
+  claim every at, clue in result {
+    identical(clue.values, clues[at].values) and clue.namesakes >= clues[at].namesakes
+  }
+
+  // What's learned from a source doesn't change where the record is in that source.
+  claim if locate(result, source) returns location { location == locate(clues, source) }
+
   :one(row) = locate(clues, source) else return copy clues
-  clues.map(clue => clue.with_namesakes_of(row, source))
+  learned = clues.map(clue => clue.with_namesakes_of(row, source))
+  prove every first in 0..clues.size {
+    if leads_to(clues, first, row, source) { leads_to(learned, first, row, source) }
+  }
+
+  learned
 }
 
 fn Clue.with_namesakes_of(self, row: Size, source: Source) -> Clue {
