@@ -59,6 +59,16 @@ pub fn Ledger.correct(
   note: Str = "",
   also_based_on: [Text] = [],
 ) -> FixId fails Refusal {
+  // Each value that the fix would overwrite is in its basis, just as the source has it.
+  claim if succeeds {
+    @fixes.last() is some(fix)
+      and fix.id == result
+      and fix.action is :correct(stored)
+      and holds(source.records[row], fix.basis)
+      and (every field, _ in stored { fix.basis.has(field) })
+      and every field in also_based_on { fix.basis.has(field) }
+  }
+
   record = source.records.get(row) else fail Refusal.no_such_row(row)
 
   // A form may send back the whole record, and the fields that it didn't change aren't fixes.

@@ -26,6 +26,12 @@ pub fn report_on(source: Source, fixes: [Fix], verdicts: [Verdict]) -> Report {
 
   claim result.applied.size + result.review.size + result.retired.size + result.missing.size
     == fixes.size
+  claim every fix in result.applied {
+    any at, stored in fixes {
+      identical(stored, fix) and verdicts[at] is :applies(_) | :adds
+    }
+  }
+
   claim result.origins.size == result.records.size
   claim every at, origin in result.origins {
     match origin {
