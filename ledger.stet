@@ -25,6 +25,7 @@ pub type Refusal =
   | conflicts_with(id: FixId)
   | row_needed
   | addition_has_no_row
+  | out_of_ids
 
 Refusal is Shown {
   fn text(self) -> Text {
@@ -37,6 +38,7 @@ Refusal is Shown {
       :conflicts_with(id) => "it conflicts with fix {id}, which has to be removed first"
       :row_needed => "the fix doesn't match exactly one record, so say which row it's for"
       :addition_has_no_row => "an added record can't be tied to a source row"
+      :out_of_ids => "the ledger's last_id is the largest that there can be"
     }
   }
 }
@@ -115,11 +117,12 @@ fn Ledger.store(
   take clues: List<Clue>,
   take basis: Record,
 ) -> FixId fails Refusal {
-  fix = Fix { id: @last_id + 1, note, action, clues, basis, is_retired: false }
+  id = @last_id.checked_add(1) else fail Refusal.out_of_ids
+  fix = Fix { id, note, action, clues, basis, is_retired: false }
   if rival_of(fix, @fixes, source) is some(rival) { fail Refusal.conflicts_with(rival) }
   @fixes.push(fix)
-  @last_id += 1
-  @last_id
+  @last_id = id
+  id
 }
 
 // Says that a fix is still right, and bases it on this source, which should be the one that the

@@ -48,3 +48,8 @@ test "a damaged ledger is refused" {
 
   expect Ledger.from_json(damaged) fails json.Error { .. }
 }
+
+test "a loaded ledger whose ids have run out refuses a new fix" {
+  var ledger = Ledger.from_json(saved.replace(`"last_id":5`, `"last_id":9223372036854775807`))
+  expect ledger.add(people([]), rec("id=8")) fails :out_of_ids
+}
