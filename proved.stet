@@ -15,7 +15,6 @@ pub fn import_twice(edit ledger: Ledger, source: Source) -> ProofOnly<Bool> {
     settles((old ledger).fixes[at], source)
   }
 
-  prove identical(ledger.fixes, fixes)
   proof_only(identical(second, first) and identical(ledger.fixes, fixes))
 }
 

@@ -64,12 +64,6 @@ fn index_key(record: Record, fields: [Text]) -> List<Text> {
   fields.map(field => copy value_of(record, field))
 }
 
-proof fn same_key(record: Record, values: Record, fields: [Text]) {
-  claim if holds(record, values) and fields.all(field => values.has(field)) {
-    index_key(record, fields) == index_key(values, fields)
-  }
-}
-
 // Returns the rows that have all of these values, in order. That takes one lookup if the values
 // include the key or a fallback, and otherwise a pass over the records.
 pub fn Source.rows_with(self, values: Record) -> List<Size> {
@@ -82,8 +76,6 @@ pub fn Source.rows_with(self, values: Record) -> List<Size> {
         if holds(record, values) {
           index_key(record, index.fields) == index_key(values, index.fields)
         }
-      } by {
-        same_key(record, values, index.fields)
       }
 
       rows = index.rows.get(index_key(values, index.fields)) else return []
