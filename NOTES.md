@@ -13,3 +13,20 @@
 5. The corrected data differs from the source only where an applied fix says so.
 6. A fix retires only when the source itself says what the fix said.
 7. When its record goes, a fix doesn't jump to a namesake that was there when the record was found.
+
+## Other rules
+- Values are compared as exact text, and an absent field equals an empty one. To match without regard to case or spacing, give the records a normalized field and use that as a fallback.
+- A key or fallback with a blank part identifies nothing. A record that no key or fallback tells from the others, such as one of two identical rows, can't be fixed.
+- A *namesake* is another record that shared one of a fix's identities when the fix was written, or in an import that found the fix's record. That identity then never picks a record. More matches than there were namesakes are held for review, and as many or fewer count as no match.
+- So a record whose key was already shared when it was fixed is found by a fallback, and the shared key doesn't hold the fix.
+- Nothing is learned from an import in which a fix matches several records. If just one of them is left later, and its basis holds, the fix applies.
+- A fix keeps the identities that it was written with, and doesn't take on its record's new key. Confirming it renews them, and counts its namesakes afresh.
+- A correction to a key or a fallback looks for the corrected values too. It retires if the source makes the same change, and is held if another record turns up with them.
+- A held fix applies again by itself if the source goes back to its basis. A retired one needs confirming.
+- A correction that the source has only partly made is held. Values that a correction merely repeats aren't stored.
+- By default, a suppression watches the fields that the dataset had when it was written. A later column is ignored, even after the fix is confirmed.
+- A suppression wins over a correction to the same record, and both count as applied.
+- A new correction that contradicts an applying one is refused, and so is adding a record twice. To change either, remove the first fix.
+- An addition is refused if the source has its key, or its first usable fallback when the key is blank. It retires when the source has all of its values that aren't blank, so a made-up key leads to a review.
+- Keys in the corrected data aren't checked for uniqueness.
+- A saved ledger with a missing or unknown field, or with repeated ids, is refused whole.
