@@ -2,7 +2,7 @@
 
 import ./record { Record, holds, value_of }
 import ./source { Source }
-import ./target { Clue, locate, with_namesakes }
+import ./target { Clue, can_identify, locate, with_namesakes }
 
 pub type FixId = Int
 
@@ -17,6 +17,16 @@ pub data Fix {
   clues: List<Clue>,
   basis: Record,
   is_retired: Bool,
+}
+
+// Whether the clues can identify a record, a correction is based on each field that it overwrites,
+// and an addition looks out for the record that it adds.
+pub spec fn Fix.is_sound(self) -> Bool {
+  can_identify(@clues) and match @action {
+    :correct(changes) => not changes.is_empty() and every field, _ in changes { @basis.has(field) }
+    :add(added) => every clue in @clues { holds(added, clue.values) }
+    :suppress => true
+  }
 }
 
 pub data Difference { field: Text, expected: Text, found: Text }

@@ -8,10 +8,13 @@ import ./report { Report, report_on }
 import ./source { Source }
 import ./target { Clue, clues_to, clues_to_absent, locate }
 
+// Loading tests these claims, since a saved ledger may have been edited.
 pub type Ledger { pub readonly fixes: List<Fix>, last_id: FixId }
-  // No two fixes share an id, and a new fix can't get one that's in use. Loading tests this too.
+  // No two fixes share an id, and a new fix can't get one that's in use.
   claim every at in 1..@fixes.size { @fixes[at - 1].id < @fixes[at].id }
   claim every fix in @fixes { fix.id <= @last_id }
+  // No fix can overwrite a value that nobody saw, or take just any record for its own.
+  claim every fix in @fixes { fix.is_sound() }
 
 pub Ledger is Json { is_saved = true }
 
@@ -117,6 +120,8 @@ fn Ledger.store(
   take clues: List<Clue>,
   take basis: Record,
 ) -> FixId fails Refusal {
+  proved require Fix { id: 0, note, action, clues, basis, is_retired: false }.is_sound()
+
   id = @last_id.checked_add(1) else fail Refusal.out_of_ids
   fix = Fix { id, note, action, clues, basis, is_retired: false }
   if rival_of(fix, @fixes, source) is some(rival) { fail Refusal.conflicts_with(rival) }

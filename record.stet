@@ -13,6 +13,11 @@ pub fn holds(record: Record, values: Record) -> Bool {
   values.all((field, value) => value_of(record, field) == value)
 }
 
+// Whether there are some values, and none of them is blank.
+pub spec fn is_filled_in(values: Record) -> Bool {
+  not values.is_empty() and every _, value in values { not value.is_blank() }
+}
+
 // Returns the record's values for these fields, including the blank ones.
 pub fn pick(record: Record, fields: [Text]) -> Record {
   claim every field: Text { result.has(field) == fields.has(field) }

@@ -1,6 +1,6 @@
 // One dataset as it arrived, indexed by the fields that identify its records.
 
-import ./record { Record, holds, pick, value_of }
+import ./record { Record, holds, is_filled_in, pick, value_of }
 
 // The names of fields that together tell one record from the others.
 pub type Identity = List<Text> where not it.is_empty()
@@ -17,6 +17,7 @@ pub type Source {
   indexes: List<Index>,
 }
   claim every index in @indexes { index.covers(@records) }
+  claim every index in @indexes { not index.fields.is_empty() }
 
 // Every row is listed under its values, and no list repeats a row or has one that doesn't exist.
 spec fn Index.covers(self, records: [Record]) -> Bool {
@@ -54,6 +55,7 @@ fn field_names(records: [Record]) -> List<Text> {
 
 fn Index.new(records: [Record], fields: [Text]) -> Index {
   claim result.covers(records)
+  claim result.fields == fields
 
   var rows = Map<List<Text>, List<Size>>()
   for row, record in records { rows.get_or_insert(index_key(record, fields), []).push(row) }
@@ -94,6 +96,8 @@ pub fn Source.rows_with(self, values: Record) -> List<Size> {
 // Returns the record's values for the key and then for each fallback. An identity with a blank in
 // it is left out, or all the records that lack an e-mail address would count as the same one.
 internal fn Source.identities_of(self, record: Record) -> List<Record> {
+  claim every values in result { is_filled_in(values) and holds(record, values) }
+
   var identities = List<Record>()
   for index in @indexes {
     values = pick(record, index.fields)

@@ -1,6 +1,6 @@
 // Finds a fix's record again in a later dataset.
 
-import ./record { Record, holds, overwrite }
+import ./record { Record, holds, is_filled_in, overwrite }
 import ./source { Source }
 
 // A record's values for its key or for one fallback. `namesakes` counts the other records that are
@@ -9,9 +9,16 @@ pub data Clue { values: Record, namesakes: Size }
 
 pub type Location = nowhere | one(Size) | several(List<Size>)
 
+// Whether each clue says something about a record, and the first is that record's alone.
+pub spec fn can_identify(clues: [Clue]) -> Bool {
+  clues.size > 0 and clues[0].namesakes == 0 and every clue in clues { is_filled_in(clue.values) }
+}
+
 // Returns the clues to a row's record, or none if nothing tells it from the other records. They
 // include what the changes make of its identities, in case the source makes the same changes.
 pub fn clues_to(source: Source, row: Size, changes: Record = Record()) -> List<Clue>? {
+  claim if result is some(found) { can_identify(found) }
+
   var record = copy source.records[row]
   var clues = source.identities_of(record).map(values => clue_to(source, row, values))
   if not clues.any(clue => clue.namesakes == 0) { return none }
@@ -30,6 +37,8 @@ fn clue_to(source: Source, row: Size, values: Record) -> Clue {
 
 // Returns the clues by which to notice a record that the source may add one day.
 pub fn clues_to_absent(source: Source, record: Record) -> List<Clue> {
+  claim every clue in result { is_filled_in(clue.values) and holds(record, clue.values) }
+
   source.identities_of(record)
     .map(values => { Clue { values, namesakes: source.rows_with(values).size } })
 }
@@ -126,6 +135,8 @@ pub fn with_namesakes(clues: [Clue], source: Source) -> List<Clue> {
   claim every at, clue in result {
     identical(clue.values, clues[at].values) and clue.namesakes >= clues[at].namesakes
   }
+
+  claim if can_identify(clues) { can_identify(result) }
 
   // What's learned from a source doesn't change where the record is in that source.
   claim if locate(result, source) returns location { location == locate(clues, source) }

@@ -49,6 +49,42 @@ test "a damaged ledger is refused" {
   expect Ledger.from_json(damaged) fails json.Error { .. }
 }
 
+// Whether the saved ledger is refused after this edit, and not just for its syntax.
+fn breaks_a_rule(from: Str, to: Str) -> Bool {
+  _ = Ledger.from_json(saved.replace(from, to)) catch e { return "{e}".contains("breaks a rule") }
+  false
+}
+
+test "a correction that isn't based on every field that it overwrites is refused" {
+  (from, to) = each(
+    (`"basis":{"city":"Bth"}`, `"basis":{}`),
+    (`"basis":{"city":"Bth"}`, `"basis":{"town":"Bth"}`),
+    (`{"city":"Bath"}`, `{"city":"Bath","age":"40"}`),
+    (`{"city":"Bath"}`, `{}`),
+  )
+
+  expect breaks_a_rule(from, to)
+}
+
+test "a fix whose clues could lead to a stranger, or to nobody, is refused" {
+  id = each(1, 2, 9)
+  clue = `{"values":{"id":"ID"},"namesakes":0}`.replace("ID", "{id}")
+  damaged = each(
+    "",
+    `{"values":{},"namesakes":0}`,
+    clue + `,{"values":{},"namesakes":0}`,
+    clue + `,{"values":{"email":""},"namesakes":0}`,
+    clue + `,{"values":{"name":"Ann","city":" "},"namesakes":0}`,
+    clue.replace(":0", ":1"),
+  )
+
+  expect breaks_a_rule(clue, damaged)
+}
+
+test "an addition whose clues are another record's is refused" {
+  expect breaks_a_rule(`{"add":{"id":"9"}}`, `{"add":{"id":"1"}}`)
+}
+
 test "a loaded ledger whose ids have run out refuses a new fix" {
   var ledger = Ledger.from_json(saved.replace(`"last_id":5`, `"last_id":9223372036854775807`))
   expect ledger.add(people([]), rec("id=8")) fails :out_of_ids
