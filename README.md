@@ -64,8 +64,8 @@ It looks for the record by its key, and then by each fallback in order.
 | One record that says what the fix says | `retired` (a correction only) | `retired` |
 | One record whose basis is unchanged | `applied` | |
 | One other record | `review`, as `:changed` | `review`, as `:now_in_source` |
-| Several, or the key and a fallback find different ones | `review`, as `:several_matches` | the same |
-| None | `missing`, and kept | `applied` |
+| Several, or the key and a fallback find different ones | `review`, as `:several_matches` | the same, unless they may all be known namesakes |
+| None, or just one that may be a known namesake | `missing`, and kept | `applied` |
 
 Corrections that give one field different values are held as `:conflict`. A retired fix that would apply again is held as `:mistake_returned`. A fix that's held has no effect on the data. NOTES.md has the finer rules.
 

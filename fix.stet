@@ -2,7 +2,10 @@
 
 import ./record { Record, holds, value_of }
 import ./source { Source }
-import ./target { Clue, can_identify, locate, with_namesakes }
+import ./target {
+  Clue, can_identify, locate, matches_several, matching_rows, recognizes, stands_out,
+  with_namesakes,
+}
 
 pub type FixId = Int
 
@@ -66,8 +69,20 @@ internal fn Fix.judge(self, source: Source) -> Verdict {
 
   claim if result is :applies(_) { not @is_retired and @action is not :add(_) }
   claim (result is :adds) == (not @is_retired and @action is :add(_) and location is :nowhere)
+
+  // A fix is missing exactly when nothing matches it, or just one record that could be a namesake.
   claim (result is :missing)
-    == (not @is_retired and @action is not :add(_) and location is :nowhere)
+    == (not @is_retired
+      and @action is not :add(_)
+      and not matches_several(@clues, source)
+      and every record in source.records { not recognizes(@clues, record) })
+
+  // If several records match, it's held, unless one of them is alone in having an unshared
+  // identity.
+  claim if not @is_retired and @action is not :add(_) and matches_several(@clues, source) {
+    result is :held(:several_matches(_))
+      or (location is :one(row) and stands_out(@clues, row, source))
+  }
 
   claim if not @is_retired and location is :several(rows) {
     result == :held(:several_matches(rows))
@@ -103,7 +118,12 @@ pub spec fn Fix.is_needless_for(self, record: Record) -> Bool {
 // Returns the verdict that the fix gets if it hasn't retired before.
 fn Fix.weigh(self, source: Source) -> Verdict {
   match locate(@clues, source) {
-    :nowhere => if @action is :add(_) { :adds } else { :missing }
+    :nowhere if @action is :add(_) => :adds
+    :nowhere => {
+      // Namesakes are only counted, so the record may be among them, under a new key.
+      rows = matching_rows(@clues, source)
+      if rows.size > 1 { :held(:several_matches(rows)) } else { :missing }
+    }
     :several(rows) => :held(:several_matches(rows))
     :one(row) => @weigh_record(row, source.records[row])
   }

@@ -61,6 +61,16 @@ pub spec fn Clue.singles_out(self, row: Int, source: Source) -> Bool {
     and every other, record in source.records { holds(record, @values) == (other == row) }
 }
 
+// Whether an unshared clue fits only this row, and each one that fits any row fits this one too.
+pub spec fn stands_out(clues: [Clue], row: Int, source: Source) -> Bool {
+  (any clue in clues { clue.namesakes == 0 and clue.singles_out(row, source) })
+    and every clue in clues {
+      if clue.namesakes == 0 and source.records.any(record => holds(record, clue.values)) {
+        holds(source.records[row], clue.values)
+      }
+    }
+}
+
 // Whether the clue at `first` is the first to find anything, finds just this row, and has no rival.
 spec fn leads_to(clues: [Clue], first: Int, row: Size, source: Source) -> Bool {
   0 <= first < clues.size
@@ -101,11 +111,25 @@ pub fn locate(clues: [Clue], source: Source) -> Location {
     }
   }
 
+  claim if result is :several(_) { matches_several(clues, source) }
+
   for clue in clues {
     rows = clue.candidates(source)
+    prove if rows.size > 1 {
+      matches(clues, source.records[rows[0]]) and matches(clues, source.records[rows[1]])
+    }
+
     if rows.size > 1 { return :several(rows) }
     if rows.size == 1 {
       rivals = rivals_of(rows[0], clues, source)
+      prove matches(clues, source.records[rows[0]])
+      prove every other in clues {
+        if not holds(source.records[rows[0]], other.values)
+            and other.candidates(source).first() is some(rival) {
+          rival != rows[0] and matches(clues, source.records[rival])
+        }
+      }
+
       return if rivals.is_empty() { :one(rows[0]) } else { :several(in_order(rows + rivals)) }
     }
   }
@@ -126,6 +150,45 @@ fn rivals_of(row: Size, clues: [Clue], source: Source) -> List<Size> {
   }
 
   rivals
+}
+
+// Whether the record has the values of any clue, even one that's known to be shared.
+pub spec fn matches(clues: [Clue], record: Record) -> Bool {
+  any clue in clues { holds(record, clue.values) }
+}
+
+// Whether the record has the values of a clue that no other record is known to share.
+pub spec fn recognizes(clues: [Clue], record: Record) -> Bool {
+  any clue in clues { clue.namesakes == 0 and holds(record, clue.values) }
+}
+
+pub spec fn matches_several(clues: [Clue], source: Source) -> Bool {
+  any row, record in source.records {
+    matches(clues, record) and any other in 0..row { matches(clues, source.records[other]) }
+  }
+}
+
+// Returns every row that any clue fits, in order, whether or not it could be a known namesake.
+pub fn matching_rows(clues: [Clue], source: Source) -> List<Size> {
+  claim every row, record in source.records { result.has(row) == matches(clues, record) }
+  claim (result.size > 1) == matches_several(clues, source)
+
+  var rows = List<Size>()
+  for clue in clues {
+    invariant every row in rows {
+      row < source.records.size and matches(clues, source.records[row])
+    }
+
+    rows.append(source.rows_with(clue.values))
+  }
+
+  sorted = in_order(rows)
+  prove every row in sorted {
+    row < source.records.size and matches(clues, source.records[row])
+  }
+
+  prove if sorted.size > 1 { sorted[0] != sorted[1] }
+  sorted
 }
 
 // Returns the clues with the namesakes that this source shows beside their record. Nothing is
@@ -156,6 +219,9 @@ fn Clue.with_namesakes_of(self, row: Size, source: Source) -> Clue {
 }
 
 fn in_order(take rows: List<Size>) -> List<Size> {
+  claim every row: Size { result.has(row) == rows.has(row) }
+  claim every at in 1..result.size { result[at - 1] != result[at] }
+
   var sorted = rows
   sorted.sort()
   sorted.dedup()

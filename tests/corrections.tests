@@ -86,3 +86,13 @@ test "a night of doubled rows leaves no mark" {
   expect reasons(ledger.reconcile(people([ann, ann]))) == [:several_matches([0, 1])]
   expect ledger.fixes == with_city_fixed().fixes
 }
+
+test "a correction that matches several records is held, even if they could all be namesakes" {
+  var ledger = Ledger()
+  anns = people(["id=1 name=Ann city=Bth", "id=2 name=Ann", "id=3 name=Ann"])
+  _ = ledger.correct(anns, 0, rec("city=Bath"))
+  source = people(["id=7 name=Ann city=Bth", "id=8 name=Ann"])
+  report = ledger.reconcile(source)
+  expect report.records == source.records and reasons(report) == [:several_matches([0, 1])]
+  expect ids(ledger.reconcile(anns).applied) == [1]
+}

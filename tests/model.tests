@@ -83,7 +83,9 @@ fn ModelFix.fate(self, rows: [Row]) -> Fate {
   }
 
   if is_needless { return :retired }
-  if is_due { :applied } else if found.is_empty() { :missing } else { :review }
+  if is_due { return :applied }
+  alike = rows.count(row => @signs.any(sign => row[sign.column] == sign.value))
+  if found.is_empty() and alike <= 1 { :missing } else { :review }
 }
 
 fn ModelFix.is_contradicted(self, others: [ModelFix], rows: [Row]) -> Bool {

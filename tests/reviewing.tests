@@ -41,6 +41,14 @@ test "a confirmed addition stands beside the record that resembled it" {
   expect ledger.reconcile(source).records == recs(["id=2 name=Bo", "id=9 name=Bo"])
 }
 
+test "a confirmed addition stands beside several records that resembled it" {
+  var ledger = with_added("id=9 name=Bo")
+  source = people(["id=2 name=Bo", "id=3 name=Bo"])
+  expect reasons(ledger.reconcile(source)) == [:several_matches([0, 1])]
+  ledger.confirm(1, source)
+  expect ids(ledger.reconcile(source).applied) == [1]
+}
+
 test "a confirmation that couldn't work is refused, and changes nothing" {
   var ledger = with_city_fixed()
   source = people(["id=1 city=Yrk", "id=2 city=Bath", "id=3", "id=3", "id=9"])
