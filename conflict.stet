@@ -11,6 +11,13 @@ fn disagree(a: Fix, b: Fix) -> Bool {
   ours.any((field, value) => theirs.get(field) is some(other) and other != value)
 }
 
+// Whether both fixes add a record, and either record has the other's best identity.
+fn add_same_record(a: Fix, b: Fix) -> Bool {
+  :add(ours) = a.action else return false
+  :add(theirs) = b.action else return false
+  holds(theirs, a.clues[0].values) or holds(ours, b.clues[0].values)
+}
+
 // Returns a verdict for each fix. Corrections that disagree about a record are all held, which
 // happens when the source merges records that were corrected apart.
 pub fn judge_together(fixes: [Fix], source: Source) -> List<Verdict> {
@@ -43,8 +50,7 @@ pub fn rival_of(fix: Fix, fixes: [Fix], source: Source) -> FixId? {
       :applies(row) => other.clues.any(clue => holds(source.records[row], clue.values))
         and disagree(fix, other)
         and other.judge(source) == verdict
-      :adds =>
-        other.action is :add(added) and not other.is_retired and holds(added, fix.clues[0].values)
+      :adds => not other.is_retired and add_same_record(fix, other)
       :held(_) | :missing | :retired => false
     }
   )

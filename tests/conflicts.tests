@@ -1,5 +1,5 @@
 import handfixes { Ledger }
-import ./helpers { ids, people, reasons, rec, recs }
+import ./helpers { ids, people, reasons, rec, recs, with_added }
 
 test "corrections to one record all apply if they agree" {
   var ledger = Ledger()
@@ -48,4 +48,17 @@ test "a record can't be added twice" {
   expect ledger.add(people([]), rec("id=9 name=Cy")) fails :conflicts_with(1)
   expect ledger.add(people([]), rec("name=Bo")) fails :conflicts_with(1)
   expect ledger.add(people([]), rec("id=8 name=Bo")) == 2
+}
+
+test "a record can't be added both with its key and without, in either order" {
+  (first, second) = each(("id= name=Van", "id=9 name=Van"), ("id=9 name=Van", "id= name=Van"))
+  var ledger = with_added(first)
+  expect ledger.add(people([]), rec(second)) fails :conflicts_with(1)
+}
+
+test "a retired addition can be written again, and then can't be confirmed" {
+  var ledger = with_added("name=Van")
+  _ = ledger.reconcile(people(["id=1 name=Van"]))
+  expect ledger.add(people([]), rec("id=9 name=Van")) == 2
+  expect ledger.confirm(1, people([])) fails :conflicts_with(2)
 }
