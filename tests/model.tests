@@ -1,67 +1,87 @@
 // Runs generated histories through the package and through a slow, plain model of its rules.
 
-import handfixes { Ledger, Record, Refusal, Report, Source }
+import handfixes { Ledger, Origin, Reason, Refusal, Report }
 import ./helpers { ids }
+import ./small_data {
+  Cell, Column, Layout, Row, agree, all_columns, is_filled, names_of, present_in, record_of,
+  source_of,
+}
 
-// A row has a key, a fallback and one other value. With so few values, rows often resemble each
-// other. 0 is a blank.
-const columns: List<Text> = ["id", "name", "city"]
 const last_pick = 5
 
-type Value = Int where 0 <= it <= 3
-type Column = Int where 0 <= it <= 2
 type Pick = Int where 0 <= it <= last_pick
-type Row = [Value; 3]
+type Columns = List<Column> where it.size <= 2
+type Cells = List<(Column, Cell)> where it.size <= 3
 
 type Step =
   | insert_row(Row)
+  | insert_lookalike(Pick, Cells)
   | delete_row(Pick)
-  | change_cell(Pick, Column, Value)
-  | call(Call)
-  | reload
-
-type Call =
-  | correct(Pick, Column, Value)
-  | suppress(Pick)
+  | change_row(Pick, Cells)
+  | adopt_fix(Pick)
+  | correct(Pick, Cells, also_based_on: Columns)
+  | suppress(Pick, based_on: Columns?)
   | add(Row)
   | confirm(fix: Pick, row: Pick?)
   | remove(Pick)
+  | reload
 
-type Kind = correct(column: Column, value: Value) | suppress | add
-type Sign { column: Column, value: Value, namesakes: Int }
+// A correction's row is absent wherever it leaves the record alone.
+type Kind = correct(Row) | suppress | add
+
+// What `row` has in these columns is one of a fix's identities.
+type Sign { columns: List<Column>, row: Row, namesakes: Int }
 
 // `seen` is the row that the person was looking at, or the one that they added.
-type ModelFix { id: Int, kind: Kind, seen: Row, signs: List<Sign>, is_retired: Bool = false }
-type Fate = applied | review | retired | missing
+type ModelFix {
+  id: Int,
+  kind: Kind,
+  seen: Row,
+  basis: List<Column> = [],
+  signs: List<Sign> = [],
+  is_retired: Bool = false,
+}
 
-fn rows_showing(rows: [Row], column: Column, value: Value) -> List<Int> {
+type Fate = applied | retired | missing | changed | several | now_in_source | conflict | returned
+
+fn with_cells(row: Row, cells: [(Column, Cell)]) -> Row {
+  var changed = row
+  for (column, cell) in cells { changed[column] = cell }
+  changed
+}
+
+fn rows_showing(rows: [Row], wanted: Row, columns: [Column]) -> List<Int> {
   var found = List<Int>()
   for at, row in rows {
-    if row[column] == value { found.push(at) }
+    if agree(row, wanted, columns) { found.push(at) }
   }
 
   found
 }
 
-fn written(id: Int, kind: Kind, seen: Row, rows: [Row]) -> ModelFix {
-  var cells: List<(Column, Value)> = [(0, seen[0]), (1, seen[1])]
-  if kind is :correct(column, value) and column < 2 { cells.push((column, value)) }
+fn ModelFix.corrected(self, row: Row) -> Row {
+  :correct(changes) = @kind else return row
+  with_cells(row, present_in(changes).map(column => (column, changes[column])))
+}
+
+fn ModelFix.signs_in(self, rows: [Row], layout: Layout) -> List<Sign> {
   var signs = List<Sign>()
-  for (column, value) in cells {
-    own = if kind != :add and seen[column] == value { 1 } else { 0 }
-    namesakes = rows_showing(rows, column, value).size - own
-    if value != 0 { signs.push(Sign { column, value, namesakes }) }
+  for row in [@seen, @corrected(@seen)] {
+    for columns in layout.identities() {
+      own = if @kind != :add and agree(@seen, row, columns) { 1 } else { 0 }
+      namesakes = rows_showing(rows, row, columns).size - own
+      if is_filled(row, columns) { signs.push(Sign { columns, row, namesakes }) }
+    }
   }
 
-  signs = signs.filter(sign => sign.namesakes == 0) + signs.filter(sign => sign.namesakes > 0)
-  ModelFix { id, kind, seen, signs }
+  signs.filter(sign => sign.namesakes == 0) + signs.filter(sign => sign.namesakes > 0)
 }
 
 // Returns the rows that could be the fix's record.
 fn ModelFix.matches(self, rows: [Row]) -> List<Int> {
   finds = @signs
-    .filter(sign => rows_showing(rows, sign.column, sign.value).size > sign.namesakes)
-    .map(sign => rows_showing(rows, sign.column, sign.value))
+    .filter(sign => rows_showing(rows, sign.row, sign.columns).size > sign.namesakes)
+    .map(sign => rows_showing(rows, sign.row, sign.columns))
 
   best = finds.first() else return []
   if finds.all(found => found.has(best[0])) { best } else { finds.flat_map(found => copy found) }
@@ -72,120 +92,134 @@ fn ModelFix.fate(self, rows: [Row]) -> Fate {
   var is_needless = false, is_due = @kind == :add and found.is_empty()
   if found is [at] {
     row = rows[at]
-    match @kind {
-      :correct(column, value) => {
-        is_needless = row[column] == value
-        is_due = row[column] == @seen[column]
-      }
-      :suppress => is_due = row[1] == @seen[1] and row[2] == @seen[2]
-      :add => is_needless = [0, 1, 2].all(c => @seen[c] == 0 or @seen[c] == row[c])
+    is_needless = match @kind {
+      :correct(changes) => agree(row, changes, present_in(changes))
+      :suppress => false
+      :add => agree(row, @seen, all_columns.filter(column => is_filled(@seen, [column])))
     }
+
+    is_due = @kind != :add and agree(row, @seen, @basis)
   }
 
   if @is_retired {
-    return if is_due { :review } else { :retired }
+    return if is_due { :returned } else { :retired }
   }
 
   if is_needless { return :retired }
   if is_due { return :applied }
-  alike = rows.count(row => @signs.any(sign => row[sign.column] == sign.value))
-  if found.is_empty() and alike <= 1 { :missing } else { :review }
+  if found.size == 1 {
+    return if @kind == :add { :now_in_source } else { :changed }
+  }
+
+  alike = rows.count(row => @signs.any(sign => agree(row, sign.row, sign.columns)))
+  if alike > 1 { :several } else { :missing }
 }
 
 fn ModelFix.contradicts(self, other: ModelFix, rows: [Row]) -> Bool {
-  :correct(column, value) = @kind else return false
-  :correct(other_column, other_value) = other.kind else return false
-  other_column == column
-    and other_value != value
+  :correct(ours) = @kind else return false
+  :correct(theirs) = other.kind else return false
+  not agree(ours, theirs, present_in(ours).filter(column => theirs[column] != :absent))
     and other.fate(rows) == :applied
     and other.matches(rows) == @matches(rows)
 }
 
-// Two additions are of one record if they have the same key, or the same name and not two keys.
-fn ModelFix.repeats(self, other: ModelFix) -> Bool {
-  column = if @seen[0] != 0 and other.seen[0] != 0 { 0 } else { 1 }
-  @kind == :add
-    and other.kind == :add
-    and not other.is_retired
-    and @seen[column] == other.seen[column]
+// Whether this addition would be refused if the other's record were in the source.
+fn ModelFix.repeats(self, other: ModelFix, layout: Layout) -> Bool {
+  if @kind != :add or other.kind != :add or @is_retired or other.is_retired { return false }
+  sharers(@seen, [other.seen], layout)[0] > 0
+}
+
+// Counts the rows that have each of this one's usable identities.
+fn sharers(row: Row, rows: [Row], layout: Layout) -> List<Int> {
+  layout.identities()
+    .filter(columns => is_filled(row, columns))
+    .map(columns => rows_showing(rows, row, columns).size)
 }
 
 fn ModelFix.learn(edit self, rows: [Row]) {
   if @fate(rows) == :retired { @is_retired = true }
   [at] = @matches(rows) else return
   for edit sign in @signs {
-    found = rows_showing(rows, sign.column, sign.value)
+    found = rows_showing(rows, sign.row, sign.columns)
     if found.has(at) { sign.namesakes = max(sign.namesakes, found.size - 1) }
   }
 }
 
+fn fate_for(reason: Reason) -> Fate {
+  match reason {
+    :changed(_, _) => :changed
+    :several_matches(_) => :several
+    :now_in_source(_, _) => :now_in_source
+    :conflict(_, _) => :conflict
+    :mistake_returned => :returned
+  }
+}
+
 fn expect_agreement(report: Report, fixes: [ModelFix], rows: [Row]) {
-  var by_fate = Map<Fate, List<Int>>(), shown = copy rows, hidden = Set<Int>()
+  var by_fate = Map<Fate, List<Int>>(), held = List<(Int, Fate)>()
+  var shown = Map<Origin, Row>(), hidden = Set<Origin>()
+  for at, row in rows { shown[:source(at)] = row }
   for fix in fixes {
     var fate = fix.fate(rows)
-    if fate == :applied and fixes.any(other => fix.contradicts(other, rows)) { fate = :review }
+    if fate == :applied and fixes.any(other => fix.contradicts(other, rows)) { fate = :conflict }
     by_fate.get_or_insert(fate, []).push(fix.id)
+    if fate is not :applied | :retired | :missing { held.push((fix.id, fate)) }
     if fate != :applied { continue }
+    origin: Origin = if fix.kind == :add { :added(fix.id) } else { :source(fix.matches(rows)[0]) }
     match fix.kind {
-      :correct(column, value) => shown[fix.matches(rows)[0]][column] = value
-      :suppress => hidden.add(fix.matches(rows)[0])
-      :add => shown.push(fix.seen)
+      :correct(_) => shown[origin] = fix.corrected(shown[origin])
+      :suppress => hidden.add(origin)
+      :add => shown[origin] = fix.seen
     }
   }
 
-  var records = List<Record>()
-  for at, row in shown {
-    if not hidden.has(at) { records.push(record_of(row)) }
-  }
-
-  expect report.records == records
+  shown.retain((origin, _) => not hidden.has(origin))
+  expect report.records == shown.values().map(record_of)
+  expect report.origins == shown.keys()
   expect ids(report.applied) == by_fate.get_or_insert(:applied, [])
-  expect report.review.map(review => review.fix.id) == by_fate.get_or_insert(:review, [])
+  expect report.review.map(review => (review.fix.id, fate_for(review.reason))) == held
   expect ids(report.retired) == by_fate.get_or_insert(:retired, [])
   expect ids(report.missing) == by_fate.get_or_insert(:missing, [])
 }
 
-fn text_of(value: Value) -> Text {
-  if value == 0 { "" } else { "{value}" }
-}
+type Model { layout: Layout, fixes: List<ModelFix> = [], last_id: Int = 0 }
 
-fn record_of(row: Row) -> Record { Map.of([0, 1, 2], c => (columns[c], text_of(row[c]))) }
+// Writes a fix, or rewrites the one that has its id, unless it has to be refused.
+fn Model.write(edit self, draft: ModelFix, rows: [Row]) -> Int fails Refusal {
+  if draft.kind is :correct(_) and agree(draft.seen, draft.corrected(draft.seen), all_columns) {
+    fail :nothing_to_change
+  }
 
-fn source_of(rows: [Row]) -> Source { Source(rows.map(record_of), ["id"], [["name"]]) }
-
-type Model { fixes: List<ModelFix> = [], last_id: Int = 0 }
-
-// Writes a fix, or rewrites the one that has this id, unless it has to be refused.
-fn Model.write(edit self, id: Int, kind: Kind, seen: Row, rows: [Row]) -> Int fails Refusal {
-  if kind is :correct(column, value) and seen[column] == value { fail :nothing_to_change }
-  sharers = [0, 1].filter(c => seen[c] != 0).map(c => rows_showing(rows, c, seen[c]).size)
-  if kind == :add {
-    if (sharers.first() else fail :not_identifiable) > 0 { fail :already_in_source }
-  } else if not sharers.has(1) {
+  counts = sharers(draft.seen, rows, @layout)
+  if draft.kind == :add {
+    if (counts.first() else fail :not_identifiable) > 0 { fail :already_in_source }
+  } else if not counts.has(1) {
     fail :not_identifiable
   }
 
-  fix = written(id, kind, seen, rows)
-  others = @fixes.filter(other => other.id != id)
+  fix = ModelFix { ..draft, signs: draft.signs_in(rows, @layout), is_retired: false }
+  others = @fixes.filter(other => other.id != fix.id)
   for other in others {
-    if fix.contradicts(other, rows) or fix.repeats(other) { fail :conflicts_with(other.id) }
+    if fix.contradicts(other, rows) or fix.repeats(other, @layout) or other.repeats(fix, @layout) {
+      fail :conflicts_with(other.id)
+    }
   }
 
   @fixes = (others + [fix]).sorted_by(each => each.id)
-  @last_id = max(@last_id, id)
-  id
+  @last_id = max(@last_id, fix.id)
+  fix.id
 }
 
 fn Model.confirm(edit self, id: Int, chosen: Int?, rows: [Row]) -> Int fails Refusal {
   fix = @fixes[@position(id)]
   if fix.kind == :add {
     if chosen is not none { fail :addition_has_no_row }
-    return @write(id, :add, fix.seen, rows)
+    return @write(fix, rows)
   }
 
   found = fix.matches(rows)
   if chosen is none and found.size != 1 { fail :row_needed }
-  @write(id, fix.kind, row_at(rows, chosen else found[0]), rows)
+  @write(ModelFix { ..fix, seen: row_at(rows, chosen else found[0]) }, rows)
 }
 
 fn Model.position(self, id: Int) -> Int fails Refusal {
@@ -202,7 +236,7 @@ fn outcome_of(call: fn() -> Int fails Refusal) -> Outcome {
   :accepted(id)
 }
 
-type World { rows: List<Row>, ledger: Ledger, model: Model = Model {} }
+type World { rows: List<Row>, ledger: Ledger, model: Model }
 
 // The last pick is of a row or a fix that doesn't exist.
 fn World.row_for(self, pick: Pick) -> Int {
@@ -214,30 +248,50 @@ fn World.id_for(self, pick: Pick) -> Int {
   if pick == last_pick or fixes.is_empty() { 0 } else { fixes[pick % fixes.size].id }
 }
 
-fn World.call_package(edit self, call: Call) -> Int fails Refusal {
-  source = source_of(@rows)
-  match call {
-    :correct(pick, column, value) =>
-      @ledger.correct(source, @row_for(pick), Map.of_pairs([(columns[column], text_of(value))]))
-    :suppress(pick) => @ledger.suppress(source, @row_for(pick))
+fn World.call_package(edit self, step: Step) -> Int fails Refusal {
+  source = source_of(@rows, @model.layout)
+  match step {
+    :correct(pick, cells, also_based_on) => {
+      values = record_of(with_cells([:absent; 4], cells))
+      @ledger.correct(source, @row_for(pick), values, also_based_on: names_of(also_based_on))
+    }
+    :suppress(pick, some(columns)) =>
+      @ledger.suppress(source, @row_for(pick), based_on: names_of(columns))
+    :suppress(pick, none) => @ledger.suppress(source, @row_for(pick))
     :add(row) => @ledger.add(source, record_of(row))
     :confirm(fix, row) => {
       @ledger.confirm(@id_for(fix), source, row.map(pick => @row_for(pick)))
       @id_for(fix)
     }
     :remove(fix) => @ledger.remove(@id_for(fix)).id
+    else => panic("this step isn't a call")
   }
 }
 
-fn World.call_model(edit self, call: Call) -> Int fails Refusal {
+fn World.call_model(edit self, step: Step) -> Int fails Refusal {
   id = @model.last_id + 1
-  match call {
-    :correct(pick, column, value) =>
-      @model.write(id, :correct(column, value), row_at(@rows, @row_for(pick)), @rows)
-    :suppress(pick) => @model.write(id, :suppress, row_at(@rows, @row_for(pick)), @rows)
-    :add(row) => @model.write(id, :add, row, @rows)
+  match step {
+    :correct(pick, cells, also_based_on) => {
+      seen = row_at(@rows, @row_for(pick))
+      var changes = with_cells([:absent; 4], cells)
+      for column in all_columns {
+        if agree(changes, seen, [column]) { changes[column] = :absent }
+      }
+
+      basis = present_in(changes) + also_based_on
+      @model.write(ModelFix { id, kind: :correct(changes), seen, basis }, @rows)
+    }
+    :suppress(pick, based_on) => {
+      seen = row_at(@rows, @row_for(pick))
+      key = @model.layout.identities()[0]
+      all_but_key = @rows.flat_map(present_in).filter(column => not key.has(column))
+      basis = if based_on is some(columns) { copy columns[..] } else { all_but_key }
+      @model.write(ModelFix { id, kind: :suppress, seen, basis }, @rows)
+    }
+    :add(seen) => @model.write(ModelFix { id, kind: :add, seen }, @rows)
     :confirm(fix, row) => @model.confirm(@id_for(fix), row.map(pick => @row_for(pick)), @rows)
     :remove(fix) => @model.fixes.remove(@model.position(@id_for(fix))).id
+    else => panic("this step isn't a call")
   }
 }
 
@@ -245,18 +299,28 @@ fn World.call_model(edit self, call: Call) -> Int fails Refusal {
 fn World.take_step(edit self, step: Step) -> Int? {
   match step {
     :insert_row(row) => @rows.insert(0, row)
+    :insert_lookalike(pick, cells) =>
+      @rows.push(with_cells(@rows[try picked(pick, @rows.size)], cells))
     :delete_row(pick) => _ = @rows.remove(try picked(pick, @rows.size))
-    :change_cell(pick, column, value) => @rows[try picked(pick, @rows.size)][column] = value
-    :call(call) => {
+    :change_row(pick, cells) => {
+      at = try picked(pick, @rows.size)
+      @rows[at] = with_cells(@rows[at], cells)
+    }
+    :adopt_fix(pick) => {
+      fix = @model.fixes[try picked(pick, @model.fixes.size)]
+      for at in fix.matches(@rows) { @rows[at] = fix.corrected(@rows[at]) }
+      if fix.kind == :add { @rows.push(fix.seen) }
+    }
+    :reload => @ledger = Ledger.from_json(@ledger.to_json()) catch e { panic("{e}") }
+    else => {
       before = @ledger.to_json()
-      outcome = outcome_of(() => @call_package(call))
-      expect outcome == outcome_of(() => @call_model(call))
+      outcome = outcome_of(() => @call_package(step))
+      expect outcome == outcome_of(() => @call_model(step))
       match outcome {
-        :accepted(id) => if call is not :remove(_) { return id }
+        :accepted(id) => if step is not :remove(_) { return id }
         :refused(_) => expect @ledger.to_json() == before
       }
     }
-    :reload => @ledger = Ledger.from_json(@ledger.to_json()) catch e { panic("{e}") }
   }
 
   none
@@ -267,11 +331,12 @@ fn picked(pick: Pick, count: Int) -> Int? {
 }
 
 // Each step is followed by an import, and then by the same one again.
-test "a history of imports and fixes goes as the model says" (steps: List<Step>) {
-  var world = World { rows: [[1, 1, 1], [2, 2, 1], [3, 2, 2]], ledger: Ledger() }
+test "a history of imports and fixes goes as the model says" (layout: Layout, steps: List<Step>) {
+  rows: List<Row> = [[:a, :a, :a, :absent], [:b, :b, :a, :absent], [:c, :b, :b, :a]]
+  var world = World { rows, ledger: Ledger(), model: Model { layout } }
   for step in steps {
     fresh_id = world.take_step(step)
-    source = source_of(world.rows)
+    source = source_of(world.rows, layout)
     report = world.ledger.reconcile(source)
     expect_agreement(report, world.model.fixes, world.rows)
     for edit fix in world.model.fixes { fix.learn(world.rows) }
