@@ -1,0 +1,103 @@
+// Checks that a fix stays with its own record. The test knows which record is which, as the package
+// can't, and knows nothing of clues or of how namesakes are counted.
+
+import handfixes { Ledger, Report, Source }
+import ./helpers { rec }
+import ./small_data { Cell, Column, Layout, Row, source_of }
+
+// A `known` record is another one that was there, just as it is now, when the fix's was found.
+type Role = own | own_but_edited | known | stranger
+type Person { row: Row, role: Role, is_listed: Bool = true }
+
+type Pick = Int where 0 <= it <= 5
+
+type Event =
+  | arrives(Row)
+  | lookalike_arrives(Pick, Column, Cell)
+  | is_edited(Pick, Column, Cell)
+  | leaves_or_returns(Pick)
+  | order_reverses
+
+type Night = List<Event> where it.size <= 3
+type Others = List<Row> where it.size <= 3
+
+fn Person.is_own(self) -> Bool { @role is :own | :own_but_edited }
+
+fn undergo(edit people: List<Person>, event: Event) {
+  match event {
+    :arrives(row) => people.push(Person { row, role: :stranger })
+    :lookalike_arrives(pick, column, cell) => {
+      var row = people[pick % people.size].row
+      row[column] = cell
+      people.push(Person { row, role: :stranger })
+    }
+    :is_edited(pick, column, cell) => {
+      edit person = people[pick % people.size]
+      person.row[column] = cell
+      person.role = if person.is_own() { :own_but_edited } else { :stranger }
+    }
+    :leaves_or_returns(pick) => {
+      edit person = people[pick % people.size]
+      person.is_listed = not person.is_listed
+    }
+    :order_reverses => people.reverse()
+  }
+}
+
+fn source_listing(people: [Person], layout: Layout) -> Source {
+  source_of(people.map(person => person.row), layout)
+}
+
+// Returns those whose records were corrected or left out.
+fn touched(listed: [Person], report: Report) -> List<Person> {
+  var found = List<Person>()
+  for row, person in listed {
+    is_intact = report.origins.find(:source(row)) is some(at) and not report.records[at].has("flag")
+    if not is_intact { found.push(person) }
+  }
+
+  found
+}
+
+test "a fix stays with its own record" (
+  layout: Layout,
+  suppresses: Bool,
+  others: Others,
+  place: Pick,
+  nights: List<Night>,
+) {
+  var people = others.map(row => Person { row, role: :known })
+  own_row = place % (others.size + 1)
+  people.insert(own_row, Person { row: [:a; 4], role: :own })
+
+  // Every record meets the basis, so only the identities keep the fix from the wrong one.
+  var ledger = Ledger()
+  first = source_listing(people, layout)
+  _ = (if suppresses {
+    ledger.suppress(first, own_row, based_on: ["flag"])
+  } else {
+    ledger.correct(first, own_row, rec("flag=set"))
+  }) catch :not_identifiable {
+    return
+  }
+
+  for night in nights {
+    for event in night { undergo(edit people, event) }
+    listed = people.filter(person => person.is_listed)
+    ledger = Ledger.from_json(ledger.to_json())
+    report = ledger.reconcile(source_listing(listed, layout))
+    fixed = touched(listed, report)
+    is_on_own = fixed.any(person => person.is_own())
+
+    expect fixed.size <= 1 and not fixed.any(person => person.role == :known)
+    if listed.any(person => person.role == :own) and not is_on_own {
+      // Only a stranger can keep it off its unchanged record, and then a person is asked.
+      expect listed.any(person => person.role == :stranger)
+      expect fixed.is_empty() and report.review.size == 1
+    }
+
+    for edit person in people {
+      if is_on_own and person.is_listed and not person.is_own() { person.role = :known }
+    }
+  }
+}
