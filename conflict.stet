@@ -5,7 +5,15 @@ import ./record { holds }
 import ./source { Source }
 
 // Whether two corrections give one field different values.
+pub spec fn contradicts(a: Fix, b: Fix) -> Bool {
+  a.action is :correct(ours)
+    and b.action is :correct(theirs)
+    and any field, value in ours { theirs.has(field) and theirs.get(field) != value }
+}
+
 fn disagree(a: Fix, b: Fix) -> Bool {
+  claim result == contradicts(a, b)
+
   :correct(ours) = a.action else return false
   :correct(theirs) = b.action else return false
   ours.any((field, value) => theirs.get(field) is some(other) and other != value)
@@ -27,9 +35,26 @@ pub fn judge_together(fixes: [Fix], source: Source) -> List<Verdict> {
       or (fix.judge(source) is :applies(_) and result[at] is :held(:conflict(_, _)))
   }
 
+  // A fix is held as a conflict exactly when another that's due on the same row contradicts it.
+  claim every at, fix in fixes {
+    if fix.judge(source) is :applies(row) {
+      (result[at] is :held(_)) == any other in fixes {
+        other.judge(source) == :applies(row) and contradicts(fix, other)
+      }
+    }
+  }
+
   alone = fixes.map(fix => fix.judge(source))
   var fixes_by_row = Map<Size, List<Size>>()
   for at, verdict in alone {
+    invariant every i in 0..at {
+      if alone[i] is :applies(row) { fixes_by_row.get(row) is some(listed) and listed.has(i) }
+    }
+
+    invariant every row, listed in fixes_by_row {
+      every i in listed { i < at and alone[i] == :applies(row) }
+    }
+
     if verdict is :applies(row) { fixes_by_row.get_or_insert(row, []).push(at) }
   }
 
@@ -43,6 +68,15 @@ pub fn judge_together(fixes: [Fix], source: Source) -> List<Verdict> {
 
 // Returns another fix that this one would contradict, or whose record it would add a second time.
 pub fn rival_of(fix: Fix, fixes: [Fix], source: Source) -> FixId? {
+  claim every other in fixes {
+    if result is none
+        and other.id != fix.id
+        and contradicts(fix, other)
+        and fix.judge(source) is :applies(row) {
+      if other.judge(source) returns theirs { theirs != :applies(row) }
+    }
+  }
+
   verdict = fix.judge(source)
   rival = try fixes.first_where(
     other => other.id != fix.id and match verdict {
