@@ -15,10 +15,12 @@ type Event =
   | arrives(Row)
   | lookalike_arrives(Pick, Column, Cell)
   | is_edited(Pick, Column, Cell)
-  | leaves_or_returns(Pick)
   | order_reverses
 
-type Night = List<Event> where it.size <= 3
+type Events = List<Event> where it.size <= 2
+
+// Any of the records may be left out of a night's import, and be back in the next.
+type Night { events: Events, attendance: [Bool; 7] }
 type Others = List<Row> where it.size <= 3
 
 fn Person.is_own(self) -> Bool { @role is :own | :own_but_edited }
@@ -35,10 +37,6 @@ fn undergo(edit people: List<Person>, event: Event) {
       edit person = people[pick % people.size]
       person.row[column] = cell
       person.role = if person.is_own() { :own_but_edited } else { :stranger }
-    }
-    :leaves_or_returns(pick) => {
-      edit person = people[pick % people.size]
-      person.is_listed = not person.is_listed
     }
     :order_reverses => people.reverse()
   }
@@ -82,7 +80,8 @@ test "a fix stays with its own record" (
   }
 
   for night in nights {
-    for event in night { undergo(edit people, event) }
+    for event in night.events { undergo(edit people, event) }
+    for at in 0..people.size { people[at].is_listed = night.attendance[at % 7] }
     listed = people.filter(person => person.is_listed)
     ledger = Ledger.from_json(ledger.to_json())
     report = ledger.reconcile(source_listing(listed, layout))
