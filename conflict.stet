@@ -26,10 +26,22 @@ fn add_same_record(a: Fix, b: Fix) -> Bool {
   holds(theirs, a.clues[0].values) or holds(ours, b.clues[0].values)
 }
 
+// Whether there's a verdict for each fix, and no two that apply to one row contradict each other.
+pub spec fn are_compatible(fixes: [Fix], verdicts: [Verdict]) -> Bool {
+  verdicts.size == fixes.size and every at, fix in fixes {
+    every other_at, other in fixes {
+      if verdicts[at] is :applies(_) and verdicts[other_at] == verdicts[at] {
+        not contradicts(fix, other)
+      }
+    }
+  }
+}
+
 // Returns a verdict for each fix. Corrections that disagree about a record are all held, which
 // happens when the source merges records that were corrected apart.
 pub fn judge_together(fixes: [Fix], source: Source) -> List<Verdict> {
   claim result.size == fixes.size
+  claim are_compatible(fixes, result)
   claim every at, fix in fixes {
     identical(result[at], fix.judge(source))
       or (fix.judge(source) is :applies(_) and result[at] is :held(:conflict(_, _)))

@@ -1,7 +1,7 @@
 // The fixes for one dataset, which outlive each import of it.
 
 import json { Json }
-import ./conflict { judge_together, rival_of }
+import ./conflict { contradicts, judge_together, rival_of }
 import ./fix { Action, Fix, FixId }
 import ./record { Record, holds, pick, value_of }
 import ./report { Report, report_on }
@@ -180,6 +180,17 @@ pub fn Ledger.reconcile(edit self, source: Source) -> Report {
 
   claim every at, fix in @fixes { identical(fix, (old @fixes)[at].after_import(source)) }
   claim identical(result, report_on(source, @fixes, judge_together(@fixes, source)))
+
+  // The report does as each fix's verdict says, unless another fix for that row contradicts it.
+  claim every fix in @fixes {
+    if fix.judge(source) is :applies(row) and any other in @fixes {
+      other.judge(source) == :applies(row) and contradicts(fix, other)
+    } {
+      any item in result.review { identical(item.fix, fix) and item.reason is :conflict(_, _) }
+    } else {
+      result.bears_out(fix, fix.judge(source))
+    }
+  }
 
   @fixes = @fixes.map(fix => fix.after_import(source))
   report_on(source, @fixes, judge_together(@fixes, source))

@@ -1,5 +1,6 @@
 // What an import returns: the corrected data, and what became of each fix.
 
+import ./conflict { are_compatible }
 import ./fix { Fix, FixId, Reason, Verdict }
 import ./record { Record, overwrite }
 import ./source { Source }
@@ -18,6 +19,30 @@ pub data Report {
   review: List<Review> = [],
   retired: List<Fix> = [],
   missing: List<Fix> = [],
+}
+
+// Whether the fix is in the list that its verdict calls for, and shows in the data if it applies.
+internal spec fn Report.bears_out(self, fix: Fix, verdict: Verdict) -> Bool {
+  match verdict {
+    :applies(row) => lists(@applied, fix) and every at, origin in @origins {
+      if origin == :source(row) { at < @records.size and shows(@records[at], fix) }
+    }
+    :adds => lists(@applied, fix) and fix.action is :add(added) and any at, record in @records {
+      @origins.get(at) == :added(fix.id) and identical(record, added)
+    }
+    :held(reason) => any item in @review { identical(item.fix, fix) and item.reason == reason }
+    :retired => lists(@retired, fix)
+    :missing => lists(@missing, fix)
+  }
+}
+
+spec fn lists(fixes: [Fix], fix: Fix) -> Bool {
+  any listed in fixes { identical(listed, fix) }
+}
+
+// Whether the fix is a correction, and the record has each of its values.
+spec fn shows(record: Record, fix: Fix) -> Bool {
+  fix.action is :correct(changes) and every field, value in changes { record.get(field) == value }
 }
 
 // `verdicts` has one for each fix.
@@ -46,6 +71,10 @@ pub fn report_on(source: Source, fixes: [Fix], verdicts: [Verdict]) -> Report {
   }
 
   claim every row, kept in rows { kept is none or result.origins.has(:source(row)) }
+
+  claim if are_compatible(fixes, verdicts) {
+    every at, fix in fixes { result.bears_out(fix, verdicts[at]) }
+  }
 
   var report = Report {}
   for row, kept in take corrected(source, fixes, verdicts) {
@@ -92,6 +121,15 @@ fn corrected(source: Source, fixes: [Fix], verdicts: [Verdict]) -> List<Record?>
             and changes.has(field)
             and changes.get(field) == record.get(field)
         }
+      }
+    }
+  }
+
+  // No correction is undone by a later one.
+  claim if are_compatible(fixes, verdicts) {
+    every at, fix in fixes {
+      if verdicts[at] is :applies(row) and row < result.size and result[row] is some(record) {
+        shows(record, fix)
       }
     }
   }
