@@ -3,8 +3,8 @@
 import ./record { Record, holds, value_of }
 import ./source { Source }
 import ./target {
-  Clue, can_identify, locate, matches_several, matching_rows, recognizes, stands_out,
-  with_namesakes,
+  Clue, can_identify, expects_none, is_anchored, locate, matches_several, matching_rows, recognizes,
+  stands_out, with_namesakes,
 }
 
 pub type FixId = Int
@@ -30,6 +30,19 @@ pub spec fn Fix.is_sound(self) -> Bool {
     :add(added) => every clue in @clues { holds(added, clue.values) }
     :suppress => true
   }
+}
+
+// Whether the fix fits this source as it does on the day it's written. An addition has no row.
+internal spec fn Fix.is_written_for(self, source: Source, row: Int?) -> Bool {
+  not @is_retired
+    and if row is some(at) {
+      @action is not :add(_)
+        and is_anchored(@clues, at, source)
+        and holds(source.records[at], @basis)
+        and not @is_needless_for(source.records[at])
+    } else {
+      @action is :add(_) and expects_none(@clues, source)
+    }
 }
 
 pub data Difference { field: Text, expected: Text, found: Text }
@@ -95,6 +108,12 @@ internal fn Fix.judge(self, source: Source) -> Verdict {
   // A fix that's still needed does apply while its basis holds.
   claim if not @is_retired and @action is not :add(_) and location is :one(row) {
     if holds(source.records[row], @basis) { result == :applies(row) or result is :retired }
+  }
+
+  // So a fix is never accepted and then ignored.
+  claim if @is_written_for(source, none) { result is :adds }
+  claim every row in 0..source.records.size {
+    if @is_written_for(source, row) { result == :applies(row) }
   }
 
   verdict = @weigh(source)

@@ -6,7 +6,7 @@ import ./fix { Action, Fix, FixId }
 import ./record { Record, holds, pick, value_of }
 import ./report { Report, report_on }
 import ./source { Source }
-import ./target { Clue, clues_to, clues_to_absent, locate }
+import ./target { Clue, clues_to, clues_to_absent, locate, stands_out }
 
 // Loading tests these claims, since a saved ledger may have been edited.
 pub type Ledger { pub readonly fixes: List<Fix>, last_id: FixId }
@@ -54,6 +54,15 @@ pub fn Ledger.to_json(self) -> Text { json.pretty(json.encode(self)) }
 // Reads what `to_json` wrote. An unknown field is refused, since the next save would lose it.
 pub fn Ledger.from_json(text: [u8]) -> Ledger fails json.Error { json.decode_strict<Ledger>(text) }
 
+// Whether the ledger has its earlier fixes and one more, which is due on this row, or else adds
+// one.
+spec fn Ledger.gained(self, earlier: Ledger, id: FixId, source: Source, row: Int?) -> Bool {
+  @fixes.last() is some(fix)
+    and identical(@fixes, earlier.fixes + [fix])
+    and fix.id == id
+    and fix.is_written_for(source, row)
+}
+
 // Stores new values for some fields of a source row. The fix is based on what those fields hold
 // now, and on any other fields that `also_based_on` names.
 pub fn Ledger.correct(
@@ -74,6 +83,20 @@ pub fn Ledger.correct(
       and every field in also_based_on { fix.basis.has(field) }
   }
 
+  // It sets just the values that were asked for, apart from those that the record already has.
+  claim if succeeds {
+    @fixes.last() is some(fix) and fix.action is :correct(stored) and every field: Text {
+      stored.get(field)
+        == if values.get(field) == value_of(source.records[row], field) {
+          none
+        } else {
+          values.get(field)
+        }
+    }
+  }
+
+  claim if succeeds { @gained(old self, result, source, row) } else { identical(self, old self) }
+
   record = source.records.get(row) else fail Refusal.no_such_row(row)
 
   // A form may send back the whole record, and the fields that it didn't change aren't fixes.
@@ -92,6 +115,22 @@ pub fn Ledger.suppress(
   note: Str = "",
   based_on: [Text]? = none,
 ) -> FixId fails Refusal {
+  claim if succeeds {
+    @fixes.last() is some(fix)
+      and fix.action is :suppress
+      and holds(source.records[row], fix.basis)
+      and every field: Text {
+        fix.basis.has(field)
+          == if based_on is some(named) {
+            named.has(field)
+          } else {
+            source.fields.has(field) and not source.key.has(field)
+          }
+      }
+  }
+
+  claim if succeeds { @gained(old self, result, source, row) } else { identical(self, old self) }
+
   record = source.records.get(row) else fail Refusal.no_such_row(row)
   clues = clues_to(source, row) else fail Refusal.not_identifiable
   all_but_key = source.fields.filter(field => not source.key.has(field))
@@ -102,6 +141,12 @@ pub fn Ledger.suppress(
 // the key blank, and it's known by its fallbacks.
 pub fn Ledger.add(edit self, source: Source, record: Record, note: Str = "") -> FixId
     fails Refusal {
+  claim if succeeds {
+    @fixes.last() is some(fix) and fix.action is :add(added) and identical(added, record)
+  }
+
+  claim if succeeds { @gained(old self, result, source, none) } else { identical(self, old self) }
+
   @store(source, note, :add(record), identify_addition(source, record), Record())
 }
 
@@ -134,13 +179,37 @@ fn Ledger.store(
 // reviewer saw. `row` picks its record if it matches several or none. To confirm an addition says
 // that the source's records which resemble it are different ones.
 pub fn Ledger.confirm(edit self, id: FixId, source: Source, row: Int? = none) fails Refusal {
+  claim if fails { identical(self, old self) }
+  claim @fixes.size == (old @fixes).size
+  claim every i, was in old @fixes { was.id == id or identical(@fixes[i], was) }
+
+  // The fix says what it did and watches the same fields, but is now due on the reviewer's record.
+  claim every i, was in old @fixes {
+    if succeeds and was.id == id { is_renewal(@fixes[i], was, source, row) }
+  }
+
   at = @position(id)
   fix = renewed(@fixes[at], source, row)
   if rival_of(fix, @fixes, source) is some(rival) { fail Refusal.conflicts_with(rival) }
   @fixes[at] = fix
 }
 
+spec fn is_renewal(fix: Fix, was: Fix, source: Source, chosen_row: Int?) -> Bool {
+  identical(fix, Fix { ..was, clues: fix.clues, basis: fix.basis, is_retired: false })
+    and (every field: Text { fix.basis.has(field) == was.basis.has(field) })
+    and if chosen_row is none and was.action is not :add(_) {
+      any row in 0..source.records.size {
+        stands_out(was.clues, row, source) and fix.is_written_for(source, row)
+      }
+    } else {
+      fix.is_written_for(source, chosen_row)
+    }
+}
+
 fn renewed(fix: Fix, source: Source, chosen_row: Int?) -> Fix fails Refusal {
+  claim if succeeds { result.is_sound() or not fix.is_sound() }
+  claim if succeeds { is_renewal(result, fix, source, chosen_row) }
+
   if fix.action is :add(added) {
     if chosen_row is not none { fail Refusal.addition_has_no_row }
     return Fix { ..fix, clues: identify_addition(source, added), is_retired: false }
@@ -161,6 +230,14 @@ fn matched_row(fix: Fix, source: Source) -> Size fails Refusal {
 
 // Takes a fix out for good, and returns it. Its id is never used again.
 pub fn Ledger.remove(edit self, id: FixId) -> Fix fails Refusal {
+  claim fails == not (old @fixes).any(fix => fix.id == id)
+  claim if fails { identical(self, old self) }
+  claim if succeeds {
+    result.id == id and any i, was in old @fixes {
+      identical(was, result) and identical(@fixes, (old @fixes).without(i))
+    }
+  }
+
   at = @position(id)
   @fixes.remove(at)
 }

@@ -14,30 +14,74 @@ pub spec fn can_identify(clues: [Clue]) -> Bool {
   clues.size > 0 and clues[0].namesakes == 0 and every clue in clues { is_filled_in(clue.values) }
 }
 
+// Whether the first clue is this row's alone, and any other record that a clue fits is a known
+// namesake.
+pub spec fn is_anchored(clues: [Clue], row: Int, source: Source) -> Bool {
+  can_identify(clues)
+    and clues[0].singles_out(row, source)
+    and recognizes_only(clues, row, source)
+    and leads_to(clues, 0, row, source)
+}
+
+pub spec fn recognizes_only(clues: [Clue], row: Int, source: Source) -> Bool {
+  every other, record in source.records { recognizes(clues, record) == (other == row) }
+}
+
+// Whether the known namesakes account for every record that a clue fits.
+pub spec fn expects_none(clues: [Clue], source: Source) -> Bool {
+  every clue in clues { clue.candidates(source).is_empty() }
+}
+
 // Returns the clues to a row's record, or none if nothing tells it from the other records. They
 // include what the changes make of its identities, in case the source makes the same changes.
 pub fn clues_to(source: Source, row: Size, changes: Record = Record()) -> List<Clue>? {
-  claim if result is some(found) { can_identify(found) }
+  claim if result is some(found) { is_anchored(found, row, source) }
 
   var record = copy source.records[row]
   var clues = source.identities_of(record).map(values => clue_to(source, row, values))
   if not clues.any(clue => clue.namesakes == 0) { return none }
 
+  spec own = clues
   overwrite(edit record, changes)
-  for values in source.identities_of(record) { clues.push_unique(clue_to(source, row, values)) }
+  for values in source.identities_of(record) {
+    invariant own.size <= clues.size and every at, clue in own { identical(clues[at], clue) }
+    invariant every clue in clues {
+      is_filled_in(clue.values) and clue.counts_all_but(row, source)
+    }
+
+    clues.push_unique(clue_to(source, row, values))
+  }
 
   // A clue that's shared can't single the record out, so it mustn't hide one that can.
   clues.sort_by(clue => clue.namesakes > 0)
+  prove every clue in clues { clue.counts_all_but(row, source) }
+  prove clues[0].namesakes == 0
+  prove holds(source.records[row], clues[0].values)
   clues
 }
 
+// Whether the clue's namesakes account for every row that it fits, apart from this one.
+spec fn Clue.counts_all_but(self, row: Size, source: Source) -> Bool {
+  row < source.records.size
+    and if holds(source.records[row], @values) {
+      @namesakes > 0 or (@singles_out(row, source) and @candidates(source) == [row])
+    } else {
+      @candidates(source).is_empty()
+        and (@namesakes > 0 or every record in source.records { not holds(record, @values) })
+    }
+}
+
 fn clue_to(source: Source, row: Size, values: Record) -> Clue {
+  claim identical(result.values, values)
+  claim if row < source.records.size { result.counts_all_but(row, source) }
+
   Clue { values, namesakes: source.rows_with(values).count(other => other != row) }
 }
 
 // Returns the clues by which to notice a record that the source may add one day.
 pub fn clues_to_absent(source: Source, record: Record) -> List<Clue> {
   claim every clue in result { is_filled_in(clue.values) and holds(record, clue.values) }
+  claim expects_none(result, source)
 
   source.identities_of(record)
     .map(values => { Clue { values, namesakes: source.rows_with(values).size } })
