@@ -3,8 +3,8 @@
 import ./record { Record, holds, value_of }
 import ./source { Source }
 import ./target {
-  Clue, can_identify, expects_none, is_anchored, locate, matches_several, matching_rows, recognizes,
-  stands_out, with_namesakes,
+  Clue, can_identify, describes, expects_none, is_anchored, locate, matches_several, matching_rows,
+  recognizes, stands_out, with_namesakes,
 }
 
 pub type FixId = Int
@@ -38,10 +38,11 @@ internal spec fn Fix.is_written_for(self, source: Source, row: Int?) -> Bool {
     and if row is some(at) {
       @action is not :add(_)
         and is_anchored(@clues, at, source)
+        and describes(@clues, source.records[at], source)
         and holds(source.records[at], @basis)
         and not @is_needless_for(source.records[at])
     } else {
-      @action is :add(_) and expects_none(@clues, source)
+      @action is :add(added) and expects_none(@clues, source) and describes(@clues, added, source)
     }
 }
 

@@ -18,6 +18,9 @@ pub type Source {
 }
   claim every index in @indexes { index.covers(@records) }
   claim every index in @indexes { not index.fields.is_empty() }
+  claim @indexes.size == @fallbacks.size + 1
+    and @indexes[0].fields == @key
+    and every at, fallback in @fallbacks { @indexes[at + 1].fields == fallback }
 
 // Every row is listed under its values, and no list repeats a row or has one that doesn't exist.
 spec fn Index.covers(self, records: [Record]) -> Bool {
@@ -38,6 +41,12 @@ pub fn Source.new(
   take key: Identity,
   take fallbacks: List<Identity> = [],
 ) -> Source {
+  claim identical(result.records, old records)
+  claim result.key == old key and result.fallbacks == old fallbacks
+  claim every field: Text {
+    result.fields.has(field) == any record in result.records { record.has(field) }
+  }
+
   var indexes: List<Index> = [Index.new(records, key)]
   for fallback in fallbacks { indexes.push(Index.new(records, fallback)) }
   fields = field_names(records)
@@ -45,9 +54,24 @@ pub fn Source.new(
 }
 
 fn field_names(records: [Record]) -> List<Text> {
+  claim every field: Text {
+    result.has(field) == any record in records { record.has(field) }
+  }
+
   var names = Set<Text>()
-  for record in records {
-    for name, _ in record { names.add(name) }
+  for row, record in records {
+    invariant every field: Text {
+      names.has(field) == any at in 0..row { records[at].has(field) }
+    }
+
+    spec earlier = names
+    for name, _ in record {
+      invariant every field: Text {
+        names.has(field) == (earlier.has(field) or (record.has(field) and not _rest.has(field)))
+      }
+
+      names.add(name)
+    }
   }
 
   names.keys()
@@ -93,13 +117,37 @@ pub fn Source.rows_with(self, values: Record) -> List<Size> {
   rows
 }
 
+// Whether these are values for just the fields of the key or of one fallback, with none blank.
+internal spec fn Source.is_identity(self, values: Record) -> Bool {
+  is_filled_in(values)
+    and (is_for(values, @key) or any fallback in @fallbacks { is_for(values, fallback) })
+}
+
+// Whether the list has the record's values for the key and each fallback, unless one is blank.
+internal spec fn Source.has_identities_of(self, record: Record, list: [Record]) -> Bool {
+  has_identity(list, record, @key)
+    and every fallback in @fallbacks { has_identity(list, record, fallback) }
+}
+
+spec fn has_identity(list: [Record], record: Record, fields: [Text]) -> Bool {
+  (any field in fields { value_of(record, field).is_blank() })
+    or any values in list { is_for(values, fields) and holds(record, values) }
+}
+
+spec fn is_for(values: Record, fields: [Text]) -> Bool {
+  every field: Text { values.has(field) == fields.has(field) }
+}
+
 // Returns the record's values for the key and then for each fallback. An identity with a blank in
 // it is left out, or all the records that lack an e-mail address would count as the same one.
 internal fn Source.identities_of(self, record: Record) -> List<Record> {
-  claim every values in result { is_filled_in(values) and holds(record, values) }
+  claim every values in result { @is_identity(values) and holds(record, values) }
+  claim @has_identities_of(record, result)
 
   var identities = List<Record>()
-  for index in @indexes {
+  for at, index in @indexes {
+    invariant every done in 0..at { has_identity(identities, record, @indexes[done].fields) }
+
     values = pick(record, index.fields)
     if values.all((_, value) => not value.is_blank()) { identities.push(values) }
   }

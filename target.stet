@@ -32,10 +32,17 @@ pub spec fn expects_none(clues: [Clue], source: Source) -> Bool {
   every clue in clues { clue.candidates(source).is_empty() }
 }
 
+// Whether each clue is for the key or a fallback, and none of the record's identities is left out.
+pub spec fn describes(clues: [Clue], record: Record, source: Source) -> Bool {
+  (every clue in clues { source.is_identity(clue.values) })
+    and source.has_identities_of(record, clues.map(clue => clue.values))
+}
+
 // Returns the clues to a row's record, or none if nothing tells it from the other records. They
 // include what the changes make of its identities, in case the source makes the same changes.
 pub fn clues_to(source: Source, row: Size, changes: Record = Record()) -> List<Clue>? {
   claim if result is some(found) { is_anchored(found, row, source) }
+  claim if result is some(found) { describes(found, source.records[row], source) }
 
   var record = copy source.records[row]
   var clues = source.identities_of(record).map(values => clue_to(source, row, values))
@@ -46,7 +53,7 @@ pub fn clues_to(source: Source, row: Size, changes: Record = Record()) -> List<C
   for values in source.identities_of(record) {
     invariant own.size <= clues.size and every at, clue in own { identical(clues[at], clue) }
     invariant every clue in clues {
-      is_filled_in(clue.values) and clue.counts_all_but(row, source)
+      source.is_identity(clue.values) and clue.counts_all_but(row, source)
     }
 
     clues.push_unique(clue_to(source, row, values))
@@ -82,6 +89,7 @@ fn clue_to(source: Source, row: Size, values: Record) -> Clue {
 pub fn clues_to_absent(source: Source, record: Record) -> List<Clue> {
   claim every clue in result { is_filled_in(clue.values) and holds(record, clue.values) }
   claim expects_none(result, source)
+  claim describes(result, record, source)
 
   source.identities_of(record)
     .map(values => { Clue { values, namesakes: source.rows_with(values).size } })
