@@ -2,7 +2,9 @@
 
 import ./fix { Fix }
 import ./ledger { Ledger }
+import ./record { holds }
 import ./source { Source }
+import ./target { locate, matches_several, recognizes }
 
 // A second import of the same data returns the same report, and leaves the fixes as they were.
 pub fn import_twice(edit ledger: Ledger, source: Source) -> ProofOnly<Bool> {
@@ -24,4 +26,55 @@ pub proof fn settles(fix: Fix, source: Source) {
 
   claim imported.judge(source) == fix.judge(source)
   claim identical(imported.after_import(source), imported)
+}
+
+// Whether imports could have made this of the earlier fix. They only retire it or add namesakes.
+spec fn descends(later: Fix, fix: Fix) -> Bool {
+  identical(later, Fix { ..fix, clues: later.clues, is_retired: later.is_retired })
+    and later.clues.size == fix.clues.size
+    and every at, clue in fix.clues {
+      identical(later.clues[at].values, clue.values) and later.clues[at].namesakes >= clue.namesakes
+    }
+}
+
+// So the laws below, which are about any descendant of a fix, hold after any number of imports.
+pub proof fn imports_descend(fix: Fix, later: Fix, source: Source) {
+  claim descends(fix, fix)
+  claim if descends(later, fix) { descends(later.after_import(source), fix) }
+}
+
+// Writing a fix rules out every other record in the source, and so does an import that finds its
+// own.
+pub proof fn rules_out_the_others(fix: Fix, source: Source, row: Size, other: Size) {
+  require other < source.records.size and other != row
+
+  claim if fix.is_written_for(source, row) { not recognizes(fix.clues, source.records[other]) }
+  claim if locate(fix.clues, source) == :one(row) {
+    not recognizes(fix.after_import(source).clues, source.records[other])
+  }
+}
+
+// A record that has been ruled out is never taken for the fix's own, whatever is imported with it.
+pub proof fn never_jumps(fix: Fix, later: Fix, source: Source, row: Size) {
+  require descends(later, fix)
+  require row < source.records.size and not recognizes(fix.clues, source.records[row])
+
+  claim locate(later.clues, source) != :one(row)
+  claim later.judge(source) != :applies(row)
+}
+
+// Unless it has retired meanwhile, a fix applies again to the data that it was written for.
+pub proof fn applies_when_restored(fix: Fix, later: Fix, source: Source, row: Size) {
+  require descends(later, fix) and later.is_sound() and not later.is_retired
+  require fix.is_written_for(source, row)
+
+  claim later.judge(source) == :applies(row)
+}
+
+// In any other data, a record is found if it has an unshared identity and nothing else matches.
+pub proof fn finds_a_lone_match(fix: Fix, source: Source, row: Size) {
+  require row < source.records.size and recognizes(fix.clues, source.records[row])
+  require not matches_several(fix.clues, source)
+
+  claim locate(fix.clues, source) == :one(row)
 }

@@ -164,6 +164,7 @@ pub fn locate(clues: [Clue], source: Source) -> Location {
   }
 
   claim if result is :several(_) { matches_several(clues, source) }
+  claim (result is :nowhere) == expects_none(clues, source)
 
   for clue in clues {
     rows = clue.candidates(source)
