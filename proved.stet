@@ -1,5 +1,6 @@
 // Laws about several calls. This file is only here for its proofs.
 
+import json
 import ./fix { Fix }
 import ./ledger { Ledger }
 import ./record { holds }
@@ -18,6 +19,34 @@ pub fn import_twice(edit ledger: Ledger, source: Source) -> ProofOnly<Bool> {
   }
 
   proof_only(identical(second, first) and identical(ledger.fixes, fixes))
+}
+
+// Loading gives the very ledger that was saved, so each law here holds across a save and a load.
+// - That the strict reader still accepts the text once it has been indented is only tested.
+pub proof fn loads_what_was_saved(ledger: Ledger) {
+  claim if Ledger.from_json(ledger.to_json()) returns loaded { identical(loaded, ledger) }
+  claim Ledger.from_json(json.encode(ledger)) succeeds
+
+  maps_go_by_entries()
+}
+
+// A night saves the ledger after its import. If the next has the same data, nothing changes.
+pub fn import_on_two_nights(edit ledger: Ledger, source: Source) -> ProofOnly<Bool>
+    fails json.Error {
+  claim if succeeds { result }
+
+  first = ledger.reconcile(source)
+  saved = ledger.to_json()
+  proof loads_what_was_saved(ledger)
+  var loaded = Ledger.from_json(saved)
+  second = loaded.reconcile(source)
+  prove every at, fix in ledger.fixes { identical(loaded.fixes[at], fix) } by {
+    settles((old ledger).fixes[at], source)
+  }
+
+  prove identical(loaded, ledger)
+  saved_again = loaded.to_json()
+  proof_only(identical(second, first) and saved_again == saved)
 }
 
 // One import teaches a fix all that the data has to teach, and doesn't change its verdict on it.
