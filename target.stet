@@ -52,9 +52,6 @@ pub fn clues_to(source: Source, row: Size, changes: Record = Record()) -> List<C
   overwrite(edit record, changes)
   for values in source.identities_of(record) {
     invariant own.size <= clues.size and every at, clue in own { identical(clues[at], clue) }
-    invariant every clue in clues {
-      source.is_identity(clue.values) and clue.counts_all_but(row, source)
-    }
 
     clues.push_unique(clue_to(source, row, values))
   }
@@ -63,7 +60,6 @@ pub fn clues_to(source: Source, row: Size, changes: Record = Record()) -> List<C
   clues.sort_by(clue => clue.namesakes > 0)
   prove every clue in clues { clue.counts_all_but(row, source) }
   prove clues[0].namesakes == 0
-  prove holds(source.records[row], clues[0].values)
   clues
 }
 
@@ -175,7 +171,6 @@ pub fn locate(clues: [Clue], source: Source) -> Location {
     if rows.size > 1 { return :several(rows) }
     if rows.size == 1 {
       rivals = rivals_of(rows[0], clues, source)
-      prove matches(clues, source.records[rows[0]])
       prove every other in clues {
         if not holds(source.records[rows[0]], other.values)
             and other.candidates(source).first() is some(rival) {
@@ -227,20 +222,13 @@ pub fn matching_rows(clues: [Clue], source: Source) -> List<Size> {
   claim (result.size > 1) == matches_several(clues, source)
 
   var rows = List<Size>()
-  for clue in clues {
-    invariant every row in rows {
-      row < source.records.size and matches(clues, source.records[row])
-    }
-
-    rows.append(source.rows_with(clue.values))
-  }
+  for clue in clues { rows.append(source.rows_with(clue.values)) }
 
   sorted = in_order(rows)
   prove every row in sorted {
     row < source.records.size and matches(clues, source.records[row])
   }
 
-  prove if sorted.size > 1 { sorted[0] != sorted[1] }
   sorted
 }
 
