@@ -4,6 +4,7 @@
 - **Can a source give a deleted record's key to another record?** If it does, and the fix's record is gone, that looks just like an edit, so the fix applies if the values it was based on match. Base fixes on a name as well for such a source.
 - **Should a retired fix apply again if the source goes back to the old value?** The spec doesn't say. That may be a real change and not the old mistake, so the fix is put up for review.
 - **Is a suppression unnecessary once its record is gone?** The spec keeps a fix whose target goes missing, so it's kept, and never retires by itself.
+- **Does a fix match several records if its key finds one, and its fallback fits that one and others?** It counts as one match, and applies. Otherwise nobody with a common name could be fixed.
 - **Does an addition match the records that a person has said it isn't?** Holding it for those would mean that it could never be confirmed. So it's held only when more records share an identity than did when it was written or confirmed. They're only counted, so if one leaves as the real record arrives under another key, the record shows twice.
 
 ## Rules that must always hold
@@ -18,12 +19,12 @@
 ## Other rules
 - Values are compared as exact text, and an absent field equals an empty one. To match without regard to case or spacing, give the records a normalized field and use that as a fallback.
 - A key or fallback with a blank part identifies nothing. A record that no key or fallback tells from the others, such as one of two identical rows, can't be fixed.
-- A *namesake* is another record that shared one of a fix's identities when the fix was written, or in an import that found the fix's record. That identity then never picks a record. If no other identity finds the record, a correction or suppression is missing while at most one record has any of its identities, and is held while several do.
+- A *namesake* is another record that shared one of a fix's identities when the fix was written, or in an import that found the fix's record. That identity then never picks a record. If no other identity finds the record, a correction or suppression is missing while at most one record has any of its identities, and is held while several do, even if they're just the old namesakes.
 - So a record whose key was already shared when it was fixed is found by a fallback, and the shared key doesn't hold the fix.
 - Nothing is learned from an import in which a fix matches several records. If just one of them is left later, and its basis holds, the fix applies.
 - A fix keeps the identities that it was written with, and doesn't take on its record's new key. Confirming it renews them, and counts its namesakes afresh.
 - A correction to a key or a fallback looks for the corrected values too. It retires if the source makes the same change, and is held if another record turns up with them.
-- A held fix applies again by itself if the source goes back to its basis. A retired one needs confirming.
+- A held fix applies again by itself if the source goes back to its basis. A retired one needs confirming, and stays retired if it matches several records or none.
 - A correction that the source has only partly made is held. Values that a correction merely repeats aren't stored.
 - By default, a suppression watches the fields that the dataset had when it was written. A later column is ignored, even after the fix is confirmed.
 - A suppression wins over a correction to the same record, and both count as applied.

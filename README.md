@@ -72,18 +72,38 @@ Corrections that give one field different values are held as `:conflict`. A reti
 Everything is in memory. With a million five-field records and 20,000 fixes, an import took 4 seconds, and a run that held two such datasets peaked at 1.4 GB. Writing a fix looks at all the others, which took about 0.4 ms each over those 20,000.
 
 ## What's proved
-These hold for every call that returns. A fix's *identities* are the key and fallback values that it stores.
-- A correction or suppression applies only to a record that has all of its basis values, and that's the only record with one of its identities. A new correction's basis covers every field that it overwrites.
-- A fix that hasn't retired is held for review if its search ends with several records, and is kept as missing if it ends with none (an addition is then added). If an identity that isn't known to be shared fits some record, the search never ends with none, or with a record that it doesn't fit.
-- A fix retires only when the record that it finds says what the fix says.
-- An import drops no fix, and changes no fix's id, note, action or basis. No two fixes share an id.
-- Importing the same data twice returns the same report, and leaves the same fixes.
-- Each value in the corrected data is the source's or comes from an applied fix. A source record is left out exactly when a suppression applies to it.
-- `rows_with` returns exactly the rows that match.
+These hold for every call that returns. A fix's *identities* are the key and fallback values that it stores, and a record *matches* if it has any of them. An identity is *unshared* if the fix knows of no other record that had it.
+
+**Writing a fix**
+- A correction stores just the values that you gave, apart from those that the record already has. An addition stores your record. A fix stores each of its record's identities that has no blank in it.
+- Every correction in a ledger, whether it's new, confirmed or loaded, is based on each field that it overwrites. A new fix is also based on the fields that you name, or for a suppression that names none, on all but the key. Confirming keeps the same fields. Either way, the values are the record's.
+- A new or confirmed fix, taken by itself, applies to the data that it was written for. The other fixes are left alone, `remove` drops only the one that you name, and a refused call changes nothing. No two fixes share an id.
+
+**What an import decides**
+- A correction or suppression applies only to a record that has all of its basis values, and that's the only one with one of its unshared identities.
+- If several records match a correction or suppression, it's held, unless one of them is alone in having an unshared identity, and also has every other unshared one that's in the source. It's missing exactly when no record matches, or just one does and only by a shared identity.
+- If just one record matches, by an unshared identity, and the basis holds, the correction or suppression applies, retires or is in conflict. It's held as a conflict exactly when another correction that's due on that record gives one of its fields a different value.
+- An addition is added exactly when none of its identities fits more records than it's known to share that with.
+- A fix retires only when the record that it finds says what the fix says, and then never applies until it's confirmed. The three points above are about fixes that haven't retired.
+
+**The report**
+- Each fix is in the one list that its verdict calls for, so a held one is in `review`.
+- Each applied addition is in the data, and so is each value of an applied correction, unless its record is suppressed. Every other value is the source's. A source record is left out exactly when a suppression applies to it.
+
+**From night to night**
+- An import drops no fix, and changes no fix's id, note, action, basis or identities.
+- After any number of imports, a correction or suppression that hasn't retired is still due on its record if the data that it was written for comes back.
+- Until it's next confirmed, it never applies to another record that was there when it was written, or in an import that found its record. That's so long as the other record doesn't take on one of the fix's unshared identities, such as its old key.
+- Loading gives the very ledger that was saved, so all of this holds across a save and a load. That relies on Stet's model of Maps, and on its JSON library's claims.
+- Importing the same data twice returns the same report, and leaves the same fixes. With a save and a load between, it saves the same text too.
+
+## What's checked when a ledger is loaded
+`from_json` refuses a ledger that has repeated ids, a correction that isn't based on a field that it sets, or a fix whose identities are missing, empty or blank. NOTES.md has the whole list. It can't tell that someone has edited a value or a count, or cut down a suppression's basis.
 
 ## What's only tested
-- Which identities a fix stores, and counting the other records that share them, so that it doesn't jump to a namesake.
-- The basis of a suppression or a confirmed fix, finding conflicts, the refusals, and saving and loading.
-- That every applied correction and addition shows in the data, the order of the records, and which list of the report a held, retired or missing fix is put in.
+- Which calls of `correct`, `suppress`, `add` and `confirm` are refused and which are accepted. That includes adding a record twice, and contradicting an earlier correction.
+- That what `to_json` wrote is never refused. It's proved for the same JSON without its indentation.
+- The order in which a fix tries its identities, that a correction also looks for its corrected ones, and the exact counts of namesakes.
+- The order of the records and of the report's lists, the rows and differences that a reason names, and when a retired fix goes back to review.
 
-These have example tests, and generated histories of imports and fixes are compared with a plain model.
+These have example tests. tests/model.tests also runs generated histories through a plain model, which has to agree on every report and every refusal. That model finds records by the same method as the package, so tests/tracking.tests keeps track of which record is which, and checks that a fix stays with its own.
