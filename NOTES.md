@@ -26,7 +26,7 @@
 - A correction to a key or a fallback looks for the corrected values too. It retires if the source makes the same change, and is held if another record turns up with them.
 - A held fix applies again by itself if the source goes back to its basis. A retired one needs confirming, and stays retired if it matches several records or none.
 - A correction that the source has only partly made is held. Values that a correction merely repeats aren't stored.
-- By default, a suppression watches the fields that the dataset had when it was written. A later column is ignored, even after the fix is confirmed.
+- By default, a suppression watches the fields that the dataset had when it was written. A later column is ignored, even after the fix is confirmed. With `based_on: []` it watches nothing.
 - A suppression wins over a correction to the same record, and both count as applied.
 - A new correction that contradicts an applying one is refused, and so is adding a record twice. To change either, remove the first fix. Two additions are of one record if either has the other's key, or its first usable fallback when that key is blank.
 - An addition is refused if the source has its key, or its first usable fallback when the key is blank. It retires when the source has all of its values that aren't blank, so a made-up key leads to a review.

@@ -75,8 +75,9 @@ Everything is in memory. With a million five-field records and 20,000 fixes, an 
 These hold for every call that returns. A fix's *identities* are the key and fallback values that it stores, and a record *matches* if it has any of them. An identity is *unshared* if the fix knows of no other record that had it.
 
 **Writing a fix**
+- `rows_with` returns exactly the rows that have your values.
 - A correction stores just the values that you gave, apart from those that the record already has. An addition stores your record. A fix stores each of its record's identities that has no blank in it.
-- Every correction in a ledger, whether it's new, confirmed or loaded, is based on each field that it overwrites. A new fix is also based on the fields that you name, or for a suppression that names none, on all but the key. Confirming keeps the same fields. Either way, the values are the record's.
+- Every correction in a ledger, whether it's new, confirmed or loaded, is based on each field that it overwrites. A new fix is also based on the fields that you name, or for a suppression without `based_on`, on all but the key. Confirming keeps the same fields. Either way, the values are the record's.
 - A new or confirmed fix, taken by itself, applies to the data that it was written for. The other fixes are left alone, `remove` drops only the one that you name, and a refused call changes nothing. No two fixes share an id.
 
 **What an import decides**
