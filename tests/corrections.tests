@@ -96,3 +96,15 @@ test "a correction that matches several records is held, even if they could all 
   expect report.records == source.records and reasons(report) == [:several_matches([0, 1])]
   expect ids(ledger.reconcile(anns).applied) == [1]
 }
+
+test "a correction is held when its key and its name find different records, namesake or not" {
+  var ledger = with_city_fixed()
+  _ = ledger.reconcile(people(["id=1 name=Ann city=Bth", "id=5 name=Ann"]))
+
+  // The other Ann has left, and the source has numbered its records afresh.
+  city = each("Bth", "Bath")
+  source = people(["id=1 name=Bo city={city}", "id=2 name=Ann city=Bth"])
+  report = ledger.reconcile(source)
+  expect report.records == source.records and reasons(report) == [:several_matches([0, 1])]
+  expect ledger.confirm(1, source) fails :row_needed
+}
