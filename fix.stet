@@ -98,6 +98,22 @@ internal fn Fix.judge(self, source: Source) -> Verdict {
       or (location is :one(row) and stands_out(@clues, row, source))
   }
 
+  // It never acts on one record while another has an identity that this one lacks, even one that
+  // was shared. Only the fields that it corrects are let off, as the record has either value.
+  claim every row, record in source.records {
+    if result == :applies(row)
+        or (result is :retired and not @is_retired and location == :one(row)) {
+      every clue in @clues {
+        if source.records.any(other => holds(other, clue.values)) {
+          every field, value in clue.values {
+            value_of(record, field) == value
+              or (@action is :correct(changes) and changes.has(field))
+          }
+        }
+      }
+    }
+  }
+
   claim if not @is_retired and location is :several(rows) {
     result == :held(:several_matches(rows))
   }

@@ -3,11 +3,13 @@
 
 import handfixes { Ledger, Report, Source }
 import ./helpers { rec }
-import ./small_data { Cell, Column, Layout, Row, source_of }
+import ./small_data { Cell, Column, Layout, Row, agree, source_of }
 
 // A `known` record is another one that was there, just as it is now, when the fix's was found.
 type Role = own | own_but_edited | known | stranger
 type Person { row: Row, role: Role, is_listed: Bool = true }
+
+const as_written: Row = [:a; 4]
 
 type Pick = Int where 0 <= it <= 5
 
@@ -15,6 +17,7 @@ type Event =
   | arrives(Row)
   | lookalike_arrives(Pick, Column, Cell)
   | is_edited(Pick, Column, Cell)
+  | values_swap(Pick, Pick, Column)
   | order_reverses
 
 type Events = List<Event> where it.size <= 2
@@ -25,6 +28,11 @@ type Others = List<Row> where it.size <= 3
 
 fn Person.is_own(self) -> Bool { @role is :own | :own_but_edited }
 
+fn Person.change(edit self, column: Column, cell: Cell) {
+  @row[column] = cell
+  @role = if @is_own() { :own_but_edited } else { :stranger }
+}
+
 fn undergo(edit people: List<Person>, event: Event) {
   match event {
     :arrives(row) => people.push(Person { row, role: :stranger })
@@ -33,10 +41,11 @@ fn undergo(edit people: List<Person>, event: Event) {
       row[column] = cell
       people.push(Person { row, role: :stranger })
     }
-    :is_edited(pick, column, cell) => {
-      edit person = people[pick % people.size]
-      person.row[column] = cell
-      person.role = if person.is_own() { :own_but_edited } else { :stranger }
+    :is_edited(pick, column, cell) => people[pick % people.size].change(column, cell)
+    :values_swap(one, other, column) => {
+      cells = [one, other].map(pick => people[pick % people.size].row[column])
+      people[one % people.size].change(column, cells[1])
+      people[other % people.size].change(column, cells[0])
     }
     :order_reverses => people.reverse()
   }
@@ -66,7 +75,7 @@ test "a fix stays with its own record" (
 ) {
   var people = others.map(row => Person { row, role: :known })
   own_row = place % (others.size + 1)
-  people.insert(own_row, Person { row: [:a; 4], role: :own })
+  people.insert(own_row, Person { row: as_written, role: :own })
 
   // Every record meets the basis, so only the identities keep the fix from the wrong one.
   var ledger = Ledger()
@@ -93,6 +102,13 @@ test "a fix stays with its own record" (
       // Only a stranger can keep it off its unchanged record, and then a person is asked.
       expect listed.any(person => person.role == :stranger)
       expect fixed.is_empty() and report.review.size == 1
+    }
+
+    // No other record gets the fix while its own shows an identity that the other lacks.
+    if fixed is [taken] and listed.first_where(person => person.is_own()) is some(own) {
+      for columns in layout.identities() {
+        expect agree(taken.row, as_written, columns) or not agree(own.row, as_written, columns)
+      }
     }
 
     for edit person in people {
