@@ -20,7 +20,8 @@
 - Values are compared as exact text, and an absent field equals an empty one. To match without regard to case or spacing, give the records a normalized field and use that as a fallback.
 - A key or fallback with a blank part identifies nothing. A record that no key or fallback tells from the others, such as one of two identical rows, can't be fixed.
 - A *namesake* is another record that shared one of a fix's identities when the fix was written, or in an import that found the fix's record. That identity then never picks a record. If no other identity finds the record, a correction or suppression is missing while at most one record has any of its identities, and is held while several do, even if they're just the old namesakes.
-- So a record whose key was already shared when it was fixed is found by a fallback, and the shared key doesn't hold the fix.
+- So a record whose key was already shared when it was fixed is found by a fallback, and the shared key doesn't hold the fix while the record still has it.
+- If the record that's found has lost one of the fix's identities, and any other record has that, the fix is held. That goes for a known namesake too, since renumbering looks just the same. A difference in a field that the fix corrects doesn't count as a loss.
 - Nothing is learned from an import in which a fix matches several records. If just one of them is left later, and its basis holds, the fix applies.
 - A fix keeps the identities that it was written with, and doesn't take on its record's new key. Confirming it renews them, and counts its namesakes afresh.
 - A correction to a key or a fallback looks for the corrected values too. It retires if the source makes the same change, and is held if another record turns up with them.

@@ -83,6 +83,7 @@ These hold for every call that returns. A fix's *identities* are the key and fal
 **What an import decides**
 - A correction or suppression applies only to a record that has all of its basis values, and that's the only one with one of its unshared identities.
 - If several records match a correction or suppression, it's held, unless one of them is alone in having an unshared identity, and also has every other unshared one that's in the source. It's missing exactly when no record matches, or just one does and only by a shared identity.
+- A fix never applies to one record, or retires on it, while another has an identity that this one lacks, even a shared one. Fields that the fix corrects are left out of that comparison.
 - If just one record matches, by an unshared identity, and the basis holds, the correction or suppression applies, retires or is in conflict. It's held as a conflict exactly when another correction that's due on that record gives one of its fields a different value.
 - An addition is added exactly when none of its identities fits more records than it's known to share that with.
 - A fix retires only when the record that it finds says what the fix says, and then never applies until it's confirmed. The three points above are about fixes that haven't retired.

@@ -3,8 +3,8 @@
 import ./record { Record, holds, value_of }
 import ./source { Source }
 import ./target {
-  Clue, can_identify, describes, expects_none, is_anchored, locate, matches_several, matching_rows,
-  recognizes, stands_out, with_namesakes,
+  Clue, Location, can_identify, describes, expects_none, is_anchored, locate, matches_several,
+  matching_rows, recognizes, stands_out, with_namesakes,
 }
 
 pub type FixId = Int
@@ -32,12 +32,19 @@ pub spec fn Fix.is_sound(self) -> Bool {
   }
 }
 
+// Returns the values that the fix sets in a source record.
+internal fn Fix.changes(self) -> Record {
+  if @action is :correct(values) { copy values } else { Record() }
+}
+
+internal fn Fix.locate(self, source: Source) -> Location { locate(@clues, @changes(), source) }
+
 // Whether the fix fits this source as it does on the day it's written. An addition has no row.
 internal spec fn Fix.is_written_for(self, source: Source, row: Int?) -> Bool {
   not @is_retired
     and if row is some(at) {
       @action is not :add(_)
-        and is_anchored(@clues, at, source)
+        and is_anchored(@clues, @changes(), at, source)
         and describes(@clues, source.records[at], source)
         and holds(source.records[at], @basis)
         and not @is_needless_for(source.records[at])
@@ -77,7 +84,7 @@ fn listed(numbers: [Int]) -> Text { numbers.map(number => "{number}").join(", ")
 pub type Verdict = applies(row: Size) | adds | held(Reason) | missing | retired
 
 internal fn Fix.judge(self, source: Source) -> Verdict {
-  spec location = locate(@clues, source)
+  spec location = @locate(source)
 
   claim if result is :applies(row) { location == :one(row) and holds(source.records[row], @basis) }
 
@@ -153,7 +160,7 @@ pub spec fn Fix.is_needless_for(self, record: Record) -> Bool {
 
 // Returns the verdict that the fix gets if it hasn't retired before.
 fn Fix.weigh(self, source: Source) -> Verdict {
-  match locate(@clues, source) {
+  match @locate(source) {
     :nowhere if @action is :add(_) => :adds
     :nowhere => {
       // Namesakes are only counted, so the record may be among them, under a new key.
@@ -186,7 +193,7 @@ fn Fix.weigh_record(self, row: Size, record: Record) -> Verdict {
 internal fn Fix.after_import(self, source: Source) -> Fix {
   Fix {
     ..self,
-    clues: with_namesakes(@clues, source),
+    clues: with_namesakes(@clues, @changes(), source),
     is_retired: @is_retired or @judge(source) is :retired,
   }
 }

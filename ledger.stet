@@ -6,7 +6,7 @@ import ./fix { Action, Fix, FixId }
 import ./record { Record, holds, pick, value_of }
 import ./report { Report, report_on }
 import ./source { Source }
-import ./target { Clue, clues_to, clues_to_absent, locate, stands_out }
+import ./target { Clue, clues_to, clues_to_absent, stands_out }
 
 // Loading tests these claims, since a saved ledger may have been edited.
 pub type Ledger { pub readonly fixes: List<Fix>, last_id: FixId }
@@ -217,14 +217,14 @@ fn renewed(fix: Fix, source: Source, chosen_row: Int?) -> Fix fails Refusal {
 
   row = chosen_row else matched_row(fix, source)
   record = source.records.get(row) else fail Refusal.no_such_row(row)
-  changes = if fix.action is :correct(values) { copy values } else { Record() }
+  changes = fix.changes()
   if fix.action is :correct(_) and holds(record, changes) { fail Refusal.nothing_to_change }
   clues = clues_to(source, row, changes) else fail Refusal.not_identifiable
   Fix { ..fix, clues, basis: pick(record, fix.basis.keys()), is_retired: false }
 }
 
 fn matched_row(fix: Fix, source: Source) -> Size fails Refusal {
-  :one(row) = locate(fix.clues, source) else fail Refusal.row_needed
+  :one(row) = fix.locate(source) else fail Refusal.row_needed
   row
 }
 

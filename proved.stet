@@ -5,7 +5,7 @@ import ./fix { Fix }
 import ./ledger { Ledger }
 import ./record { holds }
 import ./source { Source }
-import ./target { locate, matches_several, recognizes }
+import ./target { matches_several, recognizes }
 
 // A second import of the same data returns the same report, and leaves the fixes as they were.
 pub fn import_twice(edit ledger: Ledger, source: Source) -> ProofOnly<Bool> {
@@ -78,7 +78,7 @@ pub proof fn rules_out_the_others(fix: Fix, source: Source, row: Size, other: Si
   require other < source.records.size and other != row
 
   claim if fix.is_written_for(source, row) { not recognizes(fix.clues, source.records[other]) }
-  claim if locate(fix.clues, source) == :one(row) {
+  claim if fix.locate(source) == :one(row) {
     not recognizes(fix.after_import(source).clues, source.records[other])
   }
 }
@@ -88,7 +88,7 @@ pub proof fn never_jumps(fix: Fix, later: Fix, source: Source, row: Size) {
   require descends(later, fix)
   require row < source.records.size and not recognizes(fix.clues, source.records[row])
 
-  claim locate(later.clues, source) != :one(row)
+  claim later.locate(source) != :one(row)
   claim later.judge(source) != :applies(row)
 }
 
@@ -105,5 +105,5 @@ pub proof fn finds_a_lone_match(fix: Fix, source: Source, row: Size) {
   require row < source.records.size and recognizes(fix.clues, source.records[row])
   require not matches_several(fix.clues, source)
 
-  claim locate(fix.clues, source) == :one(row)
+  claim fix.locate(source) == :one(row)
 }

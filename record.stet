@@ -13,6 +13,11 @@ pub fn holds(record: Record, values: Record) -> Bool {
   values.all((field, value) => value_of(record, field) == value)
 }
 
+// Whether the record has every one of these values, other than for the fields that `changes` sets.
+pub fn holds_apart_from(record: Record, values: Record, changes: Record) -> Bool {
+  values.all((field, value) => changes.has(field) or value_of(record, field) == value)
+}
+
 // Whether there are some values, and none of them is blank.
 pub spec fn is_filled_in(values: Record) -> Bool {
   not values.is_empty() and every _, value in values { not value.is_blank() }

@@ -1,6 +1,6 @@
 // Finds a fix's record again in a later dataset.
 
-import ./record { Record, holds, is_filled_in, overwrite }
+import ./record { Record, holds, holds_apart_from, is_filled_in, overwrite }
 import ./source { Source }
 
 // A record's values for its key or for one fallback. `namesakes` counts the other records that are
@@ -16,11 +16,11 @@ pub spec fn can_identify(clues: [Clue]) -> Bool {
 
 // Whether the first clue is this row's alone, and any other record that a clue fits is a known
 // namesake.
-pub spec fn is_anchored(clues: [Clue], row: Int, source: Source) -> Bool {
+pub spec fn is_anchored(clues: [Clue], changes: Record, row: Int, source: Source) -> Bool {
   can_identify(clues)
     and clues[0].singles_out(row, source)
     and recognizes_only(clues, row, source)
-    and leads_to(clues, 0, row, source)
+    and leads_to(clues, changes, 0, row, source)
 }
 
 pub spec fn recognizes_only(clues: [Clue], row: Int, source: Source) -> Bool {
@@ -41,7 +41,7 @@ pub spec fn describes(clues: [Clue], record: Record, source: Source) -> Bool {
 // Returns the clues to a row's record, or none if nothing tells it from the other records. They
 // include what the changes make of its identities, in case the source makes the same changes.
 pub fn clues_to(source: Source, row: Size, changes: Record = Record()) -> List<Clue>? {
-  claim if result is some(found) { is_anchored(found, row, source) }
+  claim if result is some(found) { is_anchored(found, changes, row, source) }
   claim if result is some(found) { describes(found, source.records[row], source) }
 
   var record = copy source.records[row]
@@ -52,6 +52,7 @@ pub fn clues_to(source: Source, row: Size, changes: Record = Record()) -> List<C
   overwrite(edit record, changes)
   for values in source.identities_of(record) {
     invariant own.size <= clues.size and every at, clue in own { identical(clues[at], clue) }
+    invariant every clue in clues { holds_apart_from(source.records[row], clue.values, changes) }
 
     clues.push_unique(clue_to(source, row, values))
   }
@@ -59,6 +60,10 @@ pub fn clues_to(source: Source, row: Size, changes: Record = Record()) -> List<C
   // A clue that's shared can't single the record out, so it mustn't hide one that can.
   clues.sort_by(clue => clue.namesakes > 0)
   prove every clue in clues { clue.counts_all_but(row, source) }
+  prove every clue in clues {
+    clue.rivals_to(source.records[row], changes, source).is_empty()
+  }
+
   prove clues[0].namesakes == 0
   clues
 }
@@ -120,26 +125,25 @@ pub spec fn stands_out(clues: [Clue], row: Int, source: Source) -> Bool {
 }
 
 // Whether the clue at `first` is the first to find anything, finds just this row, and has no rival.
-spec fn leads_to(clues: [Clue], first: Int, row: Size, source: Source) -> Bool {
+spec fn leads_to(clues: [Clue], changes: Record, first: Int, row: Size, source: Source) -> Bool {
   0 <= first < clues.size
     and row < source.records.size
     and clues[first].candidates(source) == [row]
-    and every at, clue in clues {
-      if at < first or not holds(source.records[row], clue.values) {
-        clue.candidates(source).is_empty()
-      }
+    and (every at in 0..first { clues[at].candidates(source).is_empty() })
+    and every clue in clues {
+      clue.rivals_to(source.records[row], changes, source).is_empty()
     }
 }
 
-// The first clue that finds anything decides.
-pub fn locate(clues: [Clue], source: Source) -> Location {
+// The first clue that finds anything decides. `changes` are what the fix sets.
+pub fn locate(clues: [Clue], changes: Record, source: Source) -> Location {
   claim if result is :one(row) {
-    any first in 0..clues.size { leads_to(clues, first, row, source) }
+    any first in 0..clues.size { leads_to(clues, changes, first, row, source) }
   }
 
   claim every first in 0..clues.size {
     every row in 0..source.records.size {
-      if leads_to(clues, first, row, source) { result == :one(row) }
+      if leads_to(clues, changes, first, row, source) { result == :one(row) }
     }
   }
 
@@ -170,10 +174,9 @@ pub fn locate(clues: [Clue], source: Source) -> Location {
 
     if rows.size > 1 { return :several(rows) }
     if rows.size == 1 {
-      rivals = rivals_of(rows[0], clues, source)
+      rivals = rivals_of(rows[0], clues, changes, source)
       prove every other in clues {
-        if not holds(source.records[rows[0]], other.values)
-            and other.candidates(source).first() is some(rival) {
+        if other.rivals_to(source.records[rows[0]], changes, source).first() is some(rival) {
           rival != rows[0] and matches(clues, source.records[rival])
         }
       }
@@ -187,17 +190,27 @@ pub fn locate(clues: [Clue], source: Source) -> Location {
 
 // Returns the rows that the other clues find instead of this one. When a source renumbers its
 // records, the old key leads to a stranger, and this is what gives that away.
-fn rivals_of(row: Size, clues: [Clue], source: Source) -> List<Size> {
+fn rivals_of(row: Size, clues: [Clue], changes: Record, source: Source) -> List<Size> {
   claim result.is_empty() == every clue in clues {
-    holds(source.records[row], clue.values) or clue.candidates(source).is_empty()
+    clue.rivals_to(source.records[row], changes, source).is_empty()
   }
 
   var rivals = List<Size>()
   for clue in clues {
-    if not holds(source.records[row], clue.values) { rivals.append(clue.candidates(source)) }
+    rivals.append(clue.rivals_to(source.records[row], changes, source))
   }
 
   rivals
+}
+
+fn Clue.rivals_to(self, record: Record, changes: Record, source: Source) -> List<Size> {
+  if holds(record, @values) { return [] }
+
+  // A corrected field has its old value or its new one, so known namesakes may have the other.
+  if holds_apart_from(record, @values, changes) { return @candidates(source) }
+
+  // Otherwise what looks like a known namesake may be the record itself, under a new key.
+  source.rows_with(@values)
 }
 
 // Whether the record has the values of any clue, even one that's known to be shared.
@@ -234,7 +247,7 @@ pub fn matching_rows(clues: [Clue], source: Source) -> List<Size> {
 
 // Returns the clues with the namesakes that this source shows beside their record. Nothing is
 // learned from several matches, or one night of doubled rows would strand every fix.
-pub fn with_namesakes(clues: [Clue], source: Source) -> List<Clue> {
+pub fn with_namesakes(clues: [Clue], changes: Record, source: Source) -> List<Clue> {
   claim result.size == clues.size
   claim every at, clue in result {
     identical(clue.values, clues[at].values) and clue.namesakes >= clues[at].namesakes
@@ -243,12 +256,16 @@ pub fn with_namesakes(clues: [Clue], source: Source) -> List<Clue> {
   claim if can_identify(clues) { can_identify(result) }
 
   // What's learned from a source doesn't change where the record is in that source.
-  claim if locate(result, source) returns location { location == locate(clues, source) }
+  claim if locate(result, changes, source) returns location {
+    location == locate(clues, changes, source)
+  }
 
-  :one(row) = locate(clues, source) else return copy clues
+  :one(row) = locate(clues, changes, source) else return copy clues
   learned = clues.map(clue => clue.with_namesakes_of(row, source))
   prove every first in 0..clues.size {
-    if leads_to(clues, first, row, source) { leads_to(learned, first, row, source) }
+    if leads_to(clues, changes, first, row, source) {
+      leads_to(learned, changes, first, row, source)
+    }
   }
 
   learned

@@ -3,7 +3,7 @@ import ./tests/helpers { people }
 // Where the first record of one dataset is in another.
 fn follow(before: [Str], after: [Str]) -> Location {
   clues = clues_to(people(before), 0) else panic("the first record can be told apart")
-  locate(clues, people(after))
+  locate(clues, Record(), people(after))
 }
 
 const ann = "id=1 email=ann@x name=Ann"
@@ -35,7 +35,7 @@ test "a key and a fallback that find different records pick neither" {
 test "a known namesake isn't taken for the record" {
   twins = ["id=1 name=Ann", "id=2 name=Ann"]
   expect follow(twins, ["id=2 name=Ann"]) == :nowhere
-  expect follow(twins, ["id=2 name=Ann", "id=1 name=Anne"]) == :one(1)
+  expect follow(twins, ["id=2 name=Ann", "id=1 name=Anne"]) == :several([0, 1])
   expect follow(twins, ["id=7 name=Ann", "id=8 name=Ann"]) == :several([0, 1])
 }
 

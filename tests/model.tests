@@ -84,7 +84,13 @@ fn ModelFix.matches(self, rows: [Row]) -> List<Int> {
     .map(sign => rows_showing(rows, sign.row, sign.columns))
 
   best = finds.first() else return []
-  if finds.all(found => found.has(best[0])) { best } else { finds.flat_map(found => copy found) }
+  if not finds.all(found => found.has(best[0])) { return finds.flat_map(found => copy found) }
+
+  // Where the row differs in a column that the fix leaves alone, even a namesake could be it.
+  best
+    + @signs
+      .filter(sign => not agree(@corrected(rows[best[0]]), @corrected(sign.row), sign.columns))
+      .flat_map(sign => rows_showing(rows, sign.row, sign.columns))
 }
 
 fn ModelFix.fate(self, rows: [Row]) -> Fate {

@@ -50,3 +50,12 @@ test "a corrected key is held once the source gives that key to another record" 
   report = ledger.reconcile(people(["id=1 name=Ann", "id=7 name=Bo"]))
   expect reasons(report) == [:several_matches([0, 1])]
 }
+
+test "a corrected name applies and retires beside records that have the old name or the new" {
+  var ledger = Ledger()
+  before = people(["id=1 name=Ann", "id=2 name=Ann", "id=3 name=Anne"])
+  _ = ledger.correct(before, 0, rec("name=Anne"))
+  expect ids(ledger.reconcile(before).applied) == [1]
+  after = people(["id=1 name=Anne", "id=2 name=Ann", "id=3 name=Anne"])
+  expect ids(ledger.reconcile(after).retired) == [1]
+}
