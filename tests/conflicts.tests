@@ -62,3 +62,12 @@ test "a retired addition can be written again, and then can't be confirmed" {
   expect ledger.add(people([]), rec("id=9 name=Van")) == 2
   expect ledger.confirm(1, people([])) fails :conflicts_with(2)
 }
+
+test "asking for the source's value back contradicts the fix that changed it" {
+  var ledger = Ledger()
+  source = people(["id=1 city=Bth age=4"])
+  _ = ledger.correct(source, 0, rec("city=Bath"))
+  values = each("id=1 city=Bth age=40", "city=Bth")
+  expect ledger.correct(source, 0, rec(values)) fails :conflicts_with(1)
+  expect ledger.correct(source, 0, rec("id=1 city=Bath age=40")) == 2
+}
