@@ -95,6 +95,14 @@ pub fn Ledger.correct(
     }
   }
 
+  // No earlier fix that's due on the row overrules any value that was asked for, stored or not.
+  claim every other in old @fixes {
+    if succeeds and other.action is :correct(theirs) and other.judge(source) returns verdict {
+      verdict != :applies(row)
+        or every field, value in values { not theirs.has(field) or theirs.get(field) == value }
+    }
+  }
+
   claim if succeeds { @gained(old self, result, source, row) } else { identical(self, old self) }
 
   record = source.records.get(row) else fail Refusal.no_such_row(row)
