@@ -29,7 +29,7 @@
 - A correction that the source has only partly made is held. Values that a correction merely repeats aren't stored.
 - By default, a suppression watches the fields that the dataset had when it was written. A later column is ignored, even after the fix is confirmed. With `based_on: []` it watches nothing.
 - A suppression wins over a correction to the same record, and both count as applied.
-- A new correction that contradicts an applying one is refused, and so is adding a record twice. To change either, remove the first fix. Two additions are of one record if either has the other's key, or its first usable fallback when that key is blank.
+- A new correction that contradicts an applying one is refused, even if it only asks for the source's value back, and so is adding a record twice. To change either, remove the first fix. Two additions are of one record if either has the other's key, or its first usable fallback when that key is blank.
 - An addition is refused if the source has its key, or its first usable fallback when the key is blank. It retires when the source has all of its values that aren't blank, so a made-up key leads to a review.
 - Keys in the corrected data aren't checked for uniqueness.
 - A saved ledger with a missing or unknown field, or with repeated ids, is refused whole. So is one with a correction that sets nothing or isn't based on a field that it sets, a fix with no identities or an empty or blank one, a fix whose first identity has namesakes, or an addition whose identities aren't its record's.

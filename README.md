@@ -78,6 +78,7 @@ These hold for every call that returns. A fix's *identities* are the key and fal
 - `rows_with` returns exactly the rows that have your values.
 - A correction stores just the values that you gave, apart from those that the record already has. An addition stores your record. A fix stores each of its record's identities that has no blank in it.
 - Every correction in a ledger, whether it's new, confirmed or loaded, is based on each field that it overwrites. A new fix is also based on the fields that you name, or for a suppression without `based_on`, on all but the key. Confirming keeps the same fields. Either way, the values are the record's.
+- A new correction is never accepted while an earlier one that's due on the record gives another value to a field that you named, even one that you set to the source's value.
 - A new or confirmed fix, taken by itself, applies to the data that it was written for. The other fixes are left alone, `remove` drops only the one that you name, and a refused call changes nothing. No two fixes share an id.
 
 **What an import decides**
@@ -103,7 +104,7 @@ These hold for every call that returns. A fix's *identities* are the key and fal
 `from_json` refuses a ledger that has repeated ids, a correction that isn't based on a field that it sets, or a fix whose identities are missing, empty or blank. NOTES.md has the whole list. It can't tell that someone has edited a value or a count, or cut down a suppression's basis.
 
 ## What's only tested
-- Which calls of `correct`, `suppress`, `add` and `confirm` are refused and which are accepted. That includes adding a record twice, and contradicting an earlier correction.
+- Which other calls of `correct`, `suppress`, `add` and `confirm` are refused, and which are accepted. That includes adding a record twice.
 - That what `to_json` wrote is never refused. It's proved for the same JSON without its indentation.
 - The order in which a fix tries its identities, that a correction also looks for its corrected ones, and the exact counts of namesakes.
 - The order of the records and of the report's lists, the rows and differences that a reason names, and when a retired fix goes back to review.

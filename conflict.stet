@@ -1,7 +1,7 @@
 // Fixes that are each in order, but can't both apply.
 
 import ./fix { Fix, FixId, Verdict }
-import ./record { holds }
+import ./record { Record, holds }
 import ./source { Source }
 
 // Whether two corrections give one field different values.
@@ -15,8 +15,32 @@ fn disagree(a: Fix, b: Fix) -> Bool {
   claim result == contradicts(a, b)
 
   :correct(ours) = a.action else return false
-  :correct(theirs) = b.action else return false
-  ours.any((field, value) => theirs.get(field) is some(other) and other != value)
+  sets_otherwise(b, ours)
+}
+
+fn sets_otherwise(fix: Fix, values: Record) -> Bool {
+  :correct(changes) = fix.action else return false
+  values.any((field, value) => changes.get(field) is some(other) and other != value)
+}
+
+// Whether the fix is due on this row, and gives one of these fields another value.
+fn overrules(fix: Fix, values: Record, row: Size, source: Source) -> Bool {
+  // Judging a fix takes longest, so the clues first rule out those for other records.
+  fix.clues.any(clue => holds(source.records[row], clue.values))
+    and sets_otherwise(fix, values)
+    and fix.judge(source) == :applies(row)
+}
+
+// Returns a fix that would keep one of these values from showing in this row.
+pub fn overruler_of(values: Record, row: Size, fixes: [Fix], source: Source) -> FixId? {
+  claim every fix in fixes {
+    if result is none and sets_otherwise(fix, values) and fix.judge(source) returns verdict {
+      verdict != :applies(row)
+    }
+  }
+
+  overruler = try fixes.first_where(fix => overrules(fix, values, row, source))
+  overruler.id
 }
 
 // Whether both fixes add a record, and either record has the other's best identity.
@@ -92,10 +116,7 @@ pub fn rival_of(fix: Fix, fixes: [Fix], source: Source) -> FixId? {
   verdict = fix.judge(source)
   rival = try fixes.first_where(
     other => other.id != fix.id and match verdict {
-      // Judging a fix takes longest, so the clues first rule out those for other records.
-      :applies(row) => other.clues.any(clue => holds(source.records[row], clue.values))
-        and disagree(fix, other)
-        and other.judge(source) == verdict
+      :applies(row) => fix.action is :correct(changes) and overrules(other, changes, row, source)
       :adds => not other.is_retired and add_same_record(fix, other)
       :held(_) | :missing | :retired => false
     }

@@ -1,7 +1,7 @@
 // The fixes for one dataset, which outlive each import of it.
 
 import json { Json }
-import ./conflict { contradicts, judge_together, rival_of }
+import ./conflict { contradicts, judge_together, overruler_of, rival_of }
 import ./fix { Action, Fix, FixId }
 import ./record { Record, holds, pick, value_of }
 import ./report { Report, report_on }
@@ -109,6 +109,12 @@ pub fn Ledger.correct(
 
   // A form may send back the whole record, and the fields that it didn't change aren't fixes.
   changes = values.filter((field, value) => value_of(record, field) != value)
+
+  // But one may be an attempt to undo an earlier fix, which would go on applying.
+  if changes != values and overruler_of(values, row, @fixes, source) is some(rival) {
+    fail Refusal.conflicts_with(rival)
+  }
+
   if changes.is_empty() { fail Refusal.nothing_to_change }
   clues = clues_to(source, row, changes) else fail Refusal.not_identifiable
   @store(source, note, :correct(changes), clues, pick(record, changes.keys() + also_based_on))

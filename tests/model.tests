@@ -122,11 +122,14 @@ fn ModelFix.fate(self, rows: [Row]) -> Fate {
 }
 
 fn ModelFix.contradicts(self, other: ModelFix, rows: [Row]) -> Bool {
-  :correct(ours) = @kind else return false
-  :correct(theirs) = other.kind else return false
-  not agree(ours, theirs, present_in(ours).filter(column => theirs[column] != :absent))
-    and other.fate(rows) == :applied
-    and other.matches(rows) == @matches(rows)
+  @kind is :correct(ours) and other.overrules(ours, @matches(rows), rows)
+}
+
+fn ModelFix.overrules(self, asked: Row, found: [Int], rows: [Row]) -> Bool {
+  :correct(changes) = @kind else return false
+  not agree(asked, changes, present_in(asked).filter(column => changes[column] != :absent))
+    and @fate(rows) == :applied
+    and @matches(rows) == found
 }
 
 // Whether this addition would be refused if the other's record were in the source.
@@ -280,6 +283,10 @@ fn World.call_model(edit self, step: Step) -> Int fails Refusal {
     :correct(pick, cells, also_based_on) => {
       seen = row_at(@rows, @row_for(pick))
       var changes = with_cells([:absent; 4], cells)
+      for other in @model.fixes {
+        if other.overrules(changes, [@row_for(pick)], @rows) { fail :conflicts_with(other.id) }
+      }
+
       for column in all_columns {
         if agree(changes, seen, [column]) { changes[column] = :absent }
       }
