@@ -1,24 +1,41 @@
-// Checks that a fix costs no more when many records share one of its identities, as they do if a
-// source writes "Unknown" for each name that it lacks.
+// Checks that a fix whose record is found costs no more when many records share some of its values,
+// as they do if a source writes "Unknown" for each name that it lacks.
 
 import handfixes { Ledger, Record, Source }
 
 const size = 100_000
 const fix_count = 2_000
 
-fn dataset(name_count: Int) -> Source {
+type Layout = shared_fallback | shared_key | narrow_before_wide
+
+type Job = correct_status | correct_name | suppress
+
+// Every record has an id of its own, and a name that repeats after `period` records.
+fn dataset(layout: Layout, period: Int) -> Source {
   records: List<Record> = List.filled_by(size, n => {
-    Map.of_pairs([("id", "{n}"), ("name", "Person {n % name_count}"), ("status", "open")])
+    Map.of_pairs([("id", "{n}"), ("name", "Person {n % period}"), ("status", "open")])
   })
 
-  Source(records, key: ["id"], fallbacks: [["name"]])
+  match layout {
+    :shared_fallback => Source(records, key: ["id"], fallbacks: [["name"]])
+    :shared_key => Source(records, key: ["name"], fallbacks: [["id"]])
+    :narrow_before_wide => Source(records, key: ["id"], fallbacks: [["name"], ["name", "status"]])
+  }
 }
 
-fn time_to_fix(source: Source) -> Duration {
+// Writes the fixes, confirms each and runs an import.
+fn time_to_fix(source: Source, job: Job) -> Duration {
   start = Clock.monotonic()
   var ledger = Ledger()
-  for row in 0..fix_count {
-    _ = ledger.correct(source, row, Map.of_pairs([("status", "closed")]))
+  for n in 0..fix_count {
+    row = 2 * n + 1
+    id = match job {
+      :correct_status => ledger.correct(source, row, Map.of_pairs([("status", "closed")]))
+      :correct_name => ledger.correct(source, row, Map.of_pairs([("name", "Person 0")]))
+      :suppress => ledger.suppress(source, row)
+    }
+
+    ledger.confirm(id, source)
   }
 
   if ledger.reconcile(source).applied.size != fix_count { panic("every fix applies") }
@@ -26,10 +43,18 @@ fn time_to_fix(source: Source) -> Duration {
 }
 
 fn main() -> u8 {
-  apart = time_to_fix(dataset(size))
-  alike = time_to_fix(dataset(1))
-  Console.print("{apart} with different names, and {alike} with one")
+  for layout in Layout.all {
+    different = dataset(layout, size)
+    shared = dataset(layout, 2)
+    for job in Job.all {
+      apart = time_to_fix(different, job)
+      alike = time_to_fix(shared, job)
+      Console.print("{layout}, {job}: {apart} with different names, and {alike} with two")
 
-  // Visiting the namesakes for each fix takes over a hundred times as long.
-  if alike < apart * 10 + 1s { 0 } else { 1 }
+      // Visiting the namesakes for each fix takes about a hundred times as long.
+      if alike > apart * 10 + 1s { return 1 }
+    }
+  }
+
+  0
 }
