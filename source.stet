@@ -22,11 +22,16 @@ pub type Source {
     and @indexes[0].fields == @key
     and every at, fallback in @fallbacks { @indexes[at + 1].fields == fallback }
 
-// Every row is listed under its values, and no list repeats a row or has one that doesn't exist.
+// Every row is listed under just its own values, and no list repeats a row or has one that doesn't
+// exist.
 spec fn Index.covers(self, records: [Record]) -> Bool {
   (every row, record in records {
     @rows.get(index_key(record, @fields)) is some(listed) and listed.has(row)
-  }) and every _, listed in @rows { are_rows(listed, records.size) }
+  })
+    and every values, listed in @rows {
+      are_rows(listed, records.size)
+        and every row in listed { index_key(records[row], @fields) == values }
+    }
 }
 
 spec fn are_rows(rows: [Size], count: Int) -> Bool {
@@ -95,7 +100,9 @@ fn index_key(record: Record, fields: [Text]) -> List<Text> {
 pub fn Source.rows_with(self, values: Record) -> List<Size> {
   claim are_rows(result, @records.size)
   claim every row, record in @records { result.has(row) == holds(record, values) }
+  claim if @listed_under(values) is some(listed) { result == listed }
 
+  if @listed_under(values) is some(listed) { return copy listed }
   for index in @indexes {
     if index.fields.all(field => values.has(field)) {
       prove every record in @records {
@@ -115,6 +122,36 @@ pub fn Source.rows_with(self, values: Record) -> List<Size> {
   }
 
   rows
+}
+
+// Counts the rows that have these values. For an identity, that doesn't visit them.
+internal fn Source.count_with(self, values: Record) -> Size {
+  claim result == @rows_with(values).size
+
+  if @listed_under(values) is some(listed) { listed.size } else { @rows_with(values).size }
+}
+
+// Returns the rows that have these values, or none unless an index is of just those fields.
+fn Source.listed_under(self, values: Record) -> [Size]? {
+  claim if result is some(rows) { are_rows(rows, @records.size) }
+  claim if result is some(rows) {
+    every row, record in @records { rows.has(row) == holds(record, values) }
+  }
+
+  for index in @indexes {
+    if index.fields.all(field => values.has(field))
+        and values.all((field, _) => index.fields.has(field)) {
+      prove every record in @records {
+        holds(record, values)
+          == (index_key(record, index.fields) == index_key(values, index.fields))
+      }
+
+      rows = index.rows.get(index_key(values, index.fields)) else return []
+      return rows[..]
+    }
+  }
+
+  none
 }
 
 // Whether these are values for just the fields of the key or of one fallback, with none blank.

@@ -83,7 +83,8 @@ fn clue_to(source: Source, row: Size, values: Record) -> Clue {
   claim identical(result.values, values)
   claim if row < source.records.size { result.counts_all_but(row, source) }
 
-  Clue { values, namesakes: source.rows_with(values).count(other => other != row) }
+  own = if holds(source.records[row], values) { 1 } else { 0 }
+  Clue { values, namesakes: source.count_with(values) - own }
 }
 
 // Returns the clues by which to notice a record that the source may add one day.
@@ -93,7 +94,7 @@ pub fn clues_to_absent(source: Source, record: Record) -> List<Clue> {
   claim describes(result, record, source)
 
   source.identities_of(record)
-    .map(values => { Clue { values, namesakes: source.rows_with(values).size } })
+    .map(values => { Clue { values, namesakes: source.count_with(values) } })
 }
 
 // Returns the rows that match, unless the known namesakes could account for them all.
@@ -104,8 +105,7 @@ fn Clue.candidates(self, source: Source) -> List<Size> {
     result.is_empty()
   }
 
-  rows = source.rows_with(@values)
-  if rows.size > @namesakes { rows } else { [] }
+  if source.count_with(@values) > @namesakes { source.rows_with(@values) } else { [] }
 }
 
 // Whether this row, and no other, has the clue's values.
@@ -273,7 +273,7 @@ pub fn with_namesakes(clues: [Clue], changes: Record, source: Source) -> List<Cl
 
 fn Clue.with_namesakes_of(self, row: Size, source: Source) -> Clue {
   if not holds(source.records[row], @values) { return self }
-  Clue { ..self, namesakes: max(@namesakes, source.rows_with(@values).size - 1) }
+  Clue { ..self, namesakes: max(@namesakes, source.count_with(@values) - 1) }
 }
 
 fn in_order(take rows: List<Size>) -> List<Size> {
