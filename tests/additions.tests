@@ -49,3 +49,22 @@ test "an addition that couldn't work is refused" {
   expect ledger.add(source, rec("id=1 name=Bo")) fails :already_in_source
   expect ledger.add(source, rec("name=Ann")) fails :already_in_source
 }
+
+test "an addition isn't doubled when its record arrives in a namesake's place" {
+  var ledger = Ledger()
+  _ = ledger.add(people(["id=1 name=Bo city=York"]), rec("id=9 name=Bo city=Bath"))
+  for _ in 0..each(0, 1) { expect ids(ledger.reconcile(people([])).applied) == [1] }
+  source = people(["id=2 name=Bo city=Bath"])
+  report = ledger.reconcile(source)
+  expect report.records == source.records
+  expect reasons(report)
+    == [:now_in_source(0, [Difference { field: "id", expected: "9", found: "2" }])]
+}
+
+test "an import doesn't decide that a record isn't the added one" {
+  var ledger = with_added("id=9 name=Bo city=Bath")
+  _ = ledger.reconcile(people(["id=9 name=Bo city=York", "id=2 name=Bo city=Bath"]))
+  source = people(["id=2 name=Bo city=Bath"])
+  report = ledger.reconcile(source)
+  expect report.records == source.records and report.review.size == 1
+}
