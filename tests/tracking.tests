@@ -3,7 +3,9 @@
 
 import handfixes { Ledger, Report, Source }
 import ./helpers { rec }
-import ./small_data { Cell, Column, Layout, Row, agree, source_of }
+import ./small_data {
+  Cell, Column, Layout, Row, agree, is_filled, present_in, record_of, source_of,
+}
 
 // A `known` record is another one that was there, just as it is now, when the fix's was found.
 type Role = own | own_but_edited | known | stranger
@@ -51,6 +53,13 @@ fn undergo(edit people: List<Person>, event: Event) {
   }
 }
 
+// Returns those who are in the night's import.
+fn live_through(edit people: List<Person>, night: Night) -> List<Person> {
+  for event in night.events { undergo(edit people, event) }
+  for at in 0..people.size { people[at].is_listed = night.attendance[at % 7] }
+  people.filter(person => person.is_listed)
+}
+
 fn source_listing(people: [Person], layout: Layout) -> Source {
   source_of(people.map(person => person.row), layout)
 }
@@ -89,9 +98,7 @@ test "a fix stays with its own record" (
   }
 
   for night in nights {
-    for event in night.events { undergo(edit people, event) }
-    for at in 0..people.size { people[at].is_listed = night.attendance[at % 7] }
-    listed = people.filter(person => person.is_listed)
+    listed = live_through(edit people, night)
     ledger = Ledger.from_json(ledger.to_json())
     report = ledger.reconcile(source_listing(listed, layout))
     fixed = touched(listed, report)
@@ -113,6 +120,48 @@ test "a fix stays with its own record" (
 
     for edit person in people {
       if is_on_own and person.is_listed and not person.is_own() { person.role = :known }
+    }
+  }
+}
+
+// Returns the identities that both rows have.
+fn shared_by(one: Row, other: Row, layout: Layout) -> List<List<Column>> {
+  layout.identities().filter(columns => is_filled(one, columns) and agree(one, other, columns))
+}
+
+// Whether something besides its likeness to the added record ties the row to one that was seen.
+fn could_be_one_of(row: Row, seen: [Row], added: Row, layout: Layout) -> Bool {
+  seen.any(earlier => {
+    agree(row, earlier, present_in(added) + seen.flat_map(present_in))
+      or shared_by(row, earlier, layout).any(columns => not agree(row, added, columns))
+  })
+}
+
+test "an addition only stands beside lookalikes that a person has seen" (
+  layout: Layout,
+  added_key: Cell,
+  others: Others,
+  nights: List<Night>,
+) {
+  added: Row = [added_key, :a, :a, :a]
+  seen = others + [[:b, :a, :b, :absent]]
+  var people = seen.map(row => Person { row, role: :known })
+  var ledger = Ledger()
+  _ = ledger.add(source_listing(people, layout), record_of(added)) catch e {
+    expect e is :already_in_source | :not_identifiable
+    return
+  }
+
+  for night in nights {
+    listed = live_through(edit people, night)
+    ledger = Ledger.from_json(ledger.to_json())
+    report = ledger.reconcile(source_listing(listed, layout))
+    alike = listed.filter(person => not shared_by(person.row, added, layout).is_empty())
+    if report.origins.has(:added(1)) {
+      expect alike.all(person => could_be_one_of(person.row, seen, added, layout))
+    } else {
+      // Those who were seen never hold it up, whichever of them are here.
+      expect ledger.fixes[0].is_retired or alike.any(person => person.role == :stranger)
     }
   }
 }
