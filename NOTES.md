@@ -5,7 +5,7 @@
 - **Should a retired fix apply again if the source goes back to the old value?** The spec doesn't say. That may be a real change and not the old mistake, so the fix is put up for review.
 - **Is a suppression unnecessary once its record is gone?** The spec keeps a fix whose target goes missing, so it's kept, and never retires by itself.
 - **Does a fix match several records if its key finds one, and its fallback fits that one and others?** It counts as one match, and applies. Otherwise nobody with a common name could be fixed.
-- **Does an addition match the records that a person has said it isn't?** Holding it for those would mean that it could never be confirmed. So it's held only when more records share an identity than did when it was written or confirmed. They're only counted, so if one leaves as the real record arrives under another key, the record shows twice.
+- **Does an addition match the records that a person has said it isn't?** Holding it for those would mean that it could never be confirmed. So it stands beside those that were there when it was written or confirmed, however many they are, and is held for any other.
 
 ## Rules that must always hold
 1. My fix applies by itself only while the source values it was based on are unchanged.
@@ -31,5 +31,6 @@
 - A suppression wins over a correction to the same record, and both count as applied.
 - A new correction that contradicts an applying one is refused, even if it only asks for the source's value back, and so is adding a record twice. To change either, remove the first fix. Two additions are of one record if either has the other's key, or its first usable fallback when that key is blank.
 - An addition is refused if the source has its key, or its first usable fallback when the key is blank. It retires when the source has all of its values that aren't blank, so a made-up key leads to a review.
+- An addition knows each of its namesakes again by any identity that was that record's alone, or by all of its values if it had none. One that loses all of those holds the addition until it's confirmed, and so does one that a saved ledger doesn't list in `distinct_from`.
 - Keys in the corrected data aren't checked for uniqueness.
-- A saved ledger with a missing or unknown field, or with repeated ids, is refused whole. So is one with a correction that sets nothing or isn't based on a field that it sets, a fix with no identities or an empty or blank one, a fix whose first identity has namesakes, or an addition whose identities aren't its record's.
+- A saved ledger with a missing or unknown field, or with repeated ids, is refused whole. So is one with a correction that sets nothing or isn't based on a field that it sets, a fix with no identities or an empty or blank one, a fix whose first identity has namesakes, or an addition whose identities aren't its record's or whose `distinct_from` fits its own record.

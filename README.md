@@ -64,8 +64,8 @@ It looks for the record by its key, and then by each fallback in order.
 | One record that says what the fix says | `retired` (a correction only) | `retired` |
 | One record whose basis is unchanged | `applied` | |
 | One other record | `review`, as `:changed` | `review`, as `:now_in_source` |
-| Several, or the key and a fallback find different ones | `review`, as `:several_matches` | the same, unless they may all be known namesakes |
-| None, or just one that may be a known namesake | `missing`, and kept | `applied` |
+| Several, or the key and a fallback find different ones | `review`, as `:several_matches` | the same, unless they're all known namesakes |
+| None, or just one that may be a known namesake | `missing`, and kept | `applied`, but `:now_in_source` if that one isn't a namesake that a person saw |
 
 Corrections that give one field different values are held as `:conflict`. A retired fix that would apply again is held as `:mistake_returned`. A fix that's held has no effect on the data. NOTES.md has the finer rules.
 
@@ -86,7 +86,7 @@ These hold for every call that returns. A fix's *identities* are the key and fal
 - If several records match a correction or suppression, it's held, unless one of them is alone in having an unshared identity, and also has every other unshared one that's in the source. It's missing exactly when no record matches, or just one does and only by a shared identity.
 - A fix never applies to one record, or retires on it, while another has an identity that this one lacks, even a shared one. Fields that the fix corrects are left out of that comparison.
 - If just one record matches, by an unshared identity, and the basis holds, the correction or suppression applies, retires or is in conflict. It's held as a conflict exactly when another correction that's due on that record gives one of its fields a different value.
-- An addition is added exactly when none of its identities fits more records than it's known to share that with.
+- An addition is added exactly when each record that matches it has one of its `distinct_from` marks, and none of its identities fits more records than it's known to share that with. A mark has values of a record that matched when the addition was written or confirmed, and never fits the added record.
 - A fix retires only when the record that it finds says what the fix says, and then never applies until it's confirmed. The three points above are about fixes that haven't retired.
 
 **The report**
@@ -94,7 +94,7 @@ These hold for every call that returns. A fix's *identities* are the key and fal
 - Each applied addition is in the data, and so is each value of an applied correction, unless its record is suppressed. Every other value is the source's. A source record is left out exactly when a suppression applies to it.
 
 **From night to night**
-- An import drops no fix, and changes no fix's id, note, action, basis or identities.
+- An import drops no fix, and changes no fix's id, note, action, basis, identities or marks.
 - After any number of imports, a correction or suppression that hasn't retired is still due on its record if the data that it was written for comes back.
 - Until it's next confirmed, it never applies to another record that was there when it was written, or in an import that found its record. That's so long as the other record doesn't take on one of the fix's unshared identities, such as its old key.
 - Loading gives the very ledger that was saved, so all of this holds across a save and a load. That relies on Stet's model of Maps, and on its JSON library's claims.
@@ -106,7 +106,7 @@ These hold for every call that returns. A fix's *identities* are the key and fal
 ## What's only tested
 - Which other calls of `correct`, `suppress`, `add` and `confirm` are refused, and which are accepted. That includes adding a record twice.
 - That what `to_json` wrote is never refused. It's proved for the same JSON without its indentation.
-- The order in which a fix tries its identities, that a correction also looks for its corrected ones, and the exact counts of namesakes.
+- The order in which a fix tries its identities, that a correction also looks for its corrected ones, the exact counts of namesakes, and which of a namesake's values an addition marks it by.
 - The order of the records and of the report's lists, the rows and differences that a reason names, and when a retired fix goes back to review.
 
-These have example tests. tests/model.tests also runs generated histories through a plain model, which has to agree on every report and every refusal. That model finds records by the same method as the package, so tests/tracking.tests keeps track of which record is which, and checks that a fix stays with its own.
+These have example tests. tests/model.tests also runs generated histories through a plain model, which has to agree on every report and every refusal. That model finds records by the same method as the package, so tests/tracking.tests keeps track of which record is which, and checks that a fix stays with its own and that an addition isn't doubled.

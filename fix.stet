@@ -1,5 +1,7 @@
 // One fix, and the rule for what becomes of it in a dataset.
 
+import json { Json }
+import ./lookalikes { accounts_for, are_from, unmarked_rows }
 import ./record { Record, holds, value_of }
 import ./source { Source }
 import ./target {
@@ -12,7 +14,8 @@ pub type FixId = Int
 pub type Action = correct(Record) | suppress | add(Record)
 
 // `clues` find the fix's record, and `basis` has the source values that prompted the fix. An
-// addition has no basis but the absence of its record.
+// addition has no basis but the absence of its record. Its `distinct_from` has values that mark
+// each similar record that a person saw, and so took for a different one.
 pub data Fix {
   id: FixId,
   note: Text,
@@ -20,14 +23,18 @@ pub data Fix {
   clues: List<Clue>,
   basis: Record,
   is_retired: Bool,
+  distinct_from: List<Record> = [],
 }
 
+pub Fix is Json { omits_defaults = true }
+
 // Whether the clues can identify a record, a correction is based on each field that it overwrites,
-// and an addition looks out for the record that it adds.
+// and an addition looks out for the record that it adds, and wouldn't take that for another.
 pub spec fn Fix.is_sound(self) -> Bool {
   can_identify(@clues) and match @action {
     :correct(changes) => not changes.is_empty() and every field, _ in changes { @basis.has(field) }
-    :add(added) => every clue in @clues { holds(added, clue.values) }
+    :add(added) => (every clue in @clues { holds(added, clue.values) })
+      and every mark in @distinct_from { not holds(added, mark) }
     :suppress => true
   }
 }
@@ -49,7 +56,11 @@ internal spec fn Fix.is_written_for(self, source: Source, row: Int?) -> Bool {
         and holds(source.records[at], @basis)
         and not @is_needless_for(source.records[at])
     } else {
-      @action is :add(added) and expects_none(@clues, source) and describes(@clues, added, source)
+      @action is :add(added)
+        and expects_none(@clues, source)
+        and describes(@clues, added, source)
+        and accounts_for(@distinct_from, @clues, source)
+        and are_from(@distinct_from, @clues, source)
     }
 }
 
@@ -89,7 +100,11 @@ internal fn Fix.judge(self, source: Source) -> Verdict {
   claim if result is :applies(row) { location == :one(row) and holds(source.records[row], @basis) }
 
   claim if result is :applies(_) { not @is_retired and @action is not :add(_) }
-  claim (result is :adds) == (not @is_retired and @action is :add(_) and location is :nowhere)
+  claim (result is :adds)
+    == (not @is_retired
+      and @action is :add(_)
+      and location is :nowhere
+      and accounts_for(@distinct_from, @clues, source))
 
   // A fix is missing exactly when nothing matches it, or just one record that could be a namesake.
   claim (result is :missing)
@@ -161,7 +176,11 @@ pub spec fn Fix.is_needless_for(self, record: Record) -> Bool {
 // Returns the verdict that the fix gets if it hasn't retired before.
 fn Fix.weigh(self, source: Source) -> Verdict {
   match @locate(source) {
-    :nowhere if @action is :add(_) => :adds
+    :nowhere if @action is :add(added) => match unmarked_rows(@distinct_from, @clues, source) {
+      [] => :adds
+      [row] => :held(:now_in_source(row, differences(source.records[row], filled_in(added))))
+      else => :held(:several_matches(matching_rows(@clues, source)))
+    }
     :nowhere => {
       // Namesakes are only counted, so the record may be among them, under a new key.
       rows = matching_rows(@clues, source)
@@ -175,8 +194,7 @@ fn Fix.weigh(self, source: Source) -> Verdict {
 fn Fix.weigh_record(self, row: Size, record: Record) -> Verdict {
   match @action {
     :add(added) => {
-      // The source may know what the person had to leave blank.
-      known = added.filter((_, value) => not value.is_blank())
+      known = filled_in(added)
       if holds(record, known) { return :retired }
       return :held(:now_in_source(row, differences(record, known)))
     }
@@ -197,6 +215,9 @@ internal fn Fix.after_import(self, source: Source) -> Fix {
     is_retired: @is_retired or @judge(source) is :retired,
   }
 }
+
+// The source may know what the person had to leave blank, so only the rest is compared.
+fn filled_in(added: Record) -> Record { added.filter((_, value) => not value.is_blank()) }
 
 fn differences(record: Record, values: Record) -> List<Difference> {
   values

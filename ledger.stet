@@ -3,6 +3,7 @@
 import json { Json }
 import ./conflict { contradicts, judge_together, overruler_of, rival_of }
 import ./fix { Action, Fix, FixId }
+import ./lookalikes { mark_lookalikes }
 import ./record { Record, holds, pick, value_of }
 import ./report { Report, report_on }
 import ./source { Source }
@@ -161,13 +162,19 @@ pub fn Ledger.add(edit self, source: Source, record: Record, note: Str = "") -> 
 
   claim if succeeds { @gained(old self, result, source, none) } else { identical(self, old self) }
 
-  @store(source, note, :add(record), identify_addition(source, record), Record())
+  clues = identify_addition(source, record)
+  @store(source, note, :add(record), clues, Record(), mark_lookalikes(record, clues, source))
 }
 
 fn identify_addition(source: Source, record: Record) -> List<Clue> fails Refusal {
+  claim if succeeds {
+    every other in source.records { not holds(other, record) }
+  }
+
   clues = clues_to_absent(source, record)
   best = clues.first() else fail Refusal.not_identifiable
   if best.namesakes > 0 { fail Refusal.already_in_source }
+  prove every other in source.records { not holds(other, best.values) }
   clues
 }
 
@@ -178,11 +185,20 @@ fn Ledger.store(
   take action: Action,
   take clues: List<Clue>,
   take basis: Record,
+  take distinct_from: List<Record> = [],
 ) -> FixId fails Refusal {
-  proved require Fix { id: 0, note, action, clues, basis, is_retired: false }.is_sound()
+  proved require Fix {
+    id: 0,
+    note,
+    action,
+    clues,
+    basis,
+    is_retired: false,
+    distinct_from,
+  }.is_sound()
 
   id = @last_id.checked_add(1) else fail Refusal.out_of_ids
-  fix = Fix { id, note, action, clues, basis, is_retired: false }
+  fix = Fix { id, note, action, clues, basis, is_retired: false, distinct_from }
   if rival_of(fix, @fixes, source) is some(rival) { fail Refusal.conflicts_with(rival) }
   @fixes.push(fix)
   @last_id = id
@@ -209,7 +225,13 @@ pub fn Ledger.confirm(edit self, id: FixId, source: Source, row: Int? = none) fa
 }
 
 spec fn is_renewal(fix: Fix, was: Fix, source: Source, chosen_row: Int?) -> Bool {
-  identical(fix, Fix { ..was, clues: fix.clues, basis: fix.basis, is_retired: false })
+  identical(fix, Fix {
+    ..was,
+    clues: fix.clues,
+    basis: fix.basis,
+    is_retired: false,
+    distinct_from: fix.distinct_from,
+  })
     and (every field: Text { fix.basis.has(field) == was.basis.has(field) })
     and if chosen_row is none and was.action is not :add(_) {
       any row in 0..source.records.size {
@@ -226,7 +248,9 @@ fn renewed(fix: Fix, source: Source, chosen_row: Int?) -> Fix fails Refusal {
 
   if fix.action is :add(added) {
     if chosen_row is not none { fail Refusal.addition_has_no_row }
-    return Fix { ..fix, clues: identify_addition(source, added), is_retired: false }
+    clues = identify_addition(source, added)
+    distinct_from = mark_lookalikes(added, clues, source)
+    return Fix { ..fix, clues, is_retired: false, distinct_from }
   }
 
   row = chosen_row else matched_row(fix, source)

@@ -68,3 +68,11 @@ test "an import doesn't decide that a record isn't the added one" {
   report = ledger.reconcile(source)
   expect report.records == source.records and report.review.size == 1
 }
+
+test "a known namesake is known again by any identity of its own, or else by all its values" {
+  var ledger = Ledger()
+  _ = ledger.add(people(["id=1 email=bo@x name=Bo", "name=Bo city=Ely"]), rec("id=9 name=Bo"))
+  known = each("id=1 name=Bo city=York", "id=5 email=bo@x name=Bo", "name=Bo city=Ely")
+  expect ids(ledger.reconcile(people([known])).applied) == [1]
+  expect ledger.reconcile(people([known, "name=Bo city=Hull"])).review.size == 1
+}

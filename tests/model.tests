@@ -39,6 +39,9 @@ type ModelFix {
   seen: Row,
   basis: List<Column> = [],
   signs: List<Sign> = [],
+  // For an addition, the source as it was when the person wrote or confirmed it.
+  beside: List<Row> = [],
+  layout: Layout = :key_only,
   is_retired: Bool = false,
 }
 
@@ -93,9 +96,29 @@ fn ModelFix.matches(self, rows: [Row]) -> List<Int> {
       .flat_map(sign => rows_showing(rows, sign.row, sign.columns))
 }
 
+fn ModelFix.resembles(self, row: Row) -> Bool {
+  @signs.any(sign => agree(row, sign.row, sign.columns))
+}
+
+// Whether the row is one that the person saw beside their addition.
+fn ModelFix.was_shown(self, row: Row) -> Bool {
+  @beside.filter(earlier => @resembles(earlier)).any(earlier => {
+    own = @layout.identities().filter(columns => {
+      is_filled(earlier, columns) and rows_showing(@beside + [@seen], earlier, columns).size == 1
+    })
+
+    if own.is_empty() {
+      return agree(row, earlier, (@beside + [@seen]).flat_map(present_in))
+    }
+
+    own.any(columns => agree(row, earlier, columns))
+  })
+}
+
 fn ModelFix.fate(self, rows: [Row]) -> Fate {
   found = @matches(rows)
-  var is_needless = false, is_due = @kind == :add and found.is_empty()
+  unseen = rows.count(row => @resembles(row) and not @was_shown(row))
+  var is_needless = false, is_due = @kind == :add and found.is_empty() and unseen == 0
   if found is [at] {
     row = rows[at]
     is_needless = match @kind {
@@ -117,8 +140,8 @@ fn ModelFix.fate(self, rows: [Row]) -> Fate {
     return if @kind == :add { :now_in_source } else { :changed }
   }
 
-  alike = rows.count(row => @signs.any(sign => agree(row, sign.row, sign.columns)))
-  if alike > 1 { :several } else { :missing }
+  if @kind == :add and found.is_empty() and unseen == 1 { return :now_in_source }
+  if rows.count(row => @resembles(row)) > 1 { :several } else { :missing }
 }
 
 fn ModelFix.contradicts(self, other: ModelFix, rows: [Row]) -> Bool {
@@ -206,7 +229,14 @@ fn Model.write(edit self, draft: ModelFix, rows: [Row]) -> Int fails Refusal {
     fail :not_identifiable
   }
 
-  fix = ModelFix { ..draft, signs: draft.signs_in(rows, @layout), is_retired: false }
+  fix = ModelFix {
+    ..draft,
+    signs: draft.signs_in(rows, @layout),
+    beside: copy rows,
+    layout: @layout,
+    is_retired: false,
+  }
+
   others = @fixes.filter(other => other.id != fix.id)
   for other in others {
     if fix.contradicts(other, rows) or fix.repeats(other, @layout) or other.repeats(fix, @layout) {

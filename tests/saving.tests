@@ -85,6 +85,28 @@ test "an addition whose clues are another record's is refused" {
   expect breaks_a_rule(`{"add":{"id":"9"}}`, `{"add":{"id":"1"}}`)
 }
 
+test "an addition that would take its own record for a different one is refused" {
+  added = `{"add":{"id":"9"}}`
+  mark = each(`{}`, `{"id":"9"}`, `{"name":""}`)
+  expect breaks_a_rule(added, added + `,"distinct_from":[MARK]`.replace("MARK", mark))
+}
+
+test "an addition that was saved with its namesakes only counted is held until it's confirmed" {
+  clue = `{"values":{"id":"9"},"namesakes":0}`
+  var ledger = Ledger.from_json(
+    saved
+      .replace(`{"add":{"id":"9"}}`, `{"add":{"id":"9","name":"Bo"}}`)
+      .replace(clue, clue + `,{"values":{"name":"Bo"},"namesakes":1}`)
+  )
+
+  source = people(["id=5 name=Bo"])
+  expect ledger.reconcile(source).review.map(review => review.fix.id) == [4]
+  expect not ledger.to_json().contains("distinct_from")
+  ledger.confirm(4, source)
+  var loaded = Ledger.from_json(ledger.to_json())
+  expect ids(loaded.reconcile(source).applied) == [4]
+}
+
 test "a loaded ledger whose ids have run out refuses a new fix" {
   var ledger = Ledger.from_json(saved.replace(`"last_id":5`, `"last_id":9223372036854775807`))
   expect ledger.add(people([]), rec("id=8")) fails :out_of_ids
