@@ -42,19 +42,44 @@ fn time_to_fix(source: Source, job: Job) -> Duration {
   Clock.monotonic() - start
 }
 
+// Adds records beside namesakes that have only a town to tell them apart, and runs an import.
+fn time_to_add(has_ids: Bool) -> Duration {
+  records: List<Record> = List.filled_by(size, n => {
+    id = if has_ids { "{n}" } else { "" }
+    Map.of_pairs([("id", id), ("name", "Person {n / 10}"), ("town", "Town {n}")])
+  })
+
+  source = Source(records, key: ["id"], fallbacks: [["name"]])
+  start = Clock.monotonic()
+  var ledger = Ledger()
+  for n in 0..100 {
+    _ = ledger.add(source, Map.of_pairs([("id", "new{n}"), ("name", "Person {n}")]))
+  }
+
+  if ledger.reconcile(source).applied.size != 100 { panic("every addition applies") }
+  Clock.monotonic() - start
+}
+
+// Visiting all the records that share a value, for each fix, takes about a hundred times as long.
+fn keeps_pace(title: Str, apart: Duration, alike: Duration) -> Bool {
+  Console.print("{title}: {apart} with different values, and {alike} with shared ones")
+  alike <= apart * 10 + 1s
+}
+
 fn main() -> u8 {
   for layout in Layout.all {
     different = dataset(layout, size)
     shared = dataset(layout, 2)
     for job in Job.all {
-      apart = time_to_fix(different, job)
-      alike = time_to_fix(shared, job)
-      Console.print("{layout}, {job}: {apart} with different names, and {alike} with two")
-
-      // Visiting the namesakes for each fix takes about a hundred times as long.
-      if alike > apart * 10 + 1s { return 1 }
+      if not keeps_pace("{layout}, {job}", time_to_fix(different, job), time_to_fix(shared, job)) {
+        return 1
+      }
     }
   }
 
-  0
+  if keeps_pace("blank keys", time_to_add(has_ids: true), time_to_add(has_ids: false)) {
+    0
+  } else {
+    1
+  }
 }
