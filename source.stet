@@ -103,17 +103,8 @@ pub fn Source.rows_with(self, values: Record) -> List<Size> {
   claim if @listed_under(values) is some(listed) { result == listed }
 
   if @listed_under(values) is some(listed) { return copy listed }
-  for index in @indexes {
-    if index.fields.all(field => values.has(field)) {
-      prove every record in @records {
-        if holds(record, values) {
-          index_key(record, index.fields) == index_key(values, index.fields)
-        }
-      }
-
-      rows = index.rows.get(index_key(values, index.fields)) else return []
-      return rows.filter(row => holds(@records[row], values))
-    }
+  if @narrowest_list(values) is some(listed) {
+    return listed.filter(row => holds(@records[row], values))
   }
 
   var rows = List<Size>()
@@ -152,6 +143,33 @@ fn Source.listed_under(self, values: Record) -> [Size]? {
   }
 
   none
+}
+
+// Returns the shortest list in an index that takes in every row with these values, if there is one.
+fn Source.narrowest_list(self, values: Record) -> [Size]? {
+  claim if result is some(rows) { @takes_in(rows, values) }
+
+  var best: [Size]? = none
+  for index in @indexes {
+    invariant if best is some(rows) { @takes_in(rows, values) }
+
+    if not index.fields.all(field => values.has(field)) { continue }
+    prove every record in @records {
+      if holds(record, values) {
+        index_key(record, index.fields) == index_key(values, index.fields)
+      }
+    }
+
+    listed = index.rows.get(index_key(values, index.fields)) else return []
+    if best is not some(shortest) or listed.size < shortest.size { best = listed[..] }
+  }
+
+  best
+}
+
+spec fn Source.takes_in(self, rows: [Size], values: Record) -> Bool {
+  are_rows(rows, @records.size)
+    and every row, record in @records { rows.has(row) or not holds(record, values) }
 }
 
 // Whether these are values for just the fields of the key or of one fallback, with none blank.
