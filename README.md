@@ -69,7 +69,9 @@ It looks for the record by its key, and then by each fallback in order.
 
 Corrections that give one field different values are held as `:conflict`. A retired fix that would apply again is held as `:mistake_returned`. A fix that's held has no effect on the data. NOTES.md has the finer rules.
 
-Everything is in memory. With a million five-field records and 20,000 fixes, an import took 4 seconds, and a run that held two such datasets peaked at 1.4 GB. Writing a fix looks at all the others, which took about 0.4 ms each over those 20,000.
+Everything is in memory. With a million five-field records and 20,000 fixes, an import took 4 seconds, and a run that held two such datasets peaked at 1.4 GB. Writing a fix looks at all the others, which took about 0.4 ms each over those 20,000. Two things cost more:
+- If you drop or change a key or a fallback, each fix that has the old one takes a pass over the records in every import, until you confirm it. That was 5 to 30 seconds for 2,000 fixes on 200,000 records.
+- An addition stores a mark for each of its namesakes, and a `:several_matches` reason lists every row. So leave an unknown value blank. A placeholder that 20,000 records share makes each such addition take about 1 MB.
 
 ## What's proved
 These hold for every call that returns. A fix's *identities* are the key and fallback values that it stores, and a record *matches* if it has any of them. An identity is *unshared* if the fix knows of no other record that had it.
