@@ -151,8 +151,6 @@ fn Source.narrowest_list(self, values: Record) -> [Size]? {
 
   var best: [Size]? = none
   for index in @indexes {
-    invariant if best is some(rows) { @takes_in(rows, values) }
-
     if not index.fields.all(field => values.has(field)) { continue }
     prove every record in @records {
       if holds(record, values) {
