@@ -76,3 +76,10 @@ test "a known namesake is known again by any identity of its own, or else by all
   expect ids(ledger.reconcile(people([known])).applied) == [1]
   expect ledger.reconcile(people([known, "name=Bo city=Hull"])).review.size == 1
 }
+
+test "an addition tries its fallbacks in order, even if an earlier one has a known namesake" {
+  var ledger = Ledger()
+  _ = ledger.add(people(["email=bo@x"]), rec("id=9 email=bo@x name=Bo"))
+  report = ledger.reconcile(people(["email=bo@x", "email=bo@x name=Bo"]))
+  expect reasons(report) == [:several_matches([0, 1])]
+}

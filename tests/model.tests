@@ -77,6 +77,7 @@ fn ModelFix.signs_in(self, rows: [Row], layout: Layout) -> List<Sign> {
     }
   }
 
+  if @kind == :add { return signs }
   signs.filter(sign => sign.namesakes == 0) + signs.filter(sign => sign.namesakes > 0)
 }
 
