@@ -89,7 +89,7 @@ These hold for every call that returns. A fix's *identities* are the key and fal
 - A fix never applies to one record, or retires on it, while another has an identity that this one lacks, even a shared one. Fields that the fix corrects are left out of that comparison.
 - If just one record matches, by an unshared identity, and the basis holds, the correction or suppression applies, retires or is in conflict. It's held as a conflict exactly when another correction that's due on that record gives one of its fields a different value.
 - An addition is added exactly when each record that matches it has one of its `distinct_from` marks, and none of its identities fits more records than it's known to share that with. A mark has values of a record that matched when the addition was written or confirmed, and never fits the added record.
-- A fix retires only when the record that it finds says what the fix says, and then never applies until it's confirmed. The three points above are about fixes that haven't retired.
+- A fix retires only when the record that it finds says what the fix says, and then never applies until it's confirmed. The four points above are about fixes that haven't retired.
 
 **The report**
 - Each fix is in the one list that its verdict calls for, so a held one is in `review`.
