@@ -3,7 +3,7 @@
 import json
 import ./fix { Fix }
 import ./ledger { Ledger }
-import ./record { holds }
+import ./record { Record, holds }
 import ./source { Source }
 import ./target { matches_several, recognizes }
 
@@ -106,4 +106,27 @@ pub proof fn finds_a_lone_match(fix: Fix, source: Source, row: Size) {
   require not matches_several(fix.clues, source)
 
   claim fix.locate(source) == :one(row)
+}
+
+// Whether the record has an identity of the one that was `seen` when the fix was written.
+spec fn has_old_identity(record: Record, fix: Fix, seen: Record) -> Bool {
+  any clue in fix.clues { holds(seen, clue.values) and holds(record, clue.values) }
+}
+
+// A fix never applies to a record, or retires on it, unless that has an identity which the source
+// gave the fix's own.
+pub proof fn spares_strangers(
+  fix: Fix,
+  first: Source,
+  own_row: Size,
+  later: Fix,
+  source: Source,
+  row: Size,
+) {
+  require fix.is_written_for(first, own_row) and descends(later, fix) and not later.is_retired
+  require row < source.records.size and later.locate(source) == :one(row)
+
+  claim if later.judge(source) is :applies(_) | :retired {
+    has_old_identity(source.records[row], fix, first.records[own_row])
+  }
 }
