@@ -1,6 +1,7 @@
 // One fix, and the rule for what becomes of it in a dataset.
 
 import json { Json }
+import ./doubt { is_doubtful, is_old, old_values }
 import ./lookalikes { accounts_for, are_from, unmarked_rows }
 import ./record { Record, holds, value_of }
 import ./source { Source }
@@ -44,6 +45,8 @@ internal fn Fix.changes(self) -> Record {
   if @action is :correct(values) { copy values } else { Record() }
 }
 
+internal fn Fix.identities(self) -> List<Record> { @clues.map(clue => copy clue.values) }
+
 internal fn Fix.locate(self, source: Source) -> Location { locate(@clues, @changes(), source) }
 
 // Whether the fix fits this source as it does on the day it's written. An addition has no row.
@@ -54,6 +57,9 @@ internal spec fn Fix.is_written_for(self, source: Source, row: Int?) -> Bool {
         and is_anchored(@clues, @changes(), at, source)
         and describes(@clues, source.records[at], source)
         and holds(source.records[at], @basis)
+        and (every clue in @clues {
+          is_old(clue.values, @basis) == holds(source.records[at], clue.values)
+        })
         and not @is_needless_for(source.records[at])
     } else {
       @action is :add(added)
@@ -73,6 +79,7 @@ pub type Reason =
   | now_in_source(row: Size, differences: List<Difference>)
   | conflict(row: Size, others: List<FixId>)
   | mistake_returned
+  | doubtful_match(row: Size, differences: List<Difference>)
 
 Reason is Shown {
   fn text(self) -> Text {
@@ -82,6 +89,7 @@ Reason is Shown {
       :now_in_source(row, found) => "row {row} may be the added record, but {describe(found)}"
       :conflict(row, others) => "it disagrees about row {row} with fix {listed(others)}"
       :mistake_returned => "it had retired, but the source has gone back to how it was"
+      :doubtful_match(row, found) => "row {row} may be another record: {describe(found)}"
     }
   }
 }
@@ -96,6 +104,7 @@ pub type Verdict = applies(row: Size) | adds | held(Reason) | missing | retired
 
 internal fn Fix.judge(self, source: Source) -> Verdict {
   spec location = @locate(source)
+  spec is_in_doubt = location is :one(at) and is_doubtful(source.records[at], @identities(), @basis)
 
   claim if result is :applies(row) { location == :one(row) and holds(source.records[row], @basis) }
 
@@ -141,12 +150,21 @@ internal fn Fix.judge(self, source: Source) -> Verdict {
   }
 
   claim if not @is_retired {
-    (result is :retired) == (location is :one(row) and @is_needless_for(source.records[row]))
+    (result is :retired)
+      == (location is :one(row)
+        and @is_needless_for(source.records[row])
+        and (@action is :add(_) or not is_in_doubt))
   }
 
-  // A fix that's still needed does apply while its basis holds.
+  // A fix that's still needed does apply while its basis holds, unless the match is in doubt.
   claim if not @is_retired and @action is not :add(_) and location is :one(row) {
-    if holds(source.records[row], @basis) { result == :applies(row) or result is :retired }
+    if holds(source.records[row], @basis) {
+      if is_in_doubt {
+        result is :held(:doubtful_match(_, _))
+      } else {
+        result == :applies(row) or result is :retired
+      }
+    }
   }
 
   // So a fix is never accepted and then ignored.
@@ -173,7 +191,7 @@ pub spec fn Fix.is_needless_for(self, record: Record) -> Bool {
   }
 }
 
-// Returns the verdict that the fix gets if it hasn't retired before.
+// Returns the fix's verdict, or for one that has retired, what it would otherwise do.
 fn Fix.weigh(self, source: Source) -> Verdict {
   match @locate(source) {
     :nowhere if @action is :add(added) => match unmarked_rows(@distinct_from, @clues, source) {
@@ -198,12 +216,18 @@ fn Fix.weigh_record(self, row: Size, record: Record) -> Verdict {
       if holds(record, known) { return :retired }
       return :held(:now_in_source(row, differences(record, known)))
     }
-    :correct(changes) => if holds(record, changes) { return :retired }
+    :correct(changes) => if holds(record, changes) { return @doubt(row, record) else :retired }
     :suppress => {}
   }
 
-  if holds(record, @basis) { return :applies(row) }
+  if holds(record, @basis) { return @doubt(row, record) else :applies(row) }
   :held(:changed(row, differences(record, @basis)))
+}
+
+// Holds the fix if this may be another record. One that has retired can't act on it anyway.
+fn Fix.doubt(self, row: Size, record: Record) -> Verdict? {
+  if @is_retired or not is_doubtful(record, @identities(), @basis) { return none }
+  :held(:doubtful_match(row, differences(record, old_values(@identities(), @basis))))
 }
 
 // Returns the fix as an import leaves it. Its basis and its clues' values stay as a person last saw

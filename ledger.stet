@@ -2,6 +2,7 @@
 
 import json { Json }
 import ./conflict { contradicts, judge_together, overruler_of, rival_of }
+import ./doubt { is_old }
 import ./fix { Action, Fix, FixId }
 import ./lookalikes { mark_lookalikes }
 import ./record { Record, holds, pick, value_of }
@@ -118,7 +119,15 @@ pub fn Ledger.correct(
 
   if changes.is_empty() { fail Refusal.nothing_to_change }
   clues = clues_to(source, row, changes) else fail Refusal.not_identifiable
-  @store(source, note, :correct(changes), clues, pick(record, changes.keys() + also_based_on))
+  basis = pick(record, changes.keys() + also_based_on)
+  prove every field, _ in changes { basis.has(field) }
+  prove every clue in clues { is_old(clue.values, basis) == holds(record, clue.values) }
+  id = @store(source, note, :correct(changes), clues, basis)
+  spec stored = @fixes[@fixes.size - 1]
+  prove stored.is_written_for(source, row)
+  prove stored.judge(source) == :applies(row)
+  prove every other in old @fixes { other.id != id }
+  id
 }
 
 // Leaves a source row out of the corrected data. The fix is based on the fields that `based_on`
@@ -243,7 +252,9 @@ spec fn is_renewal(fix: Fix, was: Fix, source: Source, chosen_row: Int?) -> Bool
 }
 
 fn renewed(fix: Fix, source: Source, chosen_row: Int?) -> Fix fails Refusal {
-  claim if succeeds { result.is_sound() or not fix.is_sound() }
+  proved require fix.is_sound()
+
+  claim if succeeds { result.is_sound() }
   claim if succeeds { is_renewal(result, fix, source, chosen_row) }
 
   if fix.action is :add(added) {

@@ -55,6 +55,8 @@ pub proof fn settles(fix: Fix, source: Source) {
 
   claim imported.judge(source) == fix.judge(source)
   claim identical(imported.after_import(source), imported)
+
+  prove identical(imported.identities(), fix.identities())
 }
 
 // Whether imports could have made this of the earlier fix. They only retire it or add namesakes.

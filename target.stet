@@ -43,6 +43,9 @@ pub spec fn describes(clues: [Clue], record: Record, source: Source) -> Bool {
 pub fn clues_to(source: Source, row: Size, changes: Record = Record()) -> List<Clue>? {
   claim if result is some(found) { is_anchored(found, changes, row, source) }
   claim if result is some(found) { describes(found, source.records[row], source) }
+  claim if result is some(found) {
+    every clue in found { holds_apart_from(source.records[row], clue.values, changes) }
+  }
 
   var record = copy source.records[row]
   var clues = source.identities_of(record).map(values => clue_to(source, row, values))

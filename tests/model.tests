@@ -45,7 +45,16 @@ type ModelFix {
   is_retired: Bool = false,
 }
 
-type Fate = applied | retired | missing | changed | several | now_in_source | conflict | returned
+type Fate =
+  | applied
+  | retired
+  | missing
+  | changed
+  | several
+  | now_in_source
+  | conflict
+  | returned
+  | doubtful
 
 fn with_cells(row: Row, cells: [(Column, Cell)]) -> Row {
   var changed = row
@@ -116,6 +125,11 @@ fn ModelFix.was_shown(self, row: Row) -> Bool {
   })
 }
 
+// Whether the row has none of the identities that the source gave the fix's record.
+fn ModelFix.doubts(self, row: Row) -> Bool {
+  not @layout.identities().any(columns => is_filled(@seen, columns) and agree(row, @seen, columns))
+}
+
 fn ModelFix.fate(self, rows: [Row]) -> Fate {
   found = @matches(rows)
   unseen = rows.count(row => @resembles(row) and not @was_shown(row))
@@ -135,6 +149,7 @@ fn ModelFix.fate(self, rows: [Row]) -> Fate {
     return if is_due { :returned } else { :retired }
   }
 
+  if @kind != :add and (is_needless or is_due) and @doubts(rows[found[0]]) { return :doubtful }
   if is_needless { return :retired }
   if is_due { return :applied }
   if found.size == 1 {
@@ -185,6 +200,7 @@ fn fate_for(reason: Reason) -> Fate {
     :now_in_source(_, _) => :now_in_source
     :conflict(_, _) => :conflict
     :mistake_returned => :returned
+    :doubtful_match(_, _) => :doubtful
   }
 }
 

@@ -31,11 +31,12 @@ test "a fix that the source has only partly made is held" {
     == [:changed(0, [Difference { field: "city", expected: "Bth", found: "Bath" }])]
 }
 
-test "a fix to the only identity retires when the source makes it too" {
+test "a fix to the only identity is held when the source makes it too" {
   var ledger = Ledger()
   _ = ledger.correct(people(["name=Jhon"]), 0, rec("name=John"))
   expect ledger.reconcile(people(["name=Jhon"])).records == recs(["name=John"])
-  expect ids(ledger.reconcile(people(["name=John"])).retired) == [1]
+  expect reasons(ledger.reconcile(people(["name=John"])))
+    == [:doubtful_match(0, [Difference { field: "name", expected: "Jhon", found: "John" }])]
 }
 
 test "a record that always had the corrected name doesn't retire the fix" {
