@@ -3,8 +3,10 @@
 import handfixes { Difference, Identity, Ledger, Source }
 import ./helpers { ids, reasons, rec, recs }
 
-// A dataset of one record, whose key is id, and whose only fallback is name.
-fn just(line: Str) -> Source { Source(recs([line]), ["id"], [["name"]]) }
+// A dataset of one record, whose key is id.
+fn just(line: Str, fallbacks: List<Identity> = [["name"]]) -> Source {
+  Source(recs([line]), ["id"], fallbacks)
+}
 
 fn with_corrected(source: Source, values: Str) -> Ledger {
   var ledger = Ledger()
@@ -56,8 +58,45 @@ test "a corrected identity is an old one once the fix is confirmed on a record t
 
 test "a field that's in several identities is listed once, and only if it differs" {
   fallbacks: List<Identity> = [["name", "town"], ["name"]]
-  first = Source(recs(["id=1 name=Jon town=Ely"]), ["id"], fallbacks)
-  var ledger = with_corrected(first, "name=John")
-  stranger = Source(recs(["id=9 name=John town=Ely"]), ["id"], fallbacks)
+  var ledger = with_corrected(just("id=1 name=Jon town=Ely", fallbacks), "name=John")
+  stranger = just("id=9 name=John town=Ely", fallbacks)
   expect_doubt(edit ledger, stranger, "id=9 name=John", instead_of: "id=1 name=Jon")
+}
+
+test "a stranger who inherits the key doesn't take a saved correction, or retire it" {
+  var ledger = Ledger.from_json(with_corrected(just(ann), "status=closed").to_json())
+  for stranger in [just("id=1 name=Zed status=open"), just("id=1 name=Zed status=closed")] {
+    expect_doubt(edit ledger, stranger, "name=Zed", instead_of: "name=Ann")
+    expect "{ledger.reconcile(stranger).review[0].reason}"
+      == `row 0 may be another record: name is "Zed" instead of "Ann"`
+  }
+
+  expect reasons(ledger.reconcile(just("id=1 name=Zed status=moved")))
+    == [:changed(0, [Difference { field: "status", expected: "open", found: "moved" }])]
+  expect ids(ledger.reconcile(just(ann)).applied) == [1]
+}
+
+test "a blank name or a new key raises no doubt, but a new name has to be confirmed" {
+  var ledger = with_corrected(just(ann), "status=closed")
+  expect ids(ledger.reconcile(just("id=1 name= status=open")).applied) == [1]
+  expect ids(ledger.reconcile(just("id=8 name=Ann status=open")).applied) == [1]
+  renamed = just("id=1 name=Anne status=open")
+  expect_doubt(edit ledger, renamed, "name=Anne", instead_of: "name=Ann")
+  ledger.confirm(1, renamed)
+  expect ledger.reconcile(renamed).records == recs(["id=1 name=Anne status=closed"])
+}
+
+test "a stranger who inherits the key isn't suppressed" {
+  var ledger = Ledger()
+  _ = ledger.suppress(just("id=1 name=Test status=open"), 0, based_on: ["status"])
+  expect_doubt(edit ledger, just("id=1 name=Zed status=open"), "name=Zed", instead_of: "name=Test")
+}
+
+test "one fallback that agrees is enough, but not one that's blank" {
+  fallbacks: List<Identity> = [["name"], ["email"]]
+  var ledger = with_corrected(just("{ann} email=a@x", fallbacks), "status=closed")
+  renamed = "id=1 name=Anne status=open"
+  expect ids(ledger.reconcile(just("{renamed} email=a@x", fallbacks)).applied) == [1]
+  blanked = just("{renamed} email=", fallbacks)
+  expect_doubt(edit ledger, blanked, "name=Anne email=", instead_of: "name=Ann email=a@x")
 }
