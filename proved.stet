@@ -3,8 +3,8 @@
 import json
 import ./fix { Fix }
 import ./ledger { Ledger }
-import ./record { Record, holds }
-import ./source { Source }
+import ./record { Record, holds, value_of }
+import ./source { Source, is_for }
 import ./target { matches_several, recognizes }
 
 // A second import of the same data returns the same report, and leaves the fixes as they were.
@@ -115,8 +115,18 @@ spec fn has_old_identity(record: Record, fix: Fix, seen: Record) -> Bool {
   any clue in fix.clues { holds(seen, clue.values) and holds(record, clue.values) }
 }
 
+// Whether only the key ties the record to the fix, and it has other values for an old fallback.
+spec fn fallback_denies(record: Record, fix: Fix, seen: Record, key: [Text]) -> Bool {
+  (every clue in fix.clues { is_for(clue.values, key) or not holds(record, clue.values) })
+    and any clue in fix.clues {
+      not is_for(clue.values, key)
+        and holds(seen, clue.values)
+        and every field, _ in clue.values { not value_of(record, field).is_blank() }
+    }
+}
+
 // A fix never applies to a record, or retires on it, unless that has an identity which the source
-// gave the fix's own.
+// gave the fix's own. Nor does it do so on the key alone while a fallback says otherwise.
 pub proof fn spares_strangers(
   fix: Fix,
   first: Source,
@@ -130,5 +140,9 @@ pub proof fn spares_strangers(
 
   claim if later.judge(source) is :applies(_) | :retired {
     has_old_identity(source.records[row], fix, first.records[own_row])
+  }
+
+  claim if later.judge(source) is :applies(_) | :retired {
+    not fallback_denies(source.records[row], fix, first.records[own_row], source.key)
   }
 }

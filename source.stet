@@ -187,7 +187,7 @@ spec fn has_identity(list: [Record], record: Record, fields: [Text]) -> Bool {
     or any values in list { is_for(values, fields) and holds(record, values) }
 }
 
-spec fn is_for(values: Record, fields: [Text]) -> Bool {
+internal spec fn is_for(values: Record, fields: [Text]) -> Bool {
   every field: Text { values.has(field) == fields.has(field) }
 }
 
