@@ -104,7 +104,6 @@ pub type Verdict = applies(row: Size) | adds | held(Reason) | missing | retired
 
 internal fn Fix.judge(self, source: Source) -> Verdict {
   spec location = @locate(source)
-  spec is_in_doubt = location is :one(at) and is_doubtful(source.records[at], @identities(), @basis)
 
   claim if result is :applies(row) { location == :one(row) and holds(source.records[row], @basis) }
 
@@ -153,18 +152,22 @@ internal fn Fix.judge(self, source: Source) -> Verdict {
     (result is :retired)
       == (location is :one(row)
         and @is_needless_for(source.records[row])
-        and (@action is :add(_) or not is_in_doubt))
+        and result is not :held(:doubtful_match(_, _)))
   }
 
   // A fix that's still needed does apply while its basis holds, unless the match is in doubt.
   claim if not @is_retired and @action is not :add(_) and location is :one(row) {
     if holds(source.records[row], @basis) {
-      if is_in_doubt {
-        result is :held(:doubtful_match(_, _))
-      } else {
-        result == :applies(row) or result is :retired
-      }
+      result == :applies(row) or result is :retired | :held(:doubtful_match(_, _))
     }
+  }
+
+  // A doubt only stands in for applying or retiring. proved.stet says which matches are in doubt.
+  claim if result is :held(:doubtful_match(row, _)) {
+    not @is_retired
+      and @action is not :add(_)
+      and location == :one(row)
+      and (holds(source.records[row], @basis) or @is_needless_for(source.records[row]))
   }
 
   // So a fix is never accepted and then ignored.
@@ -205,28 +208,30 @@ fn Fix.weigh(self, source: Source) -> Verdict {
       if rows.size > 1 { :held(:several_matches(rows)) } else { :missing }
     }
     :several(rows) => :held(:several_matches(rows))
-    :one(row) => @weigh_record(row, source.records[row])
+    :one(row) => @weigh_record(row, source)
   }
 }
 
-fn Fix.weigh_record(self, row: Size, record: Record) -> Verdict {
+fn Fix.weigh_record(self, row: Size, source: Source) -> Verdict {
+  record = source.records[row]
   match @action {
     :add(added) => {
       known = filled_in(added)
       if holds(record, known) { return :retired }
       return :held(:now_in_source(row, differences(record, known)))
     }
-    :correct(changes) => if holds(record, changes) { return @doubt(row, record) else :retired }
+    :correct(changes) => if holds(record, changes) { return @doubt(row, source) else :retired }
     :suppress => {}
   }
 
-  if holds(record, @basis) { return @doubt(row, record) else :applies(row) }
+  if holds(record, @basis) { return @doubt(row, source) else :applies(row) }
   :held(:changed(row, differences(record, @basis)))
 }
 
 // Holds the fix if this may be another record. One that has retired can't act on it anyway.
-fn Fix.doubt(self, row: Size, record: Record) -> Verdict? {
-  if @is_retired or not is_doubtful(record, @identities(), @basis) { return none }
+fn Fix.doubt(self, row: Size, source: Source) -> Verdict? {
+  record = source.records[row]
+  if @is_retired or not is_doubtful(record, @clues, @basis, source.key) { return none }
   :held(:doubtful_match(row, differences(record, old_values(@identities(), @basis))))
 }
 

@@ -145,4 +145,24 @@ pub proof fn spares_strangers(
   claim if later.judge(source) is :applies(_) | :retired {
     not fallback_denies(source.records[row], fix, first.records[own_row], source.key)
   }
+
+  // No other match is doubted.
+  claim if later.judge(source) is :held(:doubtful_match(_, _)) {
+    not has_old_identity(source.records[row], fix, first.records[own_row])
+      or fallback_denies(source.records[row], fix, first.records[own_row], source.key)
+  }
+}
+
+// An import that holds a fix in doubt leaves it ready for the data that it was written for.
+pub proof fn outlasts_a_doubt(fix: Fix, first: Source, row: Size, later: Fix, source: Source) {
+  require fix.is_written_for(first, row) and descends(later, fix) and later.is_sound()
+
+  spec held = later.after_import(source)
+
+  claim if later.judge(source) is :held(:doubtful_match(_, _)) {
+    held.judge(first) == :applies(row)
+  }
+
+  imports_descend(fix, later, source)
+  if not held.is_retired { applies_when_restored(fix, held, first, row) }
 }

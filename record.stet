@@ -18,6 +18,11 @@ pub fn holds_apart_from(record: Record, values: Record, changes: Record) -> Bool
   values.all((field, value) => changes.has(field) or value_of(record, field) == value)
 }
 
+// Whether there's a value for each of these fields, and for no other.
+pub fn has_just(values: Record, fields: [Text]) -> Bool {
+  fields.all(field => values.has(field)) and values.all((field, _) => fields.has(field))
+}
+
 // Whether there are some values, and none of them is blank.
 pub spec fn is_filled_in(values: Record) -> Bool {
   not values.is_empty() and every _, value in values { not value.is_blank() }

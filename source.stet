@@ -1,6 +1,6 @@
 // One dataset as it arrived, indexed by the fields that identify its records.
 
-import ./record { Record, holds, is_filled_in, pick, value_of }
+import ./record { Record, has_just, holds, is_filled_in, pick, value_of }
 
 // The names of fields that together tell one record from the others.
 pub type Identity = List<Text> where not it.is_empty()
@@ -130,8 +130,7 @@ fn Source.listed_under(self, values: Record) -> [Size]? {
   }
 
   for index in @indexes {
-    if index.fields.all(field => values.has(field))
-        and values.all((field, _) => index.fields.has(field)) {
+    if has_just(values, index.fields) {
       prove every record in @records {
         holds(record, values)
           == (index_key(record, index.fields) == index_key(values, index.fields))

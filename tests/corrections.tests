@@ -3,8 +3,8 @@ import ./helpers { ids, people, reasons, rec, recs, with_city_fixed }
 
 test "a correction outlasts an import, and leaves the other values alone" {
   var ledger = with_city_fixed()
-  report = ledger.reconcile(people(["id=2 name=Bo city=Bth", "id=1 name=Anne city=Bth age=40"]))
-  expect report.records == recs(["id=2 name=Bo city=Bth", "id=1 name=Anne city=Bath age=40"])
+  report = ledger.reconcile(people(["id=2 name=Bo city=Bth", "id=1 name=Ann city=Bth age=40"]))
+  expect report.records == recs(["id=2 name=Bo city=Bth", "id=1 name=Ann city=Bath age=40"])
   expect ids(report.applied) == [1] and report.applied[0].note == "a typo"
   expect report.review.is_empty() and report.missing.is_empty()
 }

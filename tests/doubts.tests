@@ -100,3 +100,33 @@ test "one fallback that agrees is enough, but not one that's blank" {
   blanked = just("{renamed} email=", fallbacks)
   expect_doubt(edit ledger, blanked, "name=Anne email=", instead_of: "name=Ann email=a@x")
 }
+
+test "a fallback with a blank part says nothing" {
+  fallbacks: List<Identity> = [["name", "town"]]
+  var ledger = with_corrected(just("{ann} town=Ely", fallbacks), "status=closed")
+  expect ids(ledger.reconcile(just("id=1 name=Zed status=open", fallbacks)).applied) == [1]
+}
+
+test "a stored identity that isn't for this source's key counts as a fallback" {
+  var ledger = with_corrected(just(ann), "status=closed")
+  without_fallbacks = just("id=1 name=Zed status=open", fallbacks: [])
+  expect_doubt(edit ledger, without_fallbacks, "name=Zed", instead_of: "name=Ann")
+  keyed_by_name = Source(recs(["id=8 name=Ann status=open"]), ["name"])
+  expect_doubt(edit ledger, keyed_by_name, "id=8", instead_of: "id=1")
+}
+
+test "a fix that has retired isn't doubted" {
+  var ledger = with_corrected(just(ann), "status=closed")
+  expect ids(ledger.reconcile(just("id=1 name=Ann status=closed")).retired) == [1]
+  expect ids(ledger.reconcile(just("id=1 name=Zed status=closed")).retired) == [1]
+  expect reasons(ledger.reconcile(just("id=1 name=Zed status=open"))) == [:mistake_returned]
+}
+
+test "a fix in doubt doesn't conflict with one for the stranger" {
+  var ledger = with_corrected(just(ann), "status=closed")
+  stranger = just("id=1 name=Zed status=open")
+  _ = ledger.correct(stranger, 0, rec("status=moved"))
+  expect ledger.reconcile(stranger).records == recs(["id=1 name=Zed status=moved"])
+  expect ledger.confirm(1, stranger) fails :conflicts_with(2)
+  expect ledger.reconcile(just(ann)).records == recs(["id=1 name=Ann status=closed"])
+}

@@ -125,9 +125,16 @@ fn ModelFix.was_shown(self, row: Row) -> Bool {
   })
 }
 
-// Whether the row has none of the identities that the source gave the fix's record.
+// Whether the row has no old identity, or has no fallback and other values for an old one.
 fn ModelFix.doubts(self, row: Row) -> Bool {
-  not @layout.identities().any(columns => is_filled(@seen, columns) and agree(row, @seen, columns))
+  identities = @layout.identities()
+  if not identities.any(columns => is_filled(@seen, columns) and agree(row, @seen, columns)) {
+    return true
+  }
+
+  fallbacks = identities[1..].filter(columns => is_filled(row, columns))
+  not fallbacks.any(columns => agree(row, @seen, columns) or agree(row, @corrected(@seen), columns))
+    and fallbacks.any(columns => is_filled(@seen, columns))
 }
 
 fn ModelFix.fate(self, rows: [Row]) -> Fate {
