@@ -111,3 +111,20 @@ test "a loaded ledger whose ids have run out refuses a new fix" {
   var ledger = Ledger.from_json(saved.replace(`"last_id":5`, `"last_id":9223372036854775807`))
   expect ledger.add(people([]), rec("id=8")) fails :out_of_ids
 }
+
+// Returns the message with which the text is refused, or none if it loads.
+fn refusal_of(text: Str) -> Text? {
+  _ = Ledger.from_json(text) catch e { return "{e}" }
+  none
+}
+
+test "a refused ledger names the damaged fix, and the rule that it breaks" {
+  var ledger = Ledger()
+  source = people(["id=1 status=open", "id=2 status=moved", "id=3 status=open"])
+  for row in 0..3 { _ = ledger.correct(source, row, rec("status=closed")) }
+  text = json.encode(ledger)
+  expect refusal_of(text.replace(`"basis":{"status":"moved"}`, `"basis":{}`))
+    == `"fixes[1]": fix 2 breaks a rule: it isn't based on a field that it sets`
+  expect refusal_of(text.replace(`"id":3`, `"id":2`))
+    == `"fixes[2]": fix 2 breaks a rule: its id is repeated`
+}
