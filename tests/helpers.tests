@@ -35,3 +35,9 @@ pub fn with_added(record: Str) -> Ledger {
   _ = ledger.add(people([]), rec(record))
   ledger
 }
+
+// Returns the message with which a saved ledger is refused, or none if it loads.
+pub fn refusal_of(text: Str) -> Text? {
+  _ = Ledger.from_json(text) catch e { return "{e}" }
+  none
+}

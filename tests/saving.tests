@@ -1,6 +1,6 @@
 import handfixes { Ledger }
 import json
-import ./helpers { ids, people, rec, recs, with_city_fixed }
+import ./helpers { ids, people, rec, recs, refusal_of, with_city_fixed }
 
 // Later versions have to go on reading this.
 const saved = `
@@ -110,12 +110,6 @@ test "an addition that was saved with its namesakes only counted is held until i
 test "a loaded ledger whose ids have run out refuses a new fix" {
   var ledger = Ledger.from_json(saved.replace(`"last_id":5`, `"last_id":9223372036854775807`))
   expect ledger.add(people([]), rec("id=8")) fails :out_of_ids
-}
-
-// Returns the message with which the text is refused, or none if it loads.
-fn refusal_of(text: Str) -> Text? {
-  _ = Ledger.from_json(text) catch e { return "{e}" }
-  none
 }
 
 test "a refused ledger names the damaged fix, and the rule that it breaks" {
