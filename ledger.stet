@@ -2,6 +2,7 @@
 
 import json { Json }
 import ./conflict { contradicts, judge_together, overruler_of, rival_of }
+import ./damage { find_damage }
 import ./doubt { is_old }
 import ./fix { Action, Fix, FixId }
 import ./lookalikes { mark_lookalikes }
@@ -54,7 +55,10 @@ pub fn Ledger.new() -> Ledger { Ledger { fixes: [], last_id: 0 } }
 pub fn Ledger.to_json(self) -> Text { json.pretty(json.encode(self)) }
 
 // Reads what `to_json` wrote. An unknown field is refused, since the next save would lose it.
-pub fn Ledger.from_json(text: [u8]) -> Ledger fails json.Error { json.decode_strict<Ledger>(text) }
+// If the ledger breaks a rule, the error names the first fix that does, and the rule.
+pub fn Ledger.from_json(text: [u8]) -> Ledger fails json.Error {
+  json.decode_strict<Ledger>(text) catch refusal { fail find_damage(text) else refusal }
+}
 
 // Whether the ledger has its earlier fixes and one more, which is due on this row, or else adds
 // one.

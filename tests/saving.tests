@@ -122,3 +122,14 @@ test "a refused ledger names the damaged fix, and the rule that it breaks" {
   expect refusal_of(text.replace(`"id":3`, `"id":2`))
     == `"fixes[2]": fix 2 breaks a rule: its id is repeated`
 }
+
+test "a ledger that isn't well-formed is refused for that, even if it breaks a rule too" {
+  repeated = saved.replace(`"id":2`, `"id":1`)
+  (damaged, words) = each(
+    (repeated + "x", "has a syntax error"),
+    (repeated.replace(`"last_id":5`, `"last_id":5,"other":1`), "isn't allowed here"),
+    (repeated.replace(`"namesakes":0`, `"namesakes":-1`), "fixes[0].clues[0].namesakes"),
+  )
+
+  expect refusal_of(damaged) is some(message) and message.contains(words)
+}
