@@ -2,7 +2,7 @@
 
 import json { Json }
 import ./doubt { is_doubtful, is_old, old_values }
-import ./lookalikes { accounts_for, are_from, unmarked_rows }
+import ./lookalikes { accounts_for, are_from, is_full_mark, unmarked_rows }
 import ./record { Record, holds, value_of }
 import ./source { Source }
 import ./target {
@@ -67,6 +67,7 @@ internal spec fn Fix.is_written_for(self, source: Source, row: Int?) -> Bool {
         and describes(@clues, added, source)
         and accounts_for(@distinct_from, @clues, source)
         and are_from(@distinct_from, @clues, source)
+        and every mark in @distinct_from { is_full_mark(mark, added, source) }
     }
 }
 

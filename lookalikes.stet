@@ -20,9 +20,17 @@ pub spec fn are_from(marks: [Record], clues: [Clue], source: Source) -> Bool {
   }
 }
 
+// Whether the mark is an identity, or leaves out no field of the dataset or of the added record.
+pub spec fn is_full_mark(mark: Record, added: Record, source: Source) -> Bool {
+  source.is_identity(mark)
+    or ((every field in source.fields { mark.has(field) })
+      and every field, _ in added { mark.has(field) })
+}
+
 // Returns values by which to know again each record that shares an identity with the added one.
 pub fn mark_lookalikes(added: Record, clues: [Clue], source: Source) -> List<Record> {
   claim accounts_for(result, clues, source) and are_from(result, clues, source)
+  claim every mark in result { is_full_mark(mark, added, source) }
   claim if every record in source.records { not holds(record, added) } {
     every mark in result { not holds(added, mark) }
   }
@@ -33,6 +41,7 @@ pub fn mark_lookalikes(added: Record, clues: [Clue], source: Source) -> List<Rec
 // Returns the identities that are this record's alone, or all of its values if there are none.
 fn marks_of(record: Record, added: Record, source: Source) -> List<Record> {
   claim not result.is_empty() and every mark in result { holds(record, mark) }
+  claim every mark in result { is_full_mark(mark, added, source) }
   claim holds(record, added) or every mark in result { not holds(added, mark) }
 
   own = source.identities_of(record)

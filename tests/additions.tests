@@ -83,3 +83,16 @@ test "an addition tries its fallbacks in order, even if an earlier one has a kno
   report = ledger.reconcile(people(["email=bo@x", "email=bo@x name=Bo"]))
   expect reasons(report) == [:several_matches([0, 1])]
 }
+
+test "a namesake that's known by all its values isn't known again once an absent one is filled in" {
+  var ledger = Ledger()
+  bo = "id=2 name=Bo status=open"
+  _ = ledger.add(people(["name=Ann", bo]), rec("id=9 name=Ann"))
+  source = people(["name=Ann status=open", bo])
+  report = ledger.reconcile(source)
+  expect report.records == source.records
+  expect reasons(report)
+    == [:now_in_source(0, [Difference { field: "id", expected: "9", found: "" }])]
+
+  expect ids(ledger.reconcile(people(["name=Ann status=", bo])).applied) == [1]
+}
