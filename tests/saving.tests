@@ -1,6 +1,6 @@
 import handfixes { Ledger }
 import json
-import ./helpers { ids, people, rec, recs, refusal_of, with_city_fixed }
+import ./helpers { ids, people, reasons, rec, recs, refusal_of, with_city_fixed }
 
 // Later versions have to go on reading this.
 const saved = `
@@ -132,4 +132,17 @@ test "a ledger that isn't well-formed is refused for that, even if it breaks a r
   )
 
   expect refusal_of(damaged) is some(message) and message.contains(words)
+}
+
+test "a saved fix is doubted, though nothing in it marks which identities are old" {
+  var ledger = Ledger.from_json(`
+    {"fixes":[{"id":1,"note":"","action":{"correct":{"name":"John"}},"clues":[
+      {"values":{"id":"1"},"namesakes":0},
+      {"values":{"name":"John"},"namesakes":0},
+      {"values":{"name":"Jon"},"namesakes":1}
+    ],"basis":{"name":"Jon"},"is_retired":false}],"last_id":1}
+    `)
+
+  expect reasons(ledger.reconcile(people(["id=9 name=John"]))) is [:doubtful_match(0, _)]
+  expect ids(ledger.reconcile(people(["id=1 name=John"])).retired) == [1]
 }
