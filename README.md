@@ -61,14 +61,31 @@ It looks for the record by its key, and then by each fallback in order.
 
 | It finds | A correction or suppression | An addition |
 |-|-|-|
-| One record that says what the fix says | `retired` (a correction only) | `retired` |
-| One record whose basis is unchanged | `applied` | |
+| One record that says what the fix says | `retired` (a correction only), unless the match is doubtful | `retired` |
+| One record whose basis is unchanged | `applied`, unless the match is doubtful | |
 | One other record | `review`, as `:changed` | `review`, as `:now_in_source` |
 | Several, or the key and a fallback find different ones | `review`, as `:several_matches` | the same, unless they're all known namesakes |
 | None, or just one that may be a known namesake | `missing`, and kept | `applied`, but `:now_in_source` if that one isn't a namesake that a person saw |
 
 Corrections that give one field different values are held as `:conflict`. A retired fix that would apply again is held as `:mistake_returned`. A fix that's held has no effect on the data. NOTES.md has the finer rules.
 
+### Doubtful matches
+A fix's *old* identities are the key and fallback values that the source gave its record when the fix was written or last confirmed. A correction or suppression that would apply to a record, or retire on it, goes to `review` as `:doubtful_match` if either of these is true:
+- The record has none of the old identities, but only corrected ones.
+- The record has none of the fix's fallbacks, old or corrected, and has an old one filled in with other values. One with a blank part isn't filled in. Any stored identity that isn't for this source's key counts as a fallback.
+
+The reason lists each field of the old identities that differs, as in `row 0 may be another record: name is "Zed" instead of "Ann"`. The fix applies by itself when its record is back. If this is its record, confirm it, which needs no row, or remove it if the source has made the change. Additions, and fixes that have already retired, are never doubted.
+
+That has two limits:
+- A real rename can cost a review. So does the source's making a correction that changes all of a record's identities.
+- A stranger is still taken for the record when it has the key and no fallback says otherwise.
+
+### What to watch for
+- **Keys in the corrected data needn't be unique.** A correction can set a key that another record or an addition has.
+- **The last of several matches can get a fix.** If just one of them is left later, and the basis holds, the fix can apply without review, though its own record may be one that left.
+- **A suppression hides a duplicate whose original has gone,** which leaves neither in the data.
+
+### Time and memory
 Everything is in memory. With a million five-field records and 20,000 fixes, an import took 4 seconds, and a run that held two such datasets peaked at 1.4 GB. Writing a fix looks at all the others, which took about 0.4 ms each over those 20,000. Two things cost more:
 - If you drop or change a key or a fallback, each fix that has the old one takes a pass over the records in every import, until you confirm it. That was 5 to 30 seconds for 2,000 fixes on 200,000 records.
 - An addition stores a mark for each of its namesakes, and a `:several_matches` reason lists every row. So leave an unknown value blank. A placeholder that 20,000 records share makes each such addition take about 1 MB.
@@ -87,9 +104,10 @@ These hold for every call that returns. A fix's *identities* are the key and fal
 - A correction or suppression applies only to a record that has all of its basis values, and that's the only one with one of its unshared identities.
 - If several records match a correction or suppression, it's held, unless one of them is alone in having an unshared identity, and also has every other unshared one that's in the source. It's missing exactly when no record matches, or just one does and only by a shared identity.
 - A fix never applies to one record, or retires on it, while another has an identity that this one lacks, even a shared one. Fields that the fix corrects are left out of that comparison.
-- If just one record matches, by an unshared identity, and the basis holds, the correction or suppression applies, retires or is in conflict. It's held as a conflict exactly when another correction that's due on that record gives one of its fields a different value.
-- An addition is added exactly when each record that matches it has one of its `distinct_from` marks, and none of its identities fits more records than it's known to share that with. A mark has values of a record that matched when the addition was written or confirmed, and never fits the added record.
-- A fix retires only when the record that it finds says what the fix says, and then never applies until it's confirmed. The four points above are about fixes that haven't retired.
+- If just one record matches, by an unshared identity, and the basis holds, the correction or suppression applies, retires, is a doubtful match or is in conflict. It's held as a conflict exactly when another correction that's due on that record gives one of its fields a different value.
+- A correction or suppression never applies to a record, or retires on it, if either condition for a doubtful match is true, and is never held as one otherwise. That's for a fix that this version wrote or confirmed, after any number of imports, and that nobody has edited.
+- An addition is added exactly when each record that matches it has one of its `distinct_from` marks, and none of its identities fits more records than it's known to share that with. A mark has values of a record that matched when the addition was written or confirmed, and never fits the added record. It's either an identity, or has a value for every field of that dataset and of the added record.
+- A fix retires only when the record that it finds says what the fix says, and then never applies until it's confirmed. The five points above are about fixes that haven't retired.
 
 **The report**
 - Each fix is in the one list that its verdict calls for, so a held one is in `review`.
@@ -97,7 +115,7 @@ These hold for every call that returns. A fix's *identities* are the key and fal
 
 **From night to night**
 - An import drops no fix, and changes no fix's id, note, action, basis, identities or marks.
-- After any number of imports, a correction or suppression that hasn't retired is still due on its record if the data that it was written for comes back.
+- After any number of imports, a correction or suppression that hasn't retired is still due on its record if the data that it was written for comes back. An import that holds it as a doubtful match doesn't retire it.
 - Until it's next confirmed, it never applies to another record that was there when it was written, or in an import that found its record. That's so long as the other record doesn't take on one of the fix's unshared identities, such as its old key.
 - Loading gives the very ledger that was saved, so all of this holds across a save and a load. That relies on Stet's model of Maps, and on its JSON library's claims.
 - Importing the same data twice returns the same report, and leaves the same fixes. With a save and a load between, it saves the same text too.
@@ -105,10 +123,13 @@ These hold for every call that returns. A fix's *identities* are the key and fal
 ## What's checked when a ledger is loaded
 `from_json` refuses a ledger that has repeated ids, a correction that isn't based on a field that it sets, or a fix whose identities are missing, empty or blank. NOTES.md has the whole list. It can't tell that someone has edited a value or a count, or cut down a suppression's basis.
 
+For a well-formed ledger, its `json.Error` gives the position and id of the first fix that breaks a rule, and says which, as in `"fixes[2]": fix 2 breaks a rule: its id is repeated`. The search is proved to find that fix. The message, and which rule it names, are only tested. Decoding a `Ledger` with the json module yourself refuses the same damage, but doesn't name the fix.
+
 ## What's only tested
 - Which other calls of `correct`, `suppress`, `add` and `confirm` are refused, and which are accepted. That includes adding a record twice.
 - That what `to_json` wrote is never refused. It's proved for the same JSON without its indentation.
-- The order in which a fix tries its identities, that a correction also looks for its corrected ones, the exact counts of namesakes, and which of a namesake's values an addition marks it by.
+- That a fix which an earlier version saved is doubted in the same way.
+- The order in which a fix tries its identities, that a correction also looks for its corrected ones, the exact counts of namesakes, and whether an addition marks a namesake by its identities or by all of its values.
 - The order of the records and of the report's lists, the rows and differences that a reason names, and when a retired fix goes back to review.
 
 These have example tests. tests/model.tests also runs generated histories through a plain model, which has to agree on every report and every refusal. That model finds records by the same method as the package, so tests/tracking.tests keeps track of which record is which, and checks that a fix stays with its own and that an addition isn't doubled.
