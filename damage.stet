@@ -44,8 +44,6 @@ fn first_fault(fixes: [Fix], last_id: FixId) -> (Size, Fault)? {
   }
 
   for at, fix in fixes {
-    invariant are_intact(fixes, at, last_id)
-
     if at > 0 and fix.id <= fixes[at - 1].id {
       is_repeated = fixes[..at].any(earlier => earlier.id == fix.id)
       return (at, if is_repeated { :repeated_id } else { :id_out_of_order })

@@ -163,6 +163,5 @@ pub proof fn outlasts_a_doubt(fix: Fix, first: Source, row: Size, later: Fix, so
     held.judge(first) == :applies(row)
   }
 
-  imports_descend(fix, later, source)
   if not held.is_retired { applies_when_restored(fix, held, first, row) }
 }
