@@ -113,6 +113,12 @@ pub fn rival_of(fix: Fix, fixes: [Fix], source: Source) -> FixId? {
     }
   }
 
+  claim every other in fixes {
+    if result is none and other.id != fix.id and other.judge(source) returns theirs {
+      if theirs is :applies(row) and fix.is_written_for(source, row) { not contradicts(fix, other) }
+    }
+  }
+
   verdict = fix.judge(source)
   rival = try fixes.first_where(
     other => other.id != fix.id and match verdict {

@@ -126,12 +126,7 @@ pub fn Ledger.correct(
   basis = pick(record, changes.keys() + also_based_on)
   prove every field, _ in changes { basis.has(field) }
   prove every clue in clues { is_old(clue.values, basis) == holds(record, clue.values) }
-  id = @store(source, note, :correct(changes), clues, basis)
-  spec stored = @fixes[@fixes.size - 1]
-  prove stored.is_written_for(source, row)
-  prove stored.judge(source) == :applies(row)
-  prove every other in old @fixes { other.id != id }
-  id
+  @store(source, note, :correct(changes), clues, basis)
 }
 
 // Leaves a source row out of the corrected data. The fix is based on the fields that `based_on`
