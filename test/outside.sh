@@ -1,6 +1,6 @@
 #!/bin/sh
-# Uses the package from a new project, which doesn't trust it or grant it anything. No other test
-# can do that, since code in this project has all of a program's rights.
+# Follows README.md in a new project, which doesn't trust the package or grant it anything. No other
+# test can do that, since code in this project has all of a program's rights.
 set -eu
 
 package=$PWD
@@ -8,23 +8,41 @@ work=$(mktemp -d)
 trap 'rm -rf "$work"' EXIT
 
 fail() {
-  echo "$1"
+  echo "$1" >&2
   exit 1
 }
 
-# Builds a program of this project's as the new project's main, and runs it.
-run() {
-  sed 's|^import handfixes|import local/handfixes|' "$1" > src/main.stet
-  stet build >&2
-  tmp/main
+# Prints README.md's first block of code in this language.
+readme_block() {
+  awk -v fence="\`\`\`$1" '
+    is_inside && $0 == "```" { exit }
+    is_inside { print }
+    $0 == fence { is_inside = 1 }
+  ' "$package/README.md"
 }
 
-cd "$work"
-stet new user tool empty > /dev/null
-cd user
+# Builds the first file as the new project's main, and checks that it prints just the second.
+expect_prints() {
+  [ -s "$2" ] || fail "$1 has no output to compare with"
+  sed "s|^import handfixes|import $name|" "$1" > src/main.stet
+  stet build || fail "$1 doesn't build in a separate project"
+  tmp/main > "$work/printed"
+  diff -u "$2" "$work/printed" || fail "$1 prints something else in a separate project"
+}
 
-stet add "$package" local/handfixes > "$work/added" 2>&1 ||
-  fail "adding the package ended with exit code $?: $(cat "$work/added")"
+name=$(sed -n 's|.*`stet add PATH/TO/THIS/FOLDER \([^ `]*\)`.*|\1|p' README.md)
+[ -n "$name" ] || fail "README.md doesn't say how to add the package"
 
-run "$package/test/outside/ledgers.stet" > "$work/printed"
-diff -u "$package/test/outside/ledgers.txt" "$work/printed"
+stet new "$work/user" tool empty > /dev/null
+cd "$work/user"
+added=$(stet add "$package" "$name" 2>&1) || fail "adding it ended with exit code $?: $added"
+
+# The exit code is still 0 if a call needs a grant, so long as the project doesn't make that call.
+if echo "$added" | grep -qiE 'trust|may (use|intercept|reveal)'; then
+  fail "adding it asked for trust or a grant: $added"
+fi
+
+readme_block stet > "$work/readme.stet"
+readme_block text > "$work/readme.txt"
+expect_prints "$work/readme.stet" "$work/readme.txt"
+expect_prints "$package/test/outside/ledgers.stet" "$package/test/outside/ledgers.txt"
