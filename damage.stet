@@ -4,7 +4,8 @@ import json { Json }
 import ./fix { Fix, FixId }
 import ./record { holds }
 
-table Fault         | words: Literal {
+// An error's reason would put a Str in quotes, and only a trusted package can have a Literal.
+table Fault         | words: LogLine {
   repeated_id       | "its id is repeated"
   id_out_of_order   | "its id is out of order"
   id_above_last     | "its id is above last_id"
