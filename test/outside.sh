@@ -45,4 +45,4 @@ fi
 readme_block stet > "$work/readme.stet"
 readme_block text > "$work/readme.txt"
 expect_prints "$work/readme.stet" "$work/readme.txt"
-expect_prints "$package/test/outside/ledgers.stet" "$package/test/outside/ledgers.txt"
+expect_prints "$package/outside/ledgers.stet" "$package/outside/ledgers.txt"
