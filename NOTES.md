@@ -14,6 +14,9 @@ None.
 8. A correction never retires on a record that has none of its old identities.
 9. A correction or suppression never applies or retires on its key alone while an old fallback says that it's another record.
 10. A fix that's held as a doubtful match is kept, and applies again when the data that it was written for comes back.
+11. A separate program can add and use the package without trusting it or granting it anything.
+12. README.md's first example runs as shown.
+13. A well-formed ledger that's refused names its first damaged fix and the rule, in words that don't change.
 
 ## Other rules
 - Values are compared as exact text, and an absent field equals an empty one. To match without regard to case or spacing, give the records a normalized field and use that as a fallback.

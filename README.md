@@ -133,3 +133,5 @@ For a well-formed ledger, its `json.Error` gives the position and id of the firs
 - The order of the records and of the report's lists, the rows and differences that a reason names, and when a retired fix goes back to review.
 
 These have example tests. tests/model.tests also runs generated histories through a plain model, which has to agree on every report and every refusal. That model finds records by the same method as the package, so tests/tracking.tests keeps track of which record is which, and checks that a fix stays with its own and that an addition isn't doubled.
+
+test/outside.sh adds the package to a new project, by the command at the top of this page. It checks that no trust or grant is asked for, that the first example prints what's shown, and that three damaged ledgers are refused there in the exact words.
