@@ -24,7 +24,7 @@ readme_block() {
 # Builds the first file as the new project's main, and checks that it prints just the second.
 expect_prints() {
   [ -s "$2" ] || fail "$1 has no output to compare with"
-  sed "s|^import handfixes|import $name|" "$1" > src/main.stet
+  cp "$1" src/main.stet
   stet build || fail "$1 doesn't build in a separate project"
   tmp/main > "$work/printed"
   diff -u "$2" "$work/printed" || fail "$1 prints something else in a separate project"
@@ -45,4 +45,6 @@ fi
 readme_block stet > "$work/readme.stet"
 readme_block text > "$work/readme.txt"
 expect_prints "$work/readme.stet" "$work/readme.txt"
-expect_prints "$package/outside/ledgers.stet" "$package/outside/ledgers.txt"
+
+sed "s|^import handfixes|import $name|" "$package/outside/ledgers.stet" > "$work/ledgers.stet"
+expect_prints "$work/ledgers.stet" "$package/outside/ledgers.txt"
