@@ -7,7 +7,7 @@ None.
 1. My fix applies by itself only while the source values it was based on are unchanged.
 2. A fix that matches several records touches none of them, and is held for review.
 3. No import loses a fix. One whose record goes missing is kept, and applies when the record is back.
-4. Importing the same data twice changes nothing: the same answer, and the same stored fixes.
+4. Importing the same data twice changes nothing: the same answer, and the same stored fixes. That goes for merges too.
 5. The corrected data differs from the source only where an applied fix says so.
 6. A fix retires only when the source itself says what the fix said.
 7. When its record goes, a fix doesn't jump to a namesake that was there when the record was found.
@@ -17,6 +17,8 @@ None.
 11. A separate program can add and use the package without trusting it or granting it anything.
 12. README.md's first example runs as shown.
 13. A well-formed ledger that's refused names its first damaged fix and the rule, in words that don't change.
+14. A merge never leaves a record out unless the record that it went into is in the corrected data.
+15. A merge applies by itself only while its basis is unchanged in both records.
 
 ## Other rules
 - Values are compared as exact text, and an absent field equals an empty one. To match without regard to case or spacing, give the records a normalized field and use that as a fallback.
@@ -39,5 +41,11 @@ None.
 - An addition stands beside the namesakes that were there when it was written or confirmed, however many they are, and is held for any other.
 - An addition without a key can't stand beside a record that has its first usable fallback. It's held, and can't be confirmed, so it has to be removed and added again with a made-up key.
 - An addition knows each of its namesakes again by any identity that was that record's alone, or by all of its values if it had none, with a field that it lacked counting as empty. One that loses all of those holds the addition until it's confirmed, and so does one that a saved ledger doesn't list in `distinct_from`.
-- A saved ledger with a missing or unknown field, or with ids that are repeated, out of order or above `last_id`, is refused whole. So is one with a correction that sets nothing or isn't based on a field that it sets, a fix with no identities or an empty or blank one, a fix whose first identity has namesakes, or an addition whose identities aren't its record's or whose `distinct_from` fits its own record.
+- A merge looks for each of its records as a suppression would, and learns each one's namesakes even while the other matches several rows or none. A record counts as found even if it has changed or is doubtful.
+- So a merge that takes a key or a fallback doesn't look for the kept record under the taken value. If the source makes that merge itself, the match can be doubtful, and the fix is then held until it's removed.
+- A merge *gave a new value* if its two records differed in a taken field when it was written or last confirmed. One that gave none never retires.
+- A merge's conflict lists every fix that it conflicts with. It names the kept row if any of those is due on that row, and otherwise the duplicate's. A fix that's held as a conflict is still due, so it holds and refuses others. A refusal names the oldest.
+- A suppression of a merge's duplicate doesn't stop the kept record from getting the taken values.
+- A merge is refused first for the same row twice, then for an absent row, then for a record that can't be identified, and last for a conflict. Confirming one whose records are found in one row counts as the same row twice. Giving a duplicate's row when confirming any other kind of fix is refused.
+- A saved ledger with a missing or unknown field, or with ids that are repeated, out of order or above `last_id`, is refused whole. So is one with a correction that sets nothing or isn't based on a field that it sets, a fix with no identities or an empty or blank one, a fix whose first identity has namesakes, or an addition whose identities aren't its record's or whose `distinct_from` fits its own record. Each of a merge's records has to meet those rules for identities, and have a basis for every taken field.
 - If the first damaged fix breaks several of those rules, the message gives one, and a fault in its id comes first. Bad JSON, a missing or unknown field, or a value of the wrong type, such as a negative count, is reported before any rule, by its place in the text and not by an id.
