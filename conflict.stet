@@ -124,7 +124,7 @@ pub fn rival_of(fix: Fix, fixes: [Fix], source: Source) -> FixId? {
     other => other.id != fix.id and match verdict {
       :applies(row) => fix.action is :correct(changes) and overrules(other, changes, row, source)
       :adds => not other.is_retired and add_same_record(fix, other)
-      :held(_) | :missing | :retired => false
+      :merges(_, _) | :held(_) | :missing | :retired => false
     }
   )
 

@@ -77,7 +77,7 @@ fn fault_in(fix: Fix) -> Fault? {
       if fix.clues.any(clue => not holds(added, clue.values)) { return :foreign_clue }
       if fix.distinct_from.any(mark => holds(added, mark)) { return :marks_itself }
     }
-    :suppress => {}
+    :suppress | :merge(_) => {}
   }
 
   none

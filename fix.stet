@@ -3,6 +3,7 @@
 import json { Json }
 import ./doubt { is_doubtful, is_old, old_values }
 import ./lookalikes { accounts_for, are_from, is_full_mark, unmarked_rows }
+import ./merge { Duplicate, judge_merge }
 import ./record { Record, holds, value_of }
 import ./source { Source }
 import ./target {
@@ -12,7 +13,7 @@ import ./target {
 
 pub type FixId = Int
 
-pub type Action = correct(Record) | suppress | add(Record)
+pub type Action = correct(Record) | suppress | add(Record) | merge(Duplicate)
 
 // `clues` find the fix's record, and `basis` has the source values that prompted the fix. An
 // addition has no basis but the absence of its record. Its `distinct_from` has values that mark
@@ -36,11 +37,11 @@ pub spec fn Fix.is_sound(self) -> Bool {
     :correct(changes) => not changes.is_empty() and every field, _ in changes { @basis.has(field) }
     :add(added) => (every clue in @clues { holds(added, clue.values) })
       and every mark in @distinct_from { not holds(added, mark) }
-    :suppress => true
+    :suppress | :merge(_) => true
   }
 }
 
-// Returns the values that the fix sets in a source record.
+// Returns the values that a correction sets in its record.
 internal fn Fix.changes(self) -> Record {
   if @action is :correct(values) { copy values } else { Record() }
 }
@@ -53,7 +54,7 @@ internal fn Fix.locate(self, source: Source) -> Location { locate(@clues, @chang
 internal spec fn Fix.is_written_for(self, source: Source, row: Int?) -> Bool {
   not @is_retired
     and if row is some(at) {
-      @action is not :add(_)
+      @action is :correct(_) | :suppress
         and is_anchored(@clues, @changes(), at, source)
         and describes(@clues, source.records[at], source)
         and holds(source.records[at], @basis)
@@ -81,6 +82,8 @@ pub type Reason =
   | conflict(row: Size, others: List<FixId>)
   | mistake_returned
   | doubtful_match(row: Size, differences: List<Difference>)
+  | kept_record_gone(duplicate_row: Size)
+  | duplicate_gone(kept_row: Size)
 
 Reason is Shown {
   fn text(self) -> Text {
@@ -91,6 +94,8 @@ Reason is Shown {
       :conflict(row, others) => "it disagrees about row {row} with fix {listed(others)}"
       :mistake_returned => "it had retired, but the source has gone back to how it was"
       :doubtful_match(row, found) => "row {row} may be another record: {describe(found)}"
+      :kept_record_gone(row) => "row {row} was merged into a record that has gone"
+      :duplicate_gone(row) => "row {row} took values from a duplicate that has gone"
     }
   }
 }
@@ -101,9 +106,21 @@ fn describe(found: [Difference]) -> Text {
 
 fn listed(numbers: [Int]) -> Text { numbers.map(number => "{number}").join(", ") }
 
-pub type Verdict = applies(row: Size) | adds | held(Reason) | missing | retired
+pub type Verdict =
+  | applies(row: Size)
+  | adds
+  | merges(kept: Size, duplicate: Size)
+  | held(Reason)
+  | missing
+  | retired
 
 internal fn Fix.judge(self, source: Source) -> Verdict {
+  if @action is :merge(duplicate) { return judge_merge(self, duplicate, source) }
+  @judge_single(source)
+}
+
+// Judges a fix that's about a single record, which is any but a merge.
+internal fn Fix.judge_single(self, source: Source) -> Verdict {
   spec location = @locate(source)
 
   claim if result is :applies(row) { location == :one(row) and holds(source.records[row], @basis) }
@@ -191,7 +208,7 @@ pub spec fn Fix.is_needless_for(self, record: Record) -> Bool {
     :add(added) => every field, value in added {
       value.is_blank() or value_of(record, field) == value
     }
-    :suppress => false
+    :suppress | :merge(_) => false
   }
 }
 
@@ -222,7 +239,7 @@ fn Fix.weigh_record(self, row: Size, source: Source) -> Verdict {
       return :held(:now_in_source(row, differences(record, known)))
     }
     :correct(changes) => if holds(record, changes) { return @doubt(row, source) else :retired }
-    :suppress => {}
+    :suppress | :merge(_) => {}
   }
 
   if holds(record, @basis) { return @doubt(row, source) else :applies(row) }
@@ -230,7 +247,7 @@ fn Fix.weigh_record(self, row: Size, source: Source) -> Verdict {
 }
 
 // Holds the fix if this may be another record. One that has retired can't act on it anyway.
-fn Fix.doubt(self, row: Size, source: Source) -> Verdict? {
+internal fn Fix.doubt(self, row: Size, source: Source) -> Verdict? {
   record = source.records[row]
   if @is_retired or not is_doubtful(record, @clues, @basis, source.key) { return none }
   :held(:doubtful_match(row, differences(record, old_values(@identities(), @basis))))
@@ -241,6 +258,11 @@ fn Fix.doubt(self, row: Size, source: Source) -> Verdict? {
 internal fn Fix.after_import(self, source: Source) -> Fix {
   Fix {
     ..self,
+    action: if @action is :merge(duplicate) {
+      :merge(duplicate.after_import(source))
+    } else {
+      @action
+    },
     clues: with_namesakes(@clues, @changes(), source),
     is_retired: @is_retired or @judge(source) is :retired,
   }

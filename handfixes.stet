@@ -4,6 +4,7 @@ pub module
 
 import ./fix
 import ./ledger
+import ./merge
 import ./record
 import ./report
 import ./source
@@ -19,10 +20,12 @@ pub type Refusal = ledger.Refusal
 pub type Fix = fix.Fix
 pub type FixId = fix.FixId
 pub type Action = fix.Action
+pub type Duplicate = merge.Duplicate
 pub type Clue = target.Clue
 
 pub type Report = report.Report
 pub type Origin = report.Origin
+pub type Merged = report.Merged
 pub type Review = report.Review
 pub type Reason = fix.Reason
 pub type Difference = fix.Difference

@@ -6,6 +6,7 @@ import ./damage { find_damage }
 import ./doubt { is_old }
 import ./fix { Action, Fix, FixId }
 import ./lookalikes { mark_lookalikes }
+import ./merge { Duplicate }
 import ./record { Record, holds, pick, value_of }
 import ./report { Report, report_on }
 import ./source { Source }
@@ -32,6 +33,7 @@ pub type Refusal =
   | row_needed
   | addition_has_no_row
   | out_of_ids
+  | same_row
 
 Refusal is Shown {
   fn text(self) -> Text {
@@ -45,6 +47,7 @@ Refusal is Shown {
       :row_needed => "the fix doesn't match exactly one record, so say which row it's for"
       :addition_has_no_row => "an added record can't be tied to a source row"
       :out_of_ids => "the ledger's last_id is the largest that there can be"
+      :same_row => "a record can't be merged into itself"
     }
   }
 }
@@ -184,6 +187,40 @@ fn identify_addition(source: Source, record: Record) -> List<Clue> fails Refusal
   if best.namesakes > 0 { fail Refusal.already_in_source }
   prove every other in source.records { not holds(other, best.values) }
   clues
+}
+
+// Leaves a duplicate out of the corrected data, and gives the kept record its values for the
+// `taken` fields. The fix is based on what both records hold now in those fields, and in any others
+// that `also_based_on` names.
+pub fn Ledger.merge(
+  edit self,
+  source: Source,
+  kept_row: Int,
+  duplicate_row: Int,
+  taken: [Text] = [],
+  note: Str = "",
+  also_based_on: [Text] = [],
+) -> FixId fails Refusal {
+  (clues, duplicate_clues) = identify_pair(source, kept_row, duplicate_row)
+  watched = taken + also_based_on
+  duplicate = Duplicate {
+    taken: copy taken,
+    clues: duplicate_clues,
+    basis: pick(source.records[duplicate_row], watched),
+  }
+
+  @store(source, note, :merge(duplicate), clues, pick(source.records[kept_row], watched))
+}
+
+// Returns the clues to a merge's kept record, and those to its duplicate.
+fn identify_pair(source: Source, kept_row: Int, duplicate_row: Int) -> (List<Clue>, List<Clue>)
+    fails Refusal {
+  if kept_row == duplicate_row { fail Refusal.same_row }
+  if source.records.get(kept_row) is none { fail Refusal.no_such_row(kept_row) }
+  if source.records.get(duplicate_row) is none { fail Refusal.no_such_row(duplicate_row) }
+  to_kept = clues_to(source, kept_row) else fail Refusal.not_identifiable
+  to_duplicate = clues_to(source, duplicate_row) else fail Refusal.not_identifiable
+  (to_kept, to_duplicate)
 }
 
 fn Ledger.store(

@@ -10,8 +10,11 @@ pub data Review { fix: Fix, reason: Reason }
 // Where a record of the corrected data came from.
 pub type Origin = source(row: Size) | added(id: FixId)
 
-// `origins` has an item for each of `records`. Every fix is in just one of the other lists, each of
-// which has the oldest fix first.
+// A merge that applied, and the source rows of its two records.
+pub data Merged { id: FixId, duplicate_row: Size, kept_row: Size }
+
+// `origins` has an item for each of `records`, and `merged` has one for each merge in `applied`.
+// Every fix is in just one of the other lists. Those and `merged` have the oldest fix first.
 pub data Report {
   records: List<Record> = [],
   origins: List<Origin> = [],
@@ -19,6 +22,7 @@ pub data Report {
   review: List<Review> = [],
   retired: List<Fix> = [],
   missing: List<Fix> = [],
+  merged: List<Merged> = [],
 }
 
 // Whether the fix is in the list that its verdict calls for, and shows in the data if it applies.
@@ -30,6 +34,7 @@ internal spec fn Report.bears_out(self, fix: Fix, verdict: Verdict) -> Bool {
     :adds => lists(@applied, fix) and fix.action is :add(added) and any at, record in @records {
       @origins.get(at) == :added(fix.id) and identical(record, added)
     }
+    :merges(_, _) => lists(@applied, fix)
     :held(reason) => any item in @review { identical(item.fix, fix) and item.reason == reason }
     :retired => lists(@retired, fix)
     :missing => lists(@missing, fix)
@@ -92,6 +97,10 @@ pub fn report_on(source: Source, fixes: [Fix], verdicts: [Verdict]) -> Report {
         report.origins.push(:added(fix.id))
         report.applied.push(fix)
       }
+      :merges(kept_row, duplicate_row) => {
+        report.applied.push(fix)
+        report.merged.push(Merged { id: fix.id, duplicate_row, kept_row })
+      }
       :held(reason) => report.review.push(Review { fix, reason })
       :retired => report.retired.push(fix)
       :missing => report.missing.push(fix)
@@ -101,7 +110,7 @@ pub fn report_on(source: Source, fixes: [Fix], verdicts: [Verdict]) -> Report {
   report
 }
 
-// Returns each source row with its corrections, or none where it's suppressed.
+// Returns each source row with its new values, or none where it's suppressed or merged away.
 fn corrected(source: Source, fixes: [Fix], verdicts: [Verdict]) -> List<Record?> {
   claim result.size == source.records.size
 
@@ -136,11 +145,17 @@ fn corrected(source: Source, fixes: [Fix], verdicts: [Verdict]) -> List<Record?>
 
   var rows = source.records.map(record => some(record))
   for at, fix in fixes {
+    if verdicts[at] is :merges(kept_row, duplicate_row) {
+      :merge(duplicate) = fix.action else panic("only a merge merges")
+      if edit rows[kept_row] is some(record) { overwrite(edit record, duplicate.taken_values()) }
+      rows[duplicate_row] = none
+    }
+
     :applies(row) = verdicts[at] else continue
     match fix.action {
       :correct(changes) => if edit rows[row] is some(record) { overwrite(edit record, changes) }
       :suppress => rows[row] = none
-      :add(_) => panic("an addition has no source row")
+      :add(_) | :merge(_) => panic("only a correction or a suppression has one source row")
     }
   }
 

@@ -55,6 +55,8 @@ type Fate =
   | conflict
   | returned
   | doubtful
+  | kept_record_gone
+  | duplicate_gone
 
 fn with_cells(row: Row, cells: [(Column, Cell)]) -> Row {
   var changed = row
@@ -208,6 +210,8 @@ fn fate_for(reason: Reason) -> Fate {
     :conflict(_, _) => :conflict
     :mistake_returned => :returned
     :doubtful_match(_, _) => :doubtful
+    :kept_record_gone(_) => :kept_record_gone
+    :duplicate_gone(_) => :duplicate_gone
   }
 }
 

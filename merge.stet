@@ -1,0 +1,63 @@
+// A fix that folds a duplicate into the record to keep, and what becomes of it in a dataset.
+
+import ./fix { Fix, Verdict }
+import ./record { Record, holds, pick }
+import ./source { Source }
+import ./target { Clue, with_namesakes }
+
+// The record that a merge leaves out, and the fields that are `taken` from it. The fix's own clues
+// and basis are those of the record that it keeps.
+pub data Duplicate { taken: List<Text>, clues: List<Clue>, basis: Record }
+
+// Returns the values that the kept record gets.
+internal fn Duplicate.taken_values(self) -> Record { pick(@basis, @taken) }
+
+internal fn Duplicate.after_import(self, source: Source) -> Duplicate {
+  Duplicate { ..self, clues: with_namesakes(@clues, Record(), source) }
+}
+
+// A merge looks for each of its records just as this suppression of that record would.
+pub fn stand_in(clues: [Clue], basis: Record) -> Fix {
+  Fix { id: 0, note: "", action: :suppress, clues: copy clues, basis, is_retired: false }
+}
+
+pub fn judge_merge(fix: Fix, duplicate: Duplicate, source: Source) -> Verdict {
+  for_kept = stand_in(fix.clues, fix.basis)
+  on_kept = for_kept.judge_single(source)
+  on_duplicate = stand_in(duplicate.clues, duplicate.basis).judge_single(source)
+  rows = (row_found(on_kept), row_found(on_duplicate))
+
+  if fix.is_retired {
+    are_apart = rows is (some(kept), some(other)) and kept != other
+    return if are_apart { :held(:mistake_returned) } else { :retired }
+  }
+
+  if on_kept is :held(:several_matches(_)) { return on_kept }
+  if on_duplicate is :held(:several_matches(_)) { return on_duplicate }
+
+  match rows {
+    (none, none) => :missing
+    (none, some(other)) => :held(:kept_record_gone(other))
+    (some(kept), some(other)) if kept != other => {
+      if on_kept is :held(_) { return on_kept }
+      if on_duplicate is :held(_) { return on_duplicate }
+      :merges(kept, other)
+    }
+    (some(kept), _) => {
+      // A merge that gave no new value can't tell a source that has merged the two from one that
+      // has dropped the duplicate for a night.
+      values = duplicate.taken_values()
+      if holds(fix.basis, values) { return :missing }
+      if not holds(source.records[kept], values) { return :held(:duplicate_gone(kept)) }
+      for_kept.doubt(kept, source) else :retired
+    }
+  }
+}
+
+// Returns the one row that a stand-in has found, even if that has changed or is in doubt.
+fn row_found(verdict: Verdict) -> Size? {
+  match verdict {
+    :applies(row) | :held(:changed(row, _)) | :held(:doubtful_match(row, _)) => row
+    else => none
+  }
+}
