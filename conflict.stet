@@ -1,41 +1,78 @@
 // Fixes that are each in order, but can't both apply.
 
 import ./fix { Fix, FixId, Verdict }
-import ./record { Record, holds }
+import ./record { Record, holds, value_of }
 import ./source { Source }
+import ./target { Clue }
 
-// Whether two corrections give one field different values.
+// Whether two corrections or merges give one field different values.
 pub spec fn contradicts(a: Fix, b: Fix) -> Bool {
-  a.action is :correct(ours)
-    and b.action is :correct(theirs)
-    and any field, value in ours { theirs.has(field) and theirs.get(field) != value }
+  any field: Text {
+    a.given_value(field) is some(ours) and b.given_value(field) is some(theirs) and ours != theirs
+  }
 }
 
 fn disagree(a: Fix, b: Fix) -> Bool {
   claim result == contradicts(a, b)
 
-  :correct(ours) = a.action else return false
-  sets_otherwise(b, ours)
+  match a.action {
+    :correct(ours) => sets_otherwise(b, ours)
+    :merge(duplicate) => duplicate.taken.any(field => {
+      b.given_value(field) is some(other) and other != value_of(duplicate.basis, field)
+    })
+    :suppress | :add(_) => false
+  }
 }
 
 fn sets_otherwise(fix: Fix, values: Record) -> Bool {
-  :correct(changes) = fix.action else return false
-  values.any((field, value) => changes.get(field) is some(other) and other != value)
+  values.any((field, value) => fix.given_value(field) is some(other) and other != value)
+}
+
+// Whether the fix leaves out the record that a merge keeps, or merges that one's duplicate too.
+fn undermines(fix: Fix, verdict: Verdict, merge: Verdict) -> Bool {
+  :merges(kept, duplicate) = merge else return false
+  match verdict {
+    :applies(row) => fix.action is :suppress and row == kept
+    :merges(_, own) => own == kept or own == duplicate
+    :adds | :held(_) | :missing | :retired => false
+  }
+}
+
+// Whether two fixes that are due on one row conflict.
+fn clash(a: Fix, ours: Verdict, b: Fix, theirs: Verdict) -> Bool {
+  undermines(a, ours, theirs) or undermines(b, theirs, ours) or disagree(a, b)
+}
+
+// Judging a fix takes longest, so the clues first rule out those for other records.
+fn could_find(clues: [Clue], record: Record) -> Bool {
+  clues.any(clue => clue.namesakes == 0 and holds(record, clue.values))
+}
+
+fn could_be_due_on(fix: Fix, record: Record) -> Bool {
+  could_find(fix.clues, record)
+    or (fix.action is :merge(duplicate) and could_find(duplicate.clues, record))
+}
+
+fn could_leave_out(fix: Fix, record: Record) -> Bool {
+  match fix.action {
+    :suppress => could_find(fix.clues, record)
+    :merge(duplicate) => could_find(duplicate.clues, record)
+    :correct(_) | :add(_) => false
+  }
 }
 
 // Whether the fix is due on this row, and gives one of these fields another value.
 fn overrules(fix: Fix, values: Record, row: Size, source: Source) -> Bool {
-  // Judging a fix takes longest, so the clues first rule out those for other records.
-  fix.clues.any(clue => holds(source.records[row], clue.values))
+  could_be_due_on(fix, source.records[row])
     and sets_otherwise(fix, values)
-    and fix.judge(source) == :applies(row)
+    and fix.judge(source).is_due_on(row)
 }
 
 // Returns a fix that would keep one of these values from showing in this row.
 pub fn overruler_of(values: Record, row: Size, fixes: [Fix], source: Source) -> FixId? {
   claim every fix in fixes {
     if result is none and sets_otherwise(fix, values) and fix.judge(source) returns verdict {
-      verdict != :applies(row)
+      not verdict.is_due_on(row)
     }
   }
 
@@ -61,8 +98,8 @@ pub spec fn are_compatible(fixes: [Fix], verdicts: [Verdict]) -> Bool {
   }
 }
 
-// Returns a verdict for each fix. Corrections that disagree about a record are all held, which
-// happens when the source merges records that were corrected apart.
+// Returns a verdict for each fix. Those that conflict are all held, apart from suppressions. That
+// happens when fixes that were written on different data are due together.
 pub fn judge_together(fixes: [Fix], source: Source) -> List<Verdict> {
   claim result.size == fixes.size
   claim are_compatible(fixes, result)
@@ -84,25 +121,63 @@ pub fn judge_together(fixes: [Fix], source: Source) -> List<Verdict> {
   var fixes_by_row = Map<Size, List<Size>>()
   for at, verdict in alone {
     invariant every i in 0..at {
-      if alone[i] is :applies(row) { fixes_by_row.get(row) is some(listed) and listed.has(i) }
+      every row: Size {
+        if alone[i].is_due_on(row) { fixes_by_row.get(row) is some(listed) and listed.has(i) }
+      }
     }
 
     invariant every row, listed in fixes_by_row {
-      every i in listed { i < at and alone[i] == :applies(row) }
+      every i in listed { i < at and alone[i].is_due_on(row) }
     }
 
     if verdict is :applies(row) { fixes_by_row.get_or_insert(row, []).push(at) }
+    if verdict is :merges(kept, duplicate) {
+      fixes_by_row.get_or_insert(kept, []).push(at)
+      fixes_by_row.get_or_insert(duplicate, []).push(at)
+    }
   }
 
-  List.filled_by(fixes.size, at => {
-    :applies(row) = alone[at] else return alone[at]
-    others = fixes_by_row[row].filter(other => disagree(fixes[at], fixes[other]))
-    if others.is_empty() { return :applies(row) }
-    :held(:conflict(row, others.map(other => fixes[other].id)))
-  })
+  List.filled_by(fixes.size, at => judge_among(at, fixes, alone, fixes_by_row))
 }
 
-// Returns another fix that this one would contradict, or whose record it would add a second time.
+// Returns the verdict on one fix, given each one's verdict alone and those that are due on each
+// row.
+fn judge_among(
+  at: Size,
+  fixes: [Fix],
+  alone: [Verdict],
+  fixes_by_row: Map<Size, List<Size>>,
+) -> Verdict {
+  match alone[at] {
+    :applies(row) if fixes[at].action is not :suppress => {
+      others = clashing_ids(at, fixes_by_row[row], fixes, alone)
+      if not others.is_empty() { return :held(:conflict(row, others)) }
+    }
+    :merges(kept, duplicate) => {
+      on_kept = clashing_ids(at, fixes_by_row[kept], fixes, alone)
+      on_duplicate = clashing_ids(at, fixes_by_row[duplicate], fixes, alone)
+      if not on_kept.is_empty() {
+        var others = (on_kept + on_duplicate).sorted()
+        others.dedup()
+        return :held(:conflict(kept, others))
+      }
+
+      if not on_duplicate.is_empty() { return :held(:conflict(duplicate, on_duplicate)) }
+    }
+    else => {}
+  }
+
+  alone[at]
+}
+
+// `neighbors` are the positions of the fixes that are due on one of this fix's rows.
+fn clashing_ids(at: Size, neighbors: [Size], fixes: [Fix], alone: [Verdict]) -> List<FixId> {
+  neighbors
+    .filter(other => other != at and clash(fixes[at], alone[at], fixes[other], alone[other]))
+    .map(other => fixes[other].id)
+}
+
+// Returns another fix that this one would conflict with, or whose record it would add again.
 pub fn rival_of(fix: Fix, fixes: [Fix], source: Source) -> FixId? {
   claim every other in fixes {
     if result is none
@@ -120,13 +195,30 @@ pub fn rival_of(fix: Fix, fixes: [Fix], source: Source) -> FixId? {
   }
 
   verdict = fix.judge(source)
+  values = fix.given_values()
   rival = try fixes.first_where(
     other => other.id != fix.id and match verdict {
-      :applies(row) => fix.action is :correct(changes) and overrules(other, changes, row, source)
+      :applies(row) if fix.action is :suppress => other.action is :merge(_)
+        and could_find(other.clues, source.records[row])
+        and undermines(fix, verdict, other.judge(source))
+      :applies(row) => overrules(other, values, row, source)
+      :merges(kept, duplicate) =>
+        overrules(other, values, kept, source) or hinders_merge(other, fix, kept, duplicate, source)
       :adds => not other.is_retired and add_same_record(fix, other)
-      :merges(_, _) | :held(_) | :missing | :retired => false
+      :held(_) | :missing | :retired => false
     }
   )
 
   rival.id
+}
+
+// Whether the fix conflicts with a merge of these rows, other than just over the kept one's values.
+fn hinders_merge(fix: Fix, merge: Fix, kept: Size, duplicate: Size, source: Source) -> Bool {
+  is_near =
+    could_leave_out(fix, source.records[kept]) or could_be_due_on(fix, source.records[duplicate])
+  if not is_near { return false }
+
+  verdict = fix.judge(source)
+  (verdict.is_due_on(kept) or verdict.is_due_on(duplicate))
+    and clash(merge, :merges(kept, duplicate), fix, verdict)
 }

@@ -46,6 +46,20 @@ internal fn Fix.changes(self) -> Record {
   if @action is :correct(values) { copy values } else { Record() }
 }
 
+// Returns the values that a correction sets, or that a merge takes.
+internal fn Fix.given_values(self) -> Record {
+  if @action is :merge(duplicate) { duplicate.taken_values() } else { @changes() }
+}
+
+// Returns one of those values, without copying them all.
+internal fn Fix.given_value(self, field: Str) -> Str? {
+  match @action {
+    :correct(changes) => changes.get(field)
+    :merge(duplicate) if duplicate.taken.has(field) => value_of(duplicate.basis, field)
+    else => none
+  }
+}
+
 internal fn Fix.identities(self) -> List<Record> { @clues.map(clue => copy clue.values) }
 
 internal fn Fix.locate(self, source: Source) -> Location { locate(@clues, @changes(), source) }
@@ -113,6 +127,15 @@ pub type Verdict =
   | held(Reason)
   | missing
   | retired
+
+// Whether the fix is due on this row. A merge is due on both of its rows.
+internal fn Verdict.is_due_on(self, row: Int) -> Bool {
+  match self {
+    :applies(own) => own == row
+    :merges(kept, duplicate) => kept == row or duplicate == row
+    :adds | :held(_) | :missing | :retired => false
+  }
+}
 
 internal fn Fix.judge(self, source: Source) -> Verdict {
   if @action is :merge(duplicate) { return judge_merge(self, duplicate, source) }
