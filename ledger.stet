@@ -6,7 +6,7 @@ import ./damage { find_damage }
 import ./doubt { is_old }
 import ./fix { Action, Fix, FixId }
 import ./lookalikes { mark_lookalikes }
-import ./merge { Duplicate }
+import ./merge { Duplicate, stand_in }
 import ./record { Record, holds, pick, value_of }
 import ./report { Report, report_on }
 import ./source { Source }
@@ -34,6 +34,7 @@ pub type Refusal =
   | addition_has_no_row
   | out_of_ids
   | same_row
+  | not_a_merge
 
 Refusal is Shown {
   fn text(self) -> Text {
@@ -48,6 +49,7 @@ Refusal is Shown {
       :addition_has_no_row => "an added record can't be tied to a source row"
       :out_of_ids => "the ledger's last_id is the largest that there can be"
       :same_row => "a record can't be merged into itself"
+      :not_a_merge => "only a merge has a duplicate's row"
     }
   }
 }
@@ -252,8 +254,15 @@ fn Ledger.store(
 
 // Says that a fix is still right, and bases it on this source, which should be the one that the
 // reviewer saw. `row` picks its record if it matches several or none. To confirm an addition says
-// that the source's records which resemble it are different ones.
-pub fn Ledger.confirm(edit self, id: FixId, source: Source, row: Int? = none) fails Refusal {
+// that the source's records which resemble it are different ones. For a merge, `row` picks the kept
+// record, and `duplicate_row` the duplicate, whose present values it then takes.
+pub fn Ledger.confirm(
+  edit self,
+  id: FixId,
+  source: Source,
+  row: Int? = none,
+  duplicate_row: Int? = none,
+) fails Refusal {
   claim if fails { identical(self, old self) }
   claim @fixes.size == (old @fixes).size
   claim every i, was in old @fixes { was.id == id or identical(@fixes[i], was) }
@@ -264,7 +273,12 @@ pub fn Ledger.confirm(edit self, id: FixId, source: Source, row: Int? = none) fa
   }
 
   at = @position(id)
-  fix = renewed(@fixes[at], source, row)
+  fix = match @fixes[at].action {
+    :merge(duplicate) => renewed_merge(@fixes[at], duplicate, source, row, duplicate_row)
+    _ if duplicate_row is not none => fail Refusal.not_a_merge
+    else => renewed(@fixes[at], source, row)
+  }
+
   if rival_of(fix, @fixes, source) is some(rival) { fail Refusal.conflicts_with(rival) }
   @fixes[at] = fix
 }
@@ -306,6 +320,26 @@ fn renewed(fix: Fix, source: Source, chosen_row: Int?) -> Fix fails Refusal {
   if fix.action is :correct(_) and holds(record, changes) { fail Refusal.nothing_to_change }
   clues = clues_to(source, row, changes) else fail Refusal.not_identifiable
   Fix { ..fix, clues, basis: pick(record, fix.basis.keys()), is_retired: false }
+}
+
+fn renewed_merge(
+  fix: Fix,
+  was: Duplicate,
+  source: Source,
+  chosen_kept: Int?,
+  chosen_duplicate: Int?,
+) -> Fix fails Refusal {
+  kept_row = chosen_kept else matched_row(stand_in(fix.clues, fix.basis), source)
+  duplicate_row = chosen_duplicate else matched_row(stand_in(was.clues, was.basis), source)
+  (clues, duplicate_clues) = identify_pair(source, kept_row, duplicate_row)
+  duplicate = Duplicate {
+    ..was,
+    clues: duplicate_clues,
+    basis: pick(source.records[duplicate_row], was.basis.keys()),
+  }
+
+  basis = pick(source.records[kept_row], fix.basis.keys())
+  Fix { ..fix, action: :merge(duplicate), clues, basis, is_retired: false }
 }
 
 fn matched_row(fix: Fix, source: Source) -> Size fails Refusal {
