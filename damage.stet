@@ -3,19 +3,25 @@
 import json { Json }
 import ./fix { Fix, FixId }
 import ./record { holds }
+import ./target { Clue }
 
 // An error's reason would put a Str in quotes, and only a trusted package can have a Literal.
-table Fault         | words: LogLine {
-  repeated_id       | "its id is repeated"
-  id_out_of_order   | "its id is out of order"
-  id_above_last     | "its id is above last_id"
-  no_clues          | "it has no identities"
-  blank_clue        | "one of its identities is empty or has a blank value"
-  shared_first_clue | "its first identity has namesakes"
-  sets_nothing      | "it's a correction that sets nothing"
-  lacks_basis       | "it isn't based on a field that it sets"
-  foreign_clue      | "its identities aren't those of the record that it adds"
-  marks_itself      | "its distinct_from fits the record that it adds"
+table Fault             | words: LogLine {
+  repeated_id           | "its id is repeated"
+  id_out_of_order       | "its id is out of order"
+  id_above_last         | "its id is above last_id"
+  no_clues              | "it has no identities"
+  blank_clue            | "one of its identities is empty or has a blank value"
+  shared_first_clue     | "its first identity has namesakes"
+  sets_nothing          | "it's a correction that sets nothing"
+  lacks_basis           | "it isn't based on a field that it sets"
+  foreign_clue          | "its identities aren't those of the record that it adds"
+  marks_itself          | "its distinct_from fits the record that it adds"
+  no_duplicate_clues    | "its duplicate has no identities"
+  blank_duplicate_clue  | "one of its duplicate's identities is empty or has a blank value"
+  shared_duplicate_clue | "its duplicate's first identity has namesakes"
+  lacks_kept_basis      | "it isn't based on the kept record's value for a field that it takes"
+  lacks_duplicate_basis | "it isn't based on the duplicate's value for a field that it takes"
 }
 
 // A Ledger's fields, without its rules.
@@ -61,12 +67,7 @@ fn fault_in(fix: Fix) -> Fault? {
   claim (result is none) == fix.is_sound()
 
   first = fix.clues.first() else return :no_clues
-  if fix.clues.any(
-    clue => clue.values.is_empty() or clue.values.any((_, value) => value.is_blank())
-  ) {
-    return :blank_clue
-  }
-
+  if fix.clues.any(has_blank) { return :blank_clue }
   if first.namesakes > 0 { return :shared_first_clue }
   match fix.action {
     :correct(changes) => {
@@ -77,8 +78,21 @@ fn fault_in(fix: Fix) -> Fault? {
       if fix.clues.any(clue => not holds(added, clue.values)) { return :foreign_clue }
       if fix.distinct_from.any(mark => holds(added, mark)) { return :marks_itself }
     }
-    :suppress | :merge(_) => {}
+    :merge(duplicate) => {
+      best = duplicate.clues.first() else return :no_duplicate_clues
+      if duplicate.clues.any(has_blank) { return :blank_duplicate_clue }
+      if best.namesakes > 0 { return :shared_duplicate_clue }
+      if duplicate.taken.any(field => not fix.basis.has(field)) { return :lacks_kept_basis }
+      if duplicate.taken.any(field => not duplicate.basis.has(field)) {
+        return :lacks_duplicate_basis
+      }
+    }
+    :suppress => {}
   }
 
   none
+}
+
+fn has_blank(clue: Clue) -> Bool {
+  clue.values.is_empty() or clue.values.any((_, value) => value.is_blank())
 }

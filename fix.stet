@@ -32,12 +32,15 @@ pub Fix is Json { omits_defaults = true }
 
 // Whether the clues can identify a record, a correction is based on each field that it overwrites,
 // and an addition looks out for the record that it adds, and wouldn't take that for another.
+// A merge can identify its duplicate too, and is based on each taken field in both records.
 pub spec fn Fix.is_sound(self) -> Bool {
   can_identify(@clues) and match @action {
     :correct(changes) => not changes.is_empty() and every field, _ in changes { @basis.has(field) }
     :add(added) => (every clue in @clues { holds(added, clue.values) })
       and every mark in @distinct_from { not holds(added, mark) }
-    :suppress | :merge(_) => true
+    :merge(duplicate) => can_identify(duplicate.clues)
+      and every field in duplicate.taken { @basis.has(field) and duplicate.basis.has(field) }
+    :suppress => true
   }
 }
 

@@ -1,5 +1,6 @@
 import handfixes { Ledger }
 import json
+import ./customers { monday, records }
 import ./helpers { ids, people, reasons, rec, recs, refusal_of, with_city_fixed }
 
 // Later versions have to go on reading this.
@@ -145,4 +146,37 @@ test "a saved fix is doubted, though nothing in it marks which identities are ol
 
   expect reasons(ledger.reconcile(people(["id=9 name=John"]))) is [:doubtful_match(0, _)]
   expect ids(ledger.reconcile(people(["id=1 name=John"])).retired) == [1]
+}
+
+// Later versions have to go on reading this too.
+const saved_merge = `
+  {"fixes":[
+  {"id":2,"note":"","action":"suppress",
+   "clues":[{"values":{"id":"3"},"namesakes":0}],"basis":{},"is_retired":false},
+  {"id":4,"note":"","action":{"merge":{"taken":["phone"],
+    "clues":[{"values":{"id":"2"},"namesakes":0}],"basis":{"phone":"555"}}},
+   "clues":[{"values":{"id":"1"},"namesakes":0}],"basis":{"phone":""},"is_retired":false}
+  ],"last_id":4}
+  `
+
+test "a saved merge applies" {
+  var ledger = Ledger.from_json(saved_merge)
+  expect ledger.reconcile(monday()).records == records(["1,a@x,555"])
+}
+
+test "a merge is refused if either record lacks sound identities, or a basis for a taken field" {
+  (from, to, rule) = each(
+    (`{"values":{"id":"1"},"namesakes":0}`, "", "it has no identities"),
+    (`{"id":"1"}`, `{}`, "one of its identities is empty or has a blank value"),
+    (`{"id":"1"}`, `{"id":" "}`, "one of its identities is empty or has a blank value"),
+    (`"1"},"namesakes":0`, `"1"},"namesakes":1`, "its first identity has namesakes"),
+    (`{"values":{"id":"2"},"namesakes":0}`, "", "its duplicate has no identities"),
+    (`{"id":"2"}`, `{}`, "one of its duplicate's identities is empty or has a blank value"),
+    (`{"id":"2"}`, `{"id":" "}`, "one of its duplicate's identities is empty or has a blank value"),
+    (`"2"},"namesakes":0`, `"2"},"namesakes":1`, "its duplicate's first identity has namesakes"),
+    (`{"phone":""}`, `{}`, "it isn't based on the kept record's value for a field that it takes"),
+    (`{"phone":"555"}`, `{}`, "it isn't based on the duplicate's value for a field that it takes"),
+  )
+
+  expect refusal_of(saved_merge.replace(from, to)) == "\"fixes[1]\": fix 4 breaks a rule: {rule}"
 }
