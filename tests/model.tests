@@ -1,6 +1,6 @@
 // Runs generated histories through the package and through a slow, plain model of its rules.
 
-import handfixes { Ledger, Origin, Reason, Refusal, Report }
+import handfixes { Ledger, Merged, Origin, Reason, Refusal, Report }
 import ./helpers { ids }
 import ./small_data {
   Cell, Column, Layout, Row, agree, all_columns, is_filled, names_of, present_in, record_of,
@@ -22,12 +22,14 @@ type Step =
   | correct(Pick, Cells, also_based_on: Columns)
   | suppress(Pick, based_on: Columns?)
   | add(Row)
+  | merge(kept: Pick, duplicate: Pick, taken: Columns, also_based_on: Columns)
   | confirm(fix: Pick, row: Pick?)
+  | confirm_duplicate(fix: Pick, row: Pick?, duplicate: Pick)
   | remove(Pick)
   | reload
 
 // A correction's row is absent wherever it leaves the record alone.
-type Kind = correct(Row) | suppress | add
+type Kind = correct(Row) | suppress | add | merge(taken: List<Column>)
 
 // What `row` has in these columns is one of a fix's identities.
 type Sign { columns: List<Column>, row: Row, namesakes: Int }
@@ -43,6 +45,9 @@ type ModelFix {
   beside: List<Row> = [],
   layout: Layout = :key_only,
   is_retired: Bool = false,
+  // For a merge, `seen` and `signs` are the kept record's, and these are the duplicate's.
+  duplicate_seen: Row = [:absent; 4],
+  duplicate_signs: List<Sign> = [],
 }
 
 type Fate =
@@ -74,8 +79,29 @@ fn rows_showing(rows: [Row], wanted: Row, columns: [Column]) -> List<Int> {
 }
 
 fn ModelFix.corrected(self, row: Row) -> Row {
-  :correct(changes) = @kind else return row
+  changes = @given()
   with_cells(row, present_in(changes).map(column => (column, changes[column])))
+}
+
+// Returns the values that the fix sets or takes. The other columns are absent.
+fn ModelFix.given(self) -> Row {
+  match @kind {
+    :correct(changes) => changes
+    :merge(taken) => with_cells([:absent; 4], taken.map(column => {
+      (
+        column,
+        if @duplicate_seen[column] == :absent { Cell.empty } else { @duplicate_seen[column] },
+      )
+    }))
+    :suppress | :add => [:absent; 4]
+  }
+}
+
+// A merge looks for each of its records as for a suppression's.
+fn ModelFix.kept(self) -> ModelFix { ModelFix { ..self, kind: :suppress, is_retired: false } }
+
+fn ModelFix.duplicate(self) -> ModelFix {
+  ModelFix { ..@kept(), seen: @duplicate_seen, signs: @duplicate_signs }
 }
 
 fn ModelFix.signs_in(self, rows: [Row], layout: Layout) -> List<Sign> {
@@ -139,7 +165,32 @@ fn ModelFix.doubts(self, row: Row) -> Bool {
     and fallbacks.any(columns => is_filled(@seen, columns))
 }
 
+fn ModelFix.merge_fate(self, taken: [Column], rows: [Row]) -> Fate {
+  kept = @kept().matches(rows)
+  duplicate = @duplicate().matches(rows)
+  if @is_retired {
+    return if kept.size == 1 and duplicate.size == 1 and kept != duplicate {
+      :returned
+    } else {
+      :retired
+    }
+  }
+
+  fates = [@kept().fate(rows), @duplicate().fate(rows)]
+  if fates.has(:several) { return :several }
+  if kept.is_empty() and duplicate.is_empty() { return :missing }
+  if kept.is_empty() { return :kept_record_gone }
+  if duplicate.is_empty() or duplicate == kept {
+    if agree(@seen, @duplicate_seen, taken) { return :missing }
+    if not agree(rows[kept[0]], @duplicate_seen, taken) { return :duplicate_gone }
+    return if @kept().doubts(rows[kept[0]]) { :doubtful } else { :retired }
+  }
+
+  if fates[0] != :applied { fates[0] } else { fates[1] }
+}
+
 fn ModelFix.fate(self, rows: [Row]) -> Fate {
+  if @kind is :merge(taken) { return @merge_fate(taken, rows) }
   found = @matches(rows)
   unseen = rows.count(row => @resembles(row) and not @was_shown(row))
   var is_needless = false, is_due = @kind == :add and found.is_empty() and unseen == 0
@@ -147,7 +198,7 @@ fn ModelFix.fate(self, rows: [Row]) -> Fate {
     row = rows[at]
     is_needless = match @kind {
       :correct(changes) => agree(row, changes, present_in(changes))
-      :suppress => false
+      :suppress | :merge(_) => false
       :add => agree(row, @seen, all_columns.filter(column => is_filled(@seen, [column])))
     }
 
@@ -173,11 +224,45 @@ fn ModelFix.contradicts(self, other: ModelFix, rows: [Row]) -> Bool {
   @kind is :correct(ours) and other.overrules(ours, @matches(rows), rows)
 }
 
+// Whether this is a due merge, and the other is a due fix that it conflicts with.
+fn ModelFix.is_blocked_by(self, other: ModelFix, rows: [Row]) -> Bool {
+  :merge(taken) = @kind else return false
+  if other.id == @id or @fate(rows) != :applied or other.fate(rows) != :applied { return false }
+  kept = @kept().matches(rows)
+  duplicate = @duplicate().matches(rows)
+  differs = not agree(
+    other.given(),
+    @duplicate_seen,
+    present_in(other.given()).filter(column => taken.has(column)),
+  )
+  match other.kind {
+    :suppress => other.matches(rows) == kept
+    :correct(_) => differs and (other.matches(rows) == kept or other.matches(rows) == duplicate)
+    :merge(_) => {
+      their_kept = other.kept().matches(rows)
+      their_duplicate = other.duplicate().matches(rows)
+      their_duplicate == duplicate
+        or their_duplicate == kept
+        or their_kept == duplicate
+        or (their_kept == kept and differs)
+    }
+    :add => false
+  }
+}
+
+fn ModelFix.conflicts_with(self, other: ModelFix, rows: [Row]) -> Bool {
+  @contradicts(other, rows) or @is_blocked_by(other, rows) or other.is_blocked_by(self, rows)
+}
+
 fn ModelFix.overrules(self, asked: Row, found: [Int], rows: [Row]) -> Bool {
-  :correct(changes) = @kind else return false
+  changes = @given()
   not agree(asked, changes, present_in(asked).filter(column => changes[column] != :absent))
     and @fate(rows) == :applied
-    and @matches(rows) == found
+    and if @kind is :merge(_) {
+      @kept().matches(rows) == found or @duplicate().matches(rows) == found
+    } else {
+      @matches(rows) == found
+    }
 }
 
 // Whether this addition would be refused if the other's record were in the source.
@@ -195,6 +280,15 @@ fn sharers(row: Row, rows: [Row], layout: Layout) -> List<Int> {
 
 fn ModelFix.learn(edit self, rows: [Row]) {
   if @fate(rows) == :retired { @is_retired = true }
+  if @kind is :merge(_) {
+    var kept = @kept(), duplicate = @duplicate()
+    kept.learn(rows)
+    duplicate.learn(rows)
+    @signs = kept.signs
+    @duplicate_signs = duplicate.signs
+    return
+  }
+
   [at] = @matches(rows) else return
   for edit sign in @signs {
     found = rows_showing(rows, sign.row, sign.columns)
@@ -217,25 +311,42 @@ fn fate_for(reason: Reason) -> Fate {
 
 fn expect_agreement(report: Report, fixes: [ModelFix], rows: [Row]) {
   var by_fate = Map<Fate, List<Int>>(), held = List<(Int, Fate)>()
-  var shown = Map<Origin, Row>(), hidden = Set<Origin>()
+  var shown = Map<Origin, Row>(), hidden = Set<Origin>(), merged = List<Merged>()
   for at, row in rows { shown[:source(at)] = row }
   for fix in fixes {
     var fate = fix.fate(rows)
-    if fate == :applied and fixes.any(other => fix.contradicts(other, rows)) { fate = :conflict }
+    if fate == :applied
+        and fix.kind != :suppress
+        and fixes.any(other => fix.conflicts_with(other, rows)) {
+      fate = :conflict
+    }
+
     by_fate.get_or_insert(fate, []).push(fix.id)
     if fate is not :applied | :retired | :missing { held.push((fix.id, fate)) }
     if fate != :applied { continue }
-    origin: Origin = if fix.kind == :add { :added(fix.id) } else { :source(fix.matches(rows)[0]) }
+    origin: Origin = match fix.kind {
+      :add => :added(fix.id)
+      :merge(_) => :source(fix.kept().matches(rows)[0])
+      :correct(_) | :suppress => :source(fix.matches(rows)[0])
+    }
+
     match fix.kind {
       :correct(_) => shown[origin] = fix.corrected(shown[origin])
       :suppress => hidden.add(origin)
       :add => shown[origin] = fix.seen
+      :merge(_) => {
+        duplicate_row = fix.duplicate().matches(rows)[0]
+        shown[origin] = fix.corrected(shown[origin])
+        hidden.add(:source(duplicate_row))
+        merged.push(Merged { id: fix.id, duplicate_row, kept_row: fix.kept().matches(rows)[0] })
+      }
     }
   }
 
   shown.retain((origin, _) => not hidden.has(origin))
   expect report.records == shown.values().map(record_of)
   expect report.origins == shown.keys()
+  expect report.merged == merged
   expect ids(report.applied) == by_fate.get_or_insert(:applied, [])
   expect report.review.map(review => (review.fix.id, fate_for(review.reason))) == held
   expect ids(report.retired) == by_fate.get_or_insert(:retired, [])
@@ -257,9 +368,13 @@ fn Model.write(edit self, draft: ModelFix, rows: [Row]) -> Int fails Refusal {
     fail :not_identifiable
   }
 
+  is_merge = draft.kind is :merge(_)
+  if is_merge and not sharers(draft.duplicate_seen, rows, @layout).has(1) { fail :not_identifiable }
+
   fix = ModelFix {
     ..draft,
-    signs: draft.signs_in(rows, @layout),
+    signs: (if is_merge { draft.kept() } else { draft }).signs_in(rows, @layout),
+    duplicate_signs: draft.duplicate().signs_in(rows, @layout),
     beside: copy rows,
     layout: @layout,
     is_retired: false,
@@ -267,7 +382,9 @@ fn Model.write(edit self, draft: ModelFix, rows: [Row]) -> Int fails Refusal {
 
   others = @fixes.filter(other => other.id != fix.id)
   for other in others {
-    if fix.contradicts(other, rows) or fix.repeats(other, @layout) or other.repeats(fix, @layout) {
+    if fix.conflicts_with(other, rows)
+        or fix.repeats(other, @layout)
+        or other.repeats(fix, @layout) {
       fail :conflicts_with(other.id)
     }
   }
@@ -277,16 +394,33 @@ fn Model.write(edit self, draft: ModelFix, rows: [Row]) -> Int fails Refusal {
   fix.id
 }
 
-fn Model.confirm(edit self, id: Int, chosen: Int?, rows: [Row]) -> Int fails Refusal {
+fn Model.confirm(edit self, id: Int, chosen: Int?, chosen_duplicate: Int?, rows: [Row]) -> Int
+    fails Refusal {
   fix = @fixes[@position(id)]
+  if fix.kind is :merge(_) {
+    kept = chosen else fix.kept().only_match(rows)
+    return @write_merge(fix, kept, chosen_duplicate else fix.duplicate().only_match(rows), rows)
+  }
+
+  if chosen_duplicate is not none { fail :not_a_merge }
   if fix.kind == :add {
     if chosen is not none { fail :addition_has_no_row }
     return @write(fix, rows)
   }
 
-  found = fix.matches(rows)
-  if chosen is none and found.size != 1 { fail :row_needed }
-  @write(ModelFix { ..fix, seen: row_at(rows, chosen else found[0]) }, rows)
+  @write(ModelFix { ..fix, seen: row_at(rows, chosen else fix.only_match(rows)) }, rows)
+}
+
+fn ModelFix.only_match(self, rows: [Row]) -> Int fails Refusal {
+  [at] = @matches(rows) else fail :row_needed
+  at
+}
+
+fn Model.write_merge(edit self, draft: ModelFix, kept: Int, duplicate: Int, rows: [Row]) -> Int
+    fails Refusal {
+  if kept == duplicate { fail :same_row }
+  seen = row_at(rows, kept)
+  @write(ModelFix { ..draft, seen, duplicate_seen: row_at(rows, duplicate) }, rows)
 }
 
 fn Model.position(self, id: Int) -> Int fails Refusal {
@@ -330,6 +464,17 @@ fn World.call_package(edit self, step: Step) -> Int fails Refusal {
       @ledger.confirm(@id_for(fix), source, row.map(pick => @row_for(pick)))
       @id_for(fix)
     }
+    :merge(kept, duplicate, taken, also_based_on) => @ledger.merge(
+      source,
+      @row_for(kept),
+      @row_for(duplicate),
+      names_of(taken),
+      also_based_on: names_of(also_based_on),
+    )
+    :confirm_duplicate(fix, row, duplicate) => {
+      @ledger.confirm(@id_for(fix), source, row.map(pick => @row_for(pick)), @row_for(duplicate))
+      @id_for(fix)
+    }
     :remove(fix) => @ledger.remove(@id_for(fix)).id
     else => panic("this step isn't a call")
   }
@@ -360,7 +505,13 @@ fn World.call_model(edit self, step: Step) -> Int fails Refusal {
       @model.write(ModelFix { id, kind: :suppress, seen, basis }, @rows)
     }
     :add(seen) => @model.write(ModelFix { id, kind: :add, seen }, @rows)
-    :confirm(fix, row) => @model.confirm(@id_for(fix), row.map(pick => @row_for(pick)), @rows)
+    :confirm(fix, row) => @model.confirm(@id_for(fix), row.map(pick => @row_for(pick)), none, @rows)
+    :merge(kept, duplicate, taken, also_based_on) => {
+      draft = ModelFix { id, kind: :merge(taken), seen: [:absent; 4], basis: taken + also_based_on }
+      @model.write_merge(draft, @row_for(kept), @row_for(duplicate), @rows)
+    }
+    :confirm_duplicate(fix, row, duplicate) =>
+      @model.confirm(@id_for(fix), row.map(pick => @row_for(pick)), @row_for(duplicate), @rows)
     :remove(fix) => @model.fixes.remove(@model.position(@id_for(fix))).id
     else => panic("this step isn't a call")
   }
@@ -381,6 +532,7 @@ fn World.take_step(edit self, step: Step) -> Int? {
       fix = @model.fixes[try picked(pick, @model.fixes.size)]
       for at in fix.matches(@rows) { @rows[at] = fix.corrected(@rows[at]) }
       if fix.kind == :add { @rows.push(fix.seen) }
+      if fix.duplicate().matches(@rows) is [at] { _ = @rows.remove(at) }
     }
     :reload => @ledger = Ledger.from_json(@ledger.to_json()) catch e { panic("{e}") }
     else => {
@@ -402,20 +554,38 @@ fn picked(pick: Pick, count: Int) -> Int? {
 }
 
 // Each step is followed by an import, and then by the same one again.
+fn World.check_step(edit self, step: Step) {
+  fresh_id = @take_step(step)
+  source = source_of(@rows, @model.layout)
+  report = @ledger.reconcile(source)
+  expect_agreement(report, @model.fixes, @rows)
+  for edit fix in @model.fixes { fix.learn(@rows) }
+
+  // Nobody's fix is accepted and then ignored.
+  if fresh_id is some(id) { expect ids(report.applied).has(id) }
+
+  after = @ledger.to_json()
+  expect @ledger.reconcile(source) == report and @ledger.to_json() == after
+}
+
 test "a history of imports and fixes goes as the model says" (layout: Layout, steps: List<Step>) {
   rows: List<Row> = [[:a, :a, :a, :absent], [:b, :b, :a, :absent], [:c, :b, :b, :a]]
   var world = World { rows, ledger: Ledger(), model: Model { layout } }
-  for step in steps {
-    fresh_id = world.take_step(step)
-    source = source_of(world.rows, layout)
-    report = world.ledger.reconcile(source)
-    expect_agreement(report, world.model.fixes, world.rows)
-    for edit fix in world.model.fixes { fix.learn(world.rows) }
+  for step in steps { world.check_step(step) }
+}
 
-    // Nobody's fix is accepted and then ignored.
-    if fresh_id is some(id) { expect ids(report.applied).has(id) }
+// A merge is written on a night when one record may be away, and then some other steps are taken.
+type Detour { away: Pick?, kept: Pick, duplicate: Pick, taken: Columns, steps: [Step; 2] }
 
-    after = world.ledger.to_json()
-    expect world.ledger.reconcile(source) == report and world.ledger.to_json() == after
+// The first data comes back after each detour, so fixes that were written apart often meet.
+test "a history with many merges goes as the model says" (layout: Layout, detours: [Detour; 5]) {
+  rows: List<Row> = [[:a, :a, :a, :absent], [:b, :b, :a, :b], [:c, :b, :b, :a]]
+  var world = World { rows, ledger: Ledger(), model: Model { layout } }
+  for detour in detours {
+    if detour.away is some(pick) { world.check_step(:delete_row(pick)) }
+    world.check_step(:merge(detour.kept, detour.duplicate, detour.taken, []))
+    for step in detour.steps { world.check_step(step) }
+    world.rows = rows
+    world.check_step(:reload)
   }
 }
