@@ -8,7 +8,7 @@ const fix_count = 2_000
 
 type Layout = shared_fallback | shared_key | narrow_before_wide
 
-type Job = correct_status | correct_name | suppress
+type Job = correct_status | correct_name | suppress | merge
 
 // Every record has an id of its own, and a name that repeats after `period` records.
 fn dataset(layout: Layout, period: Int) -> Source {
@@ -33,6 +33,7 @@ fn time_to_fix(source: Source, job: Job) -> Duration {
       :correct_status => ledger.correct(source, row, Map.of_pairs([("status", "closed")]))
       :correct_name => ledger.correct(source, row, Map.of_pairs([("name", "Person 0")]))
       :suppress => ledger.suppress(source, row)
+      :merge => ledger.merge(source, row - 1, row, ["name"])
     }
 
     ledger.confirm(id, source)

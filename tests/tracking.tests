@@ -124,6 +124,42 @@ test "a fix stays with its own record" (
   }
 }
 
+test "a merge loses nobody, and leaves alone the records that it was written beside" (
+  layout: Layout,
+  others: Others,
+  nights: List<Night>,
+) {
+  pair: List<Row> = [as_written, [:b, :a, :b, :b]]
+  var people =
+    pair.map(row => Person { row, role: :own }) + others.map(row => Person { row, role: :known })
+  var ledger = Ledger()
+  _ = ledger.merge(source_listing(people, layout), 0, 1, ["status"]) catch :not_identifiable {
+    return
+  }
+
+  for night in nights {
+    listed = live_through(edit people, night)
+    ledger = Ledger.from_json(ledger.to_json())
+    source = source_listing(listed, layout)
+    report = ledger.reconcile(source)
+    [merged] = report.merged else {
+      expect report.records == source.records
+      continue
+    }
+
+    kept = listed[merged.kept_row]
+    duplicate = listed[merged.duplicate_row]
+    expect kept.role != :known and duplicate.role != :known
+    expect report.records.size == listed.size - 1
+    expect not report.origins.has(:source(merged.duplicate_row))
+
+    // The status that's overwritten is the one that a person saw, and its copy isn't stale.
+    expect kept.row[3] == :a and duplicate.row[3] == :b
+    expect report.origins.find(:source(merged.kept_row)) is some(at)
+      and report.records[at]["status"] == "b"
+  }
+}
+
 // Returns the identities that both rows have.
 fn shared_by(one: Row, other: Row, layout: Layout) -> List<List<Column>> {
   layout.identities().filter(columns => is_filled(one, columns) and agree(one, other, columns))
