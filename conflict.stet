@@ -12,6 +12,35 @@ pub spec fn contradicts(a: Fix, b: Fix) -> Bool {
   }
 }
 
+// Whether the first fix is a due merge, and the other is a due fix that it can't apply beside.
+spec fn is_blocked(merge: Fix, ours: Verdict, other: Fix, theirs: Verdict) -> Bool {
+  ours is :merges(kept, duplicate) and match theirs {
+    :applies(row) if other.action is :suppress => row == kept
+    :applies(row) => (row == kept or row == duplicate) and contradicts(merge, other)
+    :merges(their_kept, their_duplicate) => their_duplicate == duplicate
+      or their_duplicate == kept
+      or their_kept == duplicate
+      or (their_kept == kept and contradicts(merge, other))
+    :adds | :held(_) | :missing | :retired => false
+  }
+}
+
+// Whether two fixes with these verdicts conflict.
+pub spec fn in_conflict(a: Fix, ours: Verdict, b: Fix, theirs: Verdict) -> Bool {
+  (ours is :applies(_) and theirs == ours and contradicts(a, b))
+    or is_blocked(a, ours, b, theirs)
+    or is_blocked(b, theirs, a, ours)
+}
+
+// Whether each of these fields that a merge takes has the value that it takes.
+pub spec fn agrees_with_merge(values: Record, fix: Fix) -> Bool {
+  if fix.action is :merge(duplicate) {
+    every field, value in values {
+      not duplicate.taken.has(field) or value_of(duplicate.basis, field) == value
+    }
+  }
+}
+
 fn disagree(a: Fix, b: Fix) -> Bool {
   claim result == contradicts(a, b)
 
@@ -40,6 +69,10 @@ fn undermines(fix: Fix, verdict: Verdict, merge: Verdict) -> Bool {
 
 // Whether two fixes that are due on one row conflict.
 fn clash(a: Fix, ours: Verdict, b: Fix, theirs: Verdict) -> Bool {
+  claim every row: Size {
+    if ours.is_due_on(row) and theirs.is_due_on(row) { result == in_conflict(a, ours, b, theirs) }
+  }
+
   undermines(a, ours, theirs) or undermines(b, theirs, ours) or disagree(a, b)
 }
 
@@ -63,6 +96,10 @@ fn could_leave_out(fix: Fix, record: Record) -> Bool {
 
 // Whether the fix is due on this row, and gives one of these fields another value.
 fn overrules(fix: Fix, values: Record, row: Size, source: Source) -> Bool {
+  claim if fix.judge(source) returns verdict {
+    result == (verdict.is_due_on(row) and sets_otherwise(fix, values))
+  }
+
   could_be_due_on(fix, source.records[row])
     and sets_otherwise(fix, values)
     and fix.judge(source).is_due_on(row)
@@ -73,6 +110,12 @@ pub fn overruler_of(values: Record, row: Size, fixes: [Fix], source: Source) -> 
   claim every fix in fixes {
     if result is none and sets_otherwise(fix, values) and fix.judge(source) returns verdict {
       not verdict.is_due_on(row)
+    }
+  }
+
+  claim every fix in fixes {
+    if result is none and fix.judge(source) returns verdict {
+      not verdict.is_due_on(row) or agrees_with_merge(values, fix)
     }
   }
 
@@ -87,14 +130,18 @@ fn add_same_record(a: Fix, b: Fix) -> Bool {
   holds(theirs, a.clues[0].values) or holds(ours, b.clues[0].values)
 }
 
-// Whether there's a verdict for each fix, and no two that apply to one row contradict each other.
+// Whether there's a verdict for each fix, no merge is of a row into itself, and no two fixes
+// conflict.
 pub spec fn are_compatible(fixes: [Fix], verdicts: [Verdict]) -> Bool {
-  verdicts.size == fixes.size and every at, fix in fixes {
-    every other_at, other in fixes {
-      if verdicts[at] is :applies(_) and verdicts[other_at] == verdicts[at] {
-        not contradicts(fix, other)
-      }
-    }
+  verdicts.size == fixes.size and every at in 0..fixes.size {
+    not has_rival(at, fixes, verdicts)
+      and if verdicts[at] is :merges(kept, duplicate) { kept != duplicate }
+  }
+}
+
+spec fn has_rival(at: Int, fixes: [Fix], verdicts: [Verdict]) -> Bool {
+  any other_at, other in fixes {
+    other_at != at and in_conflict(fixes[at], verdicts[at], other, verdicts[other_at])
   }
 }
 
@@ -105,30 +152,23 @@ pub fn judge_together(fixes: [Fix], source: Source) -> List<Verdict> {
   claim are_compatible(fixes, result)
   claim every at, fix in fixes {
     identical(result[at], fix.judge(source))
-      or (fix.judge(source) is :applies(_) and result[at] is :held(:conflict(_, _)))
+      or (fix.judge(source) is :applies(_) | :merges(_, _) and result[at] is :held(:conflict(_, _)))
   }
 
-  // A fix is held as a conflict exactly when another that's due on the same row contradicts it.
+  // A due fix is held exactly when it conflicts with another, and isn't a suppression.
   claim every at, fix in fixes {
-    if fix.judge(source) is :applies(row) {
-      (result[at] is :held(_)) == any other in fixes {
-        other.judge(source) == :applies(row) and contradicts(fix, other)
-      }
+    if fix.judge(source) is :applies(_) | :merges(_, _) {
+      (result[at] is :held(_))
+        == (fix.action is not :suppress and any other_at, other in fixes {
+          other_at != at and in_conflict(fix, fix.judge(source), other, other.judge(source))
+        })
     }
   }
 
   alone = fixes.map(fix => fix.judge(source))
   var fixes_by_row = Map<Size, List<Size>>()
   for at, verdict in alone {
-    invariant every i in 0..at {
-      every row: Size {
-        if alone[i].is_due_on(row) { fixes_by_row.get(row) is some(listed) and listed.has(i) }
-      }
-    }
-
-    invariant every row, listed in fixes_by_row {
-      every i in listed { i < at and alone[i].is_due_on(row) }
-    }
+    invariant lists_due_fixes(fixes_by_row, alone, at)
 
     if verdict is :applies(row) { fixes_by_row.get_or_insert(row, []).push(at) }
     if verdict is :merges(kept, duplicate) {
@@ -140,6 +180,19 @@ pub fn judge_together(fixes: [Fix], source: Source) -> List<Verdict> {
   List.filled_by(fixes.size, at => judge_among(at, fixes, alone, fixes_by_row))
 }
 
+// Whether each row lists just those of the first `count` fixes that are due on it.
+spec fn lists_due_fixes(fixes_by_row: Map<Size, List<Size>>, alone: [Verdict], count: Int) -> Bool {
+  count <= alone.size
+    and (every at in 0..count {
+      every row: Size {
+        if alone[at].is_due_on(row) { fixes_by_row.get(row) is some(listed) and listed.has(at) }
+      }
+    })
+    and every row, listed in fixes_by_row {
+      every at in listed { at < count and alone[at].is_due_on(row) }
+    }
+}
+
 // Returns the verdict on one fix, given each one's verdict alone and those that are due on each
 // row.
 fn judge_among(
@@ -148,8 +201,18 @@ fn judge_among(
   alone: [Verdict],
   fixes_by_row: Map<Size, List<Size>>,
 ) -> Verdict {
+  proved require at < fixes.size and alone.size == fixes.size
+  proved require lists_due_fixes(fixes_by_row, alone, alone.size)
+
+  claim if fixes[at].action is not :suppress and has_rival(at, fixes, alone) {
+    result is :held(:conflict(_, _))
+  } else {
+    identical(result, alone[at])
+  }
+
+  if fixes[at].action is :suppress { return alone[at] }
   match alone[at] {
-    :applies(row) if fixes[at].action is not :suppress => {
+    :applies(row) => {
       others = clashing_ids(at, fixes_by_row[row], fixes, alone)
       if not others.is_empty() { return :held(:conflict(row, others)) }
     }
@@ -180,11 +243,8 @@ fn clashing_ids(at: Size, neighbors: [Size], fixes: [Fix], alone: [Verdict]) -> 
 // Returns another fix that this one would conflict with, or whose record it would add again.
 pub fn rival_of(fix: Fix, fixes: [Fix], source: Source) -> FixId? {
   claim every other in fixes {
-    if result is none
-        and other.id != fix.id
-        and contradicts(fix, other)
-        and fix.judge(source) is :applies(row) {
-      if other.judge(source) returns theirs { theirs != :applies(row) }
+    if result is none and other.id != fix.id and other.judge(source) returns theirs {
+      not in_conflict(fix, fix.judge(source), other, theirs)
     }
   }
 
@@ -194,8 +254,19 @@ pub fn rival_of(fix: Fix, fixes: [Fix], source: Source) -> FixId? {
     }
   }
 
+  claim every other in fixes {
+    if result is none and other.id != fix.id and other.judge(source) returns theirs {
+      if theirs is :merges(kept, duplicate)
+          and fix.action is :correct(changes)
+          and (fix.is_written_for(source, kept) or fix.is_written_for(source, duplicate)) {
+        agrees_with_merge(changes, other)
+      }
+    }
+  }
+
   verdict = fix.judge(source)
   values = fix.given_values()
+  prove every other in fixes { sets_otherwise(other, values) == contradicts(fix, other) }
   rival = try fixes.first_where(
     other => other.id != fix.id and match verdict {
       :applies(row) if fix.action is :suppress => other.action is :merge(_)
@@ -214,6 +285,12 @@ pub fn rival_of(fix: Fix, fixes: [Fix], source: Source) -> FixId? {
 
 // Whether the fix conflicts with a merge of these rows, other than just over the kept one's values.
 fn hinders_merge(fix: Fix, merge: Fix, kept: Size, duplicate: Size, source: Source) -> Bool {
+  claim if not result and fix.judge(source) returns theirs {
+    if in_conflict(merge, :merges(kept, duplicate), fix, theirs) {
+      theirs.is_due_on(kept) and contradicts(merge, fix)
+    }
+  }
+
   is_near =
     could_leave_out(fix, source.records[kept]) or could_be_due_on(fix, source.records[duplicate])
   if not is_near { return false }

@@ -51,6 +51,14 @@ internal fn Fix.changes(self) -> Record {
 
 // Returns the values that a correction sets, or that a merge takes.
 internal fn Fix.given_values(self) -> Record {
+  claim every field: Text {
+    if @given_value(field) is some(value) {
+      result.has(field) and value_of(result, field) == value
+    } else {
+      not result.has(field)
+    }
+  }
+
   if @action is :merge(duplicate) { duplicate.taken_values() } else { @changes() }
 }
 
@@ -214,6 +222,8 @@ internal fn Fix.judge_single(self, source: Source) -> Verdict {
       and (holds(source.records[row], @basis) or @is_needless_for(source.records[row]))
   }
 
+  claim if result is :held(:changed(row, _)) { location == :one(row) }
+
   // So a fix is never accepted and then ignored.
   claim if @is_written_for(source, none) { result is :adds }
   claim every row in 0..source.records.size {
@@ -292,6 +302,16 @@ internal fn Fix.after_import(self, source: Source) -> Fix {
     clues: with_namesakes(@clues, @changes(), source),
     is_retired: @is_retired or @judge(source) is :retired,
   }
+}
+
+// Whether the fixes differ only in their clues, and in whether they have retired.
+internal spec fn Fix.says_the_same_as(self, other: Fix) -> Bool {
+  identical(self, Fix { ..other, action: @action, clues: @clues, is_retired: @is_retired })
+    and if @action is :merge(ours) and other.action is :merge(theirs) {
+      identical(ours, Duplicate { ..theirs, clues: ours.clues })
+    } else {
+      identical(@action, other.action)
+    }
 }
 
 // The source may know what the person had to leave blank, so only the rest is compared.

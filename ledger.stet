@@ -1,12 +1,12 @@
 // The fixes for one dataset, which outlive each import of it.
 
 import json { Json }
-import ./conflict { contradicts, judge_together, overruler_of, rival_of }
+import ./conflict { agrees_with_merge, in_conflict, judge_together, overruler_of, rival_of }
 import ./damage { find_damage }
 import ./doubt { is_old }
 import ./fix { Action, Fix, FixId }
 import ./lookalikes { mark_lookalikes }
-import ./merge { Duplicate, stand_in }
+import ./merge { Duplicate, is_merge_written_for, stand_in }
 import ./record { Record, holds, pick, value_of }
 import ./report { Report, report_on }
 import ./source { Source }
@@ -114,6 +114,14 @@ pub fn Ledger.correct(
     }
   }
 
+  claim every other in old @fixes {
+    if succeeds and other.judge(source) returns verdict {
+      if verdict is :merges(kept, duplicate) and (kept == row or duplicate == row) {
+        agrees_with_merge(values, other)
+      }
+    }
+  }
+
   claim if succeeds { @gained(old self, result, source, row) } else { identical(self, old self) }
 
   record = source.records.get(row) else fail Refusal.no_such_row(row)
@@ -131,6 +139,10 @@ pub fn Ledger.correct(
   basis = pick(record, changes.keys() + also_based_on)
   prove every field, _ in changes { basis.has(field) }
   prove every clue in clues { is_old(clue.values, basis) == holds(record, clue.values) }
+  prove every other in @fixes {
+    if changes == values and agrees_with_merge(changes, other) { agrees_with_merge(values, other) }
+  }
+
   @store(source, note, :correct(changes), clues, basis)
 }
 
@@ -203,6 +215,25 @@ pub fn Ledger.merge(
   note: Str = "",
   also_based_on: [Text] = [],
 ) -> FixId fails Refusal {
+  claim if fails { identical(self, old self) }
+  claim if succeeds {
+    @fixes.last() is some(fix)
+      and identical(@fixes, old @fixes + [fix])
+      and fix.id == result
+      and is_merge_written_for(fix, source, kept_row, duplicate_row)
+  }
+
+  // It takes the fields that were asked for, and watches those and the others in both records.
+  claim if succeeds {
+    @fixes.last() is some(fix)
+      and fix.action is :merge(stored)
+      and stored.taken == taken
+      and every field: Text {
+        fix.basis.has(field) == (taken.has(field) or also_based_on.has(field))
+          and stored.basis.has(field) == fix.basis.has(field)
+      }
+  }
+
   (clues, duplicate_clues) = identify_pair(source, kept_row, duplicate_row)
   watched = taken + also_based_on
   duplicate = Duplicate {
@@ -269,7 +300,13 @@ pub fn Ledger.confirm(
 
   // The fix says what it did and watches the same fields, but is now due on the reviewer's record.
   claim every i, was in old @fixes {
-    if succeeds and was.id == id { is_renewal(@fixes[i], was, source, row) }
+    if succeeds and was.id == id {
+      if was.action is :merge(_) {
+        is_merge_renewal(@fixes[i], was, source, row, duplicate_row)
+      } else {
+        is_renewal(@fixes[i], was, source, row)
+      }
+    }
   }
 
   at = @position(id)
@@ -302,7 +339,7 @@ spec fn is_renewal(fix: Fix, was: Fix, source: Source, chosen_row: Int?) -> Bool
 }
 
 fn renewed(fix: Fix, source: Source, chosen_row: Int?) -> Fix fails Refusal {
-  proved require fix.is_sound()
+  proved require fix.is_sound() and fix.action is not :merge(_)
 
   claim if succeeds { result.is_sound() }
   claim if succeeds { is_renewal(result, fix, source, chosen_row) }
@@ -322,6 +359,41 @@ fn renewed(fix: Fix, source: Source, chosen_row: Int?) -> Fix fails Refusal {
   Fix { ..fix, clues, basis: pick(record, fix.basis.keys()), is_retired: false }
 }
 
+spec fn is_merge_renewal(
+  fix: Fix,
+  was: Fix,
+  source: Source,
+  chosen_kept: Int?,
+  chosen_duplicate: Int?,
+) -> Bool {
+  identical(fix, Fix {
+    ..was,
+    action: fix.action,
+    clues: fix.clues,
+    basis: fix.basis,
+    is_retired: false,
+  })
+    and fix.action is :merge(duplicate)
+    and was.action is :merge(earlier)
+    and duplicate.taken == earlier.taken
+    and (every field: Text {
+      fix.basis.has(field) == was.basis.has(field)
+        and duplicate.basis.has(field) == earlier.basis.has(field)
+    })
+    and any kept in 0..source.records.size {
+      any other in 0..source.records.size {
+        is_meant(kept, chosen_kept, was.clues, source)
+          and is_meant(other, chosen_duplicate, earlier.clues, source)
+          and is_merge_written_for(fix, source, kept, other)
+      }
+    }
+}
+
+// Whether this is the row that the reviewer chose, or else the one that the clues find.
+spec fn is_meant(row: Int, chosen: Int?, clues: [Clue], source: Source) -> Bool {
+  if chosen is none { stands_out(clues, row, source) } else { chosen == row }
+}
+
 fn renewed_merge(
   fix: Fix,
   was: Duplicate,
@@ -329,6 +401,13 @@ fn renewed_merge(
   chosen_kept: Int?,
   chosen_duplicate: Int?,
 ) -> Fix fails Refusal {
+  proved require fix.is_sound() and fix.action is :merge(own) and identical(own, was)
+
+  claim if succeeds { result.is_sound() }
+  claim if succeeds {
+    is_merge_renewal(result, fix, source, chosen_kept, chosen_duplicate)
+  }
+
   kept_row = chosen_kept else matched_row(stand_in(fix.clues, fix.basis), source)
   duplicate_row = chosen_duplicate else matched_row(stand_in(was.clues, was.basis), source)
   (clues, duplicate_clues) = identify_pair(source, kept_row, duplicate_row)
@@ -370,21 +449,40 @@ fn Ledger.position(self, id: FixId) -> Size fails Refusal {
 pub fn Ledger.reconcile(edit self, source: Source) -> Report {
   // No fix is lost or reworded, and each is still based on the values that a person saw.
   claim @fixes.size == (old @fixes).size
-  claim every at, fix in @fixes {
-    identical(fix, Fix { ..(old @fixes)[at], clues: fix.clues, is_retired: fix.is_retired })
-  }
+  claim every at, fix in @fixes { fix.says_the_same_as((old @fixes)[at]) }
 
   claim every at, fix in @fixes { identical(fix, (old @fixes)[at].after_import(source)) }
   claim identical(result, report_on(source, @fixes, judge_together(@fixes, source)))
 
-  // The report does as each fix's verdict says, unless another fix for that row contradicts it.
-  claim every fix in @fixes {
-    if fix.judge(source) is :applies(row) and any other in @fixes {
-      other.judge(source) == :applies(row) and contradicts(fix, other)
+  // The report does as each fix's verdict says, unless it's held for a conflict with another.
+  claim every at, fix in @fixes {
+    if fix.action is not :suppress and any other_at, other in @fixes {
+      other_at != at and in_conflict(fix, fix.judge(source), other, other.judge(source))
     } {
       any item in result.review { identical(item.fix, fix) and item.reason is :conflict(_, _) }
     } else {
       result.bears_out(fix, fix.judge(source))
+    }
+  }
+
+  // Nobody vanishes. A row is in the data, is suppressed, or went into a row that's in the data.
+  claim every row in 0..source.records.size {
+    result.origins.has(:source(row))
+      or (any fix in @fixes {
+        fix.action is :suppress and fix.judge(source) == :applies(row)
+      })
+      or any item in result.merged { item.duplicate_row == row }
+  }
+
+  claim every item in result.merged { result.origins.has(:source(item.kept_row)) }
+
+  // Both records of an applied merge have the values that a person saw.
+  claim every item in result.merged {
+    any fix in @fixes {
+      fix.id == item.id
+        and fix.action is :merge(duplicate)
+        and holds(source.records[item.kept_row], fix.basis)
+        and holds(source.records[item.duplicate_row], duplicate.basis)
     }
   }
 

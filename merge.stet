@@ -1,7 +1,7 @@
 // A fix that folds a duplicate into the record to keep, and what becomes of it in a dataset.
 
 import ./fix { Fix, Verdict }
-import ./record { Record, holds, pick }
+import ./record { Record, holds, pick, value_of }
 import ./source { Source }
 import ./target { Clue, with_namesakes }
 
@@ -10,7 +10,14 @@ import ./target { Clue, with_namesakes }
 pub data Duplicate { taken: List<Text>, clues: List<Clue>, basis: Record }
 
 // Returns the values that the kept record gets.
-internal fn Duplicate.taken_values(self) -> Record { pick(@basis, @taken) }
+internal fn Duplicate.taken_values(self) -> Record {
+  claim every field: Text { result.has(field) == @taken.has(field) }
+  claim every field in @taken {
+    result.has(field) and value_of(result, field) == value_of(@basis, field)
+  }
+
+  pick(@basis, @taken)
+}
 
 internal fn Duplicate.after_import(self, source: Source) -> Duplicate {
   Duplicate { ..self, clues: with_namesakes(@clues, Record(), source) }
@@ -21,7 +28,52 @@ pub fn stand_in(clues: [Clue], basis: Record) -> Fix {
   Fix { id: 0, note: "", action: :suppress, clues: copy clues, basis, is_retired: false }
 }
 
+// Whether the fix is a merge that fits these rows as it does on the day it's written.
+pub spec fn is_merge_written_for(fix: Fix, source: Source, kept: Int, other: Int) -> Bool {
+  not fix.is_retired
+    and kept != other
+    and fix.action is :merge(duplicate)
+    and stand_in(fix.clues, fix.basis).is_written_for(source, kept)
+    and stand_in(duplicate.clues, duplicate.basis).is_written_for(source, other)
+}
+
 pub fn judge_merge(fix: Fix, duplicate: Duplicate, source: Source) -> Verdict {
+  claim result is not :applies(_) | :adds
+
+  // It's due exactly when a suppression of each record would be, on different rows.
+  claim every kept: Size {
+    every other: Size {
+      (result == :merges(kept, other))
+        == (not fix.is_retired
+          and kept != other
+          and stand_in(fix.clues, fix.basis).judge_single(source) == :applies(kept)
+          and stand_in(duplicate.clues, duplicate.basis).judge_single(source) == :applies(other))
+    }
+  }
+
+  claim if result is :merges(kept, other) {
+    holds(source.records[kept], fix.basis) and holds(source.records[other], duplicate.basis)
+  }
+
+  // It's held if either of those would be held for several matches.
+  claim if not fix.is_retired {
+    (result is :held(:several_matches(_)))
+      == (stand_in(fix.clues, fix.basis).judge_single(source) is :held(:several_matches(_))
+        or stand_in(duplicate.clues, duplicate.basis).judge_single(source)
+          is :held(:several_matches(_)))
+  }
+
+  // It retires only if it gave a new value, and the source's kept record has all that it took.
+  claim if result is :retired and not fix.is_retired {
+    stand_in(fix.clues, fix.basis).locate(source) is :one(kept)
+      and (any field in duplicate.taken {
+        value_of(fix.basis, field) != value_of(duplicate.basis, field)
+      })
+      and every field in duplicate.taken {
+        value_of(source.records[kept], field) == value_of(duplicate.basis, field)
+      }
+  }
+
   for_kept = stand_in(fix.clues, fix.basis)
   on_kept = for_kept.judge_single(source)
   on_duplicate = stand_in(duplicate.clues, duplicate.basis).judge_single(source)
@@ -47,6 +99,7 @@ pub fn judge_merge(fix: Fix, duplicate: Duplicate, source: Source) -> Verdict {
       // A merge that gave no new value can't tell a source that has merged the two from one that
       // has dropped the duplicate for a night.
       values = duplicate.taken_values()
+      prove for_kept.locate(source) == :one(kept)
       if holds(fix.basis, values) { return :missing }
       if not holds(source.records[kept], values) { return :held(:duplicate_gone(kept)) }
       for_kept.doubt(kept, source) else :retired

@@ -3,9 +3,10 @@
 import json
 import ./fix { Fix }
 import ./ledger { Ledger }
+import ./merge { Duplicate, is_merge_written_for, stand_in }
 import ./record { Record, holds, value_of }
 import ./source { Source, is_for }
-import ./target { matches_several, recognizes }
+import ./target { Clue, matches_several, recognizes }
 
 // A second import of the same data returns the same report, and leaves the fixes as they were.
 pub fn import_twice(edit ledger: Ledger, source: Source) -> ProofOnly<Bool> {
@@ -56,16 +57,83 @@ pub proof fn settles(fix: Fix, source: Source) {
   claim imported.judge(source) == fix.judge(source)
   claim identical(imported.after_import(source), imported)
 
+  if fix.action is :merge(duplicate) {
+    settles_as_merge(fix, duplicate, source)
+  } else {
+    settles_singly(fix, source)
+  }
+}
+
+proof fn settles_singly(fix: Fix, source: Source) {
+  require fix.action is not :merge(_)
+
+  spec imported = fix.after_import(source)
+
+  claim imported.judge_single(source) == fix.judge_single(source)
+  claim identical(imported.after_import(source), imported)
+
   prove identical(imported.identities(), fix.identities())
+}
+
+proof fn settles_as_merge(fix: Fix, duplicate: Duplicate, source: Source) {
+  require fix.action is :merge(own) and identical(own, duplicate)
+
+  spec imported = fix.after_import(source)
+
+  claim imported.judge(source) == fix.judge(source)
+  claim identical(imported.after_import(source), imported)
+
+  spec for_kept = stand_in(fix.clues, fix.basis)
+  spec for_duplicate = stand_in(duplicate.clues, duplicate.basis)
+  spec learned = duplicate.after_import(source)
+  learns_as_suppressions(fix, source)
+  settles_singly(for_kept, source)
+  settles_singly(for_duplicate, source)
+  prove stand_in(imported.clues, imported.basis).judge_single(source)
+    == for_kept.judge_single(source)
+  prove stand_in(learned.clues, learned.basis).judge_single(source)
+    == for_duplicate.judge_single(source)
+  prove identical(stand_in(imported.clues, imported.basis).identities(), for_kept.identities())
+  prove every row in 0..source.records.size {
+    stand_in(imported.clues, imported.basis).doubt(row, source) == for_kept.doubt(row, source)
+  }
+
+  prove identical(learned.taken_values(), duplicate.taken_values())
+  prove imported.judge(source) == fix.judge(source)
+  prove identical(learned.after_import(source), learned)
+}
+
+// An import teaches a merge what it would teach a suppression of each record. So the laws below
+// that keep a suppression from the wrong record do the same for a merge.
+pub proof fn learns_as_suppressions(fix: Fix, source: Source) {
+  spec imported = fix.after_import(source)
+
+  claim if fix.action is :merge(was) {
+    imported.action is :merge(now)
+      and identical(
+        stand_in(imported.clues, imported.basis),
+        stand_in(fix.clues, fix.basis).after_import(source),
+      )
+      and identical(
+        stand_in(now.clues, now.basis),
+        stand_in(was.clues, was.basis).after_import(source),
+      )
+  }
 }
 
 // Whether imports could have made this of the earlier fix. They only retire it or add namesakes.
 spec fn descends(later: Fix, fix: Fix) -> Bool {
-  identical(later, Fix { ..fix, clues: later.clues, is_retired: later.is_retired })
-    and later.clues.size == fix.clues.size
-    and every at, clue in fix.clues {
-      identical(later.clues[at].values, clue.values) and later.clues[at].namesakes >= clue.namesakes
+  later.says_the_same_as(fix)
+    and adds_namesakes(later.clues, fix.clues)
+    and if later.action is :merge(ours) and fix.action is :merge(theirs) {
+      adds_namesakes(ours.clues, theirs.clues)
     }
+}
+
+spec fn adds_namesakes(later: [Clue], clues: [Clue]) -> Bool {
+  later.size == clues.size and every at, clue in clues {
+    identical(later[at].values, clue.values) and later[at].namesakes >= clue.namesakes
+  }
 }
 
 // So the laws below, which are about any descendant of a fix, hold after any number of imports.
@@ -100,6 +168,29 @@ pub proof fn applies_when_restored(fix: Fix, later: Fix, source: Source, row: Si
   require fix.is_written_for(source, row)
 
   claim later.judge(source) == :applies(row)
+}
+
+// So does a merge.
+pub proof fn merges_when_restored(fix: Fix, later: Fix, source: Source, kept: Size, other: Size) {
+  require descends(later, fix) and later.is_sound() and not later.is_retired
+  require is_merge_written_for(fix, source, kept, other)
+
+  claim later.judge(source) == :merges(kept, other)
+
+  applies_when_restored(
+    stand_in(fix.clues, fix.basis),
+    stand_in(later.clues, later.basis),
+    source,
+    kept,
+  )
+  if fix.action is :merge(was) and later.action is :merge(now) {
+    applies_when_restored(
+      stand_in(was.clues, was.basis),
+      stand_in(now.clues, now.basis),
+      source,
+      other,
+    )
+  }
 }
 
 // In any other data, a record is found if it has an unshared identity and nothing else matches.

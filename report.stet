@@ -2,7 +2,7 @@
 
 import ./conflict { are_compatible }
 import ./fix { Fix, FixId, Reason, Verdict }
-import ./record { Record, overwrite }
+import ./record { Record, overwrite, value_of }
 import ./source { Source }
 
 pub data Review { fix: Fix, reason: Reason }
@@ -34,7 +34,13 @@ internal spec fn Report.bears_out(self, fix: Fix, verdict: Verdict) -> Bool {
     :adds => lists(@applied, fix) and fix.action is :add(added) and any at, record in @records {
       @origins.get(at) == :added(fix.id) and identical(record, added)
     }
-    :merges(_, _) => lists(@applied, fix)
+    :merges(kept_row, duplicate_row) => lists(@applied, fix)
+      and @merged.has(Merged { id: fix.id, duplicate_row, kept_row })
+      and @origins.has(:source(kept_row))
+      and not @origins.has(:source(duplicate_row))
+      and every at, origin in @origins {
+        if origin == :source(kept_row) { at < @records.size and shows(@records[at], fix) }
+      }
     :held(reason) => any item in @review { identical(item.fix, fix) and item.reason == reason }
     :retired => lists(@retired, fix)
     :missing => lists(@missing, fix)
@@ -45,9 +51,15 @@ spec fn lists(fixes: [Fix], fix: Fix) -> Bool {
   any listed in fixes { identical(listed, fix) }
 }
 
-// Whether the fix is a correction, and the record has each of its values.
+// Whether the fix is a correction or a merge, and the record has each of its values.
 spec fn shows(record: Record, fix: Fix) -> Bool {
-  fix.action is :correct(changes) and every field, value in changes { record.get(field) == value }
+  match fix.action {
+    :correct(changes) => every field, value in changes { record.get(field) == value }
+    :merge(duplicate) => every field in duplicate.taken {
+      record.has(field) and value_of(record, field) == value_of(duplicate.basis, field)
+    }
+    :suppress | :add(_) => false
+  }
 }
 
 // `verdicts` has one for each fix.
@@ -58,7 +70,19 @@ pub fn report_on(source: Source, fixes: [Fix], verdicts: [Verdict]) -> Report {
     == fixes.size
   claim every fix in result.applied {
     any at, stored in fixes {
-      identical(stored, fix) and verdicts[at] is :applies(_) | :adds
+      identical(stored, fix) and verdicts[at] is :applies(_) | :adds | :merges(_, _)
+    }
+  }
+
+  claim every item in result.merged {
+    any at, fix in fixes {
+      fix.id == item.id and verdicts[at] == :merges(item.kept_row, item.duplicate_row)
+    }
+  }
+
+  claim every at, fix in fixes {
+    if verdicts[at] is :merges(kept_row, duplicate_row) {
+      result.merged.has(Merged { id: fix.id, duplicate_row, kept_row })
     }
   }
 
@@ -76,6 +100,12 @@ pub fn report_on(source: Source, fixes: [Fix], verdicts: [Verdict]) -> Report {
   }
 
   claim every row, kept in rows { kept is none or result.origins.has(:source(row)) }
+
+  claim every row in 0..source.records.size {
+    result.origins.has(:source(row))
+      or (any at, fix in fixes { fix.action is :suppress and verdicts[at] == :applies(row) })
+      or any item in result.merged { item.duplicate_row == row }
+  }
 
   claim if are_compatible(fixes, verdicts) {
     every at, fix in fixes { result.bears_out(fix, verdicts[at]) }
@@ -110,41 +140,78 @@ pub fn report_on(source: Source, fixes: [Fix], verdicts: [Verdict]) -> Report {
   report
 }
 
-// Returns each source row with its new values, or none where it's suppressed or merged away.
-fn corrected(source: Source, fixes: [Fix], verdicts: [Verdict]) -> List<Record?> {
-  claim result.size == source.records.size
-
-  // A row is only left out by a suppression that applies to it.
-  claim every row, kept in result {
-    (kept is none)
-      == any at, fix in fixes { verdicts[at] == :applies(row) and fix.action is :suppress }
+// Whether one of the first `count` fixes suppresses this row, or merges it into another.
+spec fn is_left_out(row: Int, fixes: [Fix], verdicts: [Verdict], count: Int) -> Bool {
+  any at in 0..count {
+    (verdicts[at] is :applies(target) and target == row and fixes[at].action is :suppress)
+      or (verdicts[at] is :merges(_, duplicate) and duplicate == row)
   }
+}
 
-  // Each value is the source's, or comes from a correction that applies to its row.
-  claim every row, kept in result {
+// Whether each value is the source's, or comes from one of the first `count` fixes, which corrects
+// its row or merges another into it.
+spec fn has_only_given_values(
+  rows: [Record?],
+  source: Source,
+  fixes: [Fix],
+  verdicts: [Verdict],
+  count: Int,
+) -> Bool {
+  every row, kept in rows {
     every field: Text {
       if kept is some(record) and record.get(field) != source.records[row].get(field) {
-        any at, fix in fixes {
-          verdicts[at] == :applies(row)
-            and fix.action is :correct(changes)
-            and changes.has(field)
-            and changes.get(field) == record.get(field)
+        any at in 0..count {
+          verdicts[at] is :applies(target) | :merges(target, _)
+            and target == row
+            and record.has(field)
+            and fixes[at].given_value(field) == value_of(record, field)
         }
       }
     }
   }
+}
 
-  // No correction is undone by a later one.
-  claim if are_compatible(fixes, verdicts) {
-    every at, fix in fixes {
-      if verdicts[at] is :applies(row) and row < result.size and result[row] is some(record) {
-        shows(record, fix)
-      }
+// Whether each of the first `count` fixes that applies shows in its row, unless that's left out.
+spec fn show_each(rows: [Record?], fixes: [Fix], verdicts: [Verdict], count: Int) -> Bool {
+  every at in 0..count {
+    if verdicts[at] is :applies(row) | :merges(row, _)
+        and row < rows.size
+        and rows[row] is some(record) {
+      shows(record, fixes[at])
+    }
+  }
+}
+
+// Returns each source row with its new values, or none where it's suppressed or merged away.
+fn corrected(source: Source, fixes: [Fix], verdicts: [Verdict]) -> List<Record?> {
+  claim result.size == source.records.size
+  claim every row, kept in result {
+    (kept is none) == is_left_out(row, fixes, verdicts, fixes.size)
+  }
+
+  claim has_only_given_values(result, source, fixes, verdicts, fixes.size)
+
+  // No correction or merge is undone by a later one.
+  claim if are_compatible(fixes, verdicts) { show_each(result, fixes, verdicts, fixes.size) }
+  claim every at in 0..fixes.size {
+    if verdicts[at] is :merges(kept, duplicate) {
+      kept < result.size
+        and duplicate < result.size
+        and result[duplicate] is none
+        and if are_compatible(fixes, verdicts) { result[kept] is not none }
     }
   }
 
   var rows = source.records.map(record => some(record))
   for at, fix in fixes {
+    invariant rows.size == source.records.size and at <= verdicts.size
+    invariant every row, kept in rows { (kept is none) == is_left_out(row, fixes, verdicts, at) }
+    invariant has_only_given_values(rows, source, fixes, verdicts, at)
+    invariant if are_compatible(fixes, verdicts) { show_each(rows, fixes, verdicts, at) }
+    invariant every done in 0..at {
+      if verdicts[done] is :merges(kept, duplicate) { kept < rows.size and duplicate < rows.size }
+    }
+
     if verdicts[at] is :merges(kept_row, duplicate_row) {
       :merge(duplicate) = fix.action else panic("only a merge merges")
       if edit rows[kept_row] is some(record) { overwrite(edit record, duplicate.taken_values()) }
