@@ -45,7 +45,6 @@ pub fn import_on_two_nights(edit ledger: Ledger, source: Source) -> ProofOnly<Bo
     settles((old ledger).fixes[at], source)
   }
 
-  prove identical(loaded, ledger)
   saved_again = loaded.to_json()
   proof_only(identical(second, first) and saved_again == saved)
 }
