@@ -1,5 +1,5 @@
 # handfixes
-A Stet package that keeps manual fixes on top of records that an import regenerates. It stores each correction, suppression or added record with the source values that prompted it. Give it a fresh dataset, and it returns the corrected data, a review queue, and the fixes that the source has made unnecessary. It reads no files and needs no permissions.
+A Stet package that keeps manual fixes on top of records that an import regenerates. It stores each correction, suppression, merge or added record with the source values that prompted it. Give it a fresh dataset, and it returns the corrected data, a review queue, and the fixes that the source has made unnecessary. It reads no files and needs no permissions.
 
 Add it to your project with `stet add PATH/TO/THIS/FOLDER local/handfixes`, and then:
 
@@ -36,7 +36,7 @@ York
 Bath
   fix 1 is no longer needed
 ```
-demo/main.stet goes further, with CSV input, each kind of fix and a review.
+demo/main.stet goes further, with CSV input, corrections, a suppression, an addition and a review.
 
 ## Calls
 A `Record` maps field names to text. A `row` is a position in the **source**, counting from 0. For a record of the corrected data, `report.origins` says which row or addition it came from.
@@ -48,13 +48,14 @@ A `Record` maps field names to text. A `row` is a position in the **source**, co
 | `ledger.correct(source, row, values, note, also_based_on)` | Changes some fields. It's based on those fields, and any others that you name. |
 | `ledger.suppress(source, row, note, based_on)` | Leaves a record out. It's based on every field but the key, unless you name some. Do that if the data has a field such as a timestamp. |
 | `ledger.add(source, record, note)` | Adds a record after the source's. Leave its key blank if you don't know it. |
+| `ledger.merge(source, kept_row, duplicate_row, taken, note, also_based_on)` | Leaves a duplicate out, and gives the kept record its values for the `taken` fields. It's based on those fields in both records, and any others that you name. |
 | `ledger.reconcile(source)` | Runs an import, and returns a `Report`. |
-| `ledger.confirm(id, source, row)` | Says that a fix is still right, and bases it on this source. Give `row` if it matches several records or none. |
+| `ledger.confirm(id, source, row, duplicate_row)` | Says that a fix is still right, and bases it on this source. Give `row` if it matches several records or none. For a merge, that's the kept record, and `duplicate_row` is the duplicate. |
 | `ledger.remove(id)` | Drops a fix. Nothing else does, so call it for the retired ones when you're done with them. |
 | `ledger.fixes` | Lists the fixes, oldest first. |
 | `ledger.to_json()`, `Ledger.from_json(text)` | Save and load the ledger. |
 
-`correct`, `suppress` and `add` return the fix's id. A call that can't work fails with a `Refusal`, and changes nothing.
+`correct`, `suppress`, `add` and `merge` return the fix's id. A call that can't work fails with a `Refusal`, and changes nothing.
 
 ## What an import does with a fix
 It looks for the record by its key, and then by each fallback in order.
@@ -80,18 +81,43 @@ That has two limits:
 - A real rename can cost a review. So does the source's making a correction that changes all of a record's identities.
 - A stranger is still taken for the record when it has the key and no fallback says otherwise.
 
+### Merges
+When a merge applies, the kept record keeps its place and origin, and gets the duplicate's source value for each taken field, even a blank. `report.merged` gives each applied merge's `id`, `duplicate_row` and `kept_row`, oldest first, so that you can repoint references. Several duplicates can go into one record, by a merge each.
+
+An import looks for each of the two records as it would for a suppression's. The first line that fits decides.
+
+| It finds | The merge is |
+|-|-|
+| Several rows for either record | held as `:several_matches`, with the kept record's rows if both have several |
+| Neither record | `missing` |
+| Only the duplicate | held as `:kept_record_gone` |
+| Only the kept record, or both in one row | `missing` if it gave that record no new value. Otherwise it's `retired` if the row has every taken value, unless the match is doubtful, and held as `:duplicate_gone` if the row doesn't |
+| That either has changed or is doubtful | held for that, with the kept record's reason if both have one |
+| Both as they were | *due*, and `applied` unless it conflicts |
+
+A retired merge is held as `:mistake_returned` whenever its records are each found alone, in different rows. Confirming a merge takes the duplicate's present values, and needs two records. So if the duplicate has gone for good, remove the merge, and write a correction for any values that you still want.
+
+A due merge conflicts with another due fix that:
+- suppresses its kept record;
+- is a merge with the same duplicate, or one where either's duplicate is the other's kept record;
+- corrects either record, or merges into the same kept record, and gives one of its taken fields a different value.
+
+Both are held as `:conflict`, except that a suppression still applies. A new or confirmed fix that would be in such a conflict is refused, and so is a new correction that asks for a value back which a due merge replaces. Other fixes apply alongside a merge. Those on the duplicate count as applied, and don't reach the kept record.
+
 ### What to watch for
-- **Keys in the corrected data needn't be unique.** A correction can set a key that another record or an addition has.
+- **Keys in the corrected data needn't be unique.** A correction or a merge can set a key that another record or an addition has.
 - **The last of several matches can get a fix.** If just one of them is left later, and the basis holds, the fix can apply without review, though its own record may be one that left.
-- **A suppression hides a duplicate whose original has gone,** which leaves neither in the data.
+- **A suppression hides a duplicate whose original has gone,** which leaves neither in the data. Use a merge for a duplicate.
+- **Earlier versions of this package can't load a ledger that has a merge.**
 
 ### Time and memory
-Everything is in memory. With a million five-field records and 20,000 fixes, an import took 4 seconds, and a run that held two such datasets peaked at 1.4 GB. Writing a fix looks at all the others, which took about 0.4 ms each over those 20,000. Two things cost more:
+Everything is in memory. With a million five-field records and 20,000 fixes, an import took 4 seconds, and a run that held two such datasets peaked at 1.4 GB. Writing a fix looks at all the others, which took about 0.4 ms each over those 20,000. A merge took about 1 ms. Three things cost more:
 - If you drop or change a key or a fallback, each fix that has the old one takes a pass over the records in every import, until you confirm it. That was 5 to 30 seconds for 2,000 fixes on 200,000 records.
 - An addition stores a mark for each of its namesakes, and a `:several_matches` reason lists every row. So leave an unknown value blank. A placeholder that 20,000 records share makes each such addition take about 1 MB.
+- An import compares each pair of fixes that are due on one record. With 2,000 merges into a single record that took 0.2 seconds, and with 20,000 it took 15.
 
 ## What's proved
-These hold for every call that returns. A fix's *identities* are the key and fallback values that it stores, and a record *matches* if it has any of them. An identity is *unshared* if the fix knows of no other record that had it.
+These hold for every call that returns. A fix's *identities* are the key and fallback values that it stores, and a record *matches* if it has any of them. An identity is *unshared* if the fix knows of no other record that had it. Under "What an import decides", a fix is any but a merge.
 
 **Writing a fix**
 - `rows_with` returns exactly the rows that have your values.
@@ -104,34 +130,44 @@ These hold for every call that returns. A fix's *identities* are the key and fal
 - A correction or suppression applies only to a record that has all of its basis values, and that's the only one with one of its unshared identities.
 - If several records match a correction or suppression, it's held, unless one of them is alone in having an unshared identity, and also has every other unshared one that's in the source. It's missing exactly when no record matches, or just one does and only by a shared identity.
 - A fix never applies to one record, or retires on it, while another has an identity that this one lacks, even a shared one. Fields that the fix corrects are left out of that comparison.
-- If just one record matches, by an unshared identity, and the basis holds, the correction or suppression applies, retires, is a doubtful match or is in conflict. It's held as a conflict exactly when another correction that's due on that record gives one of its fields a different value.
+- If just one record matches, by an unshared identity, and the basis holds, the correction or suppression applies, retires, is a doubtful match or is in conflict. It's held as a conflict exactly when another correction or a merge that's due on that record gives one of its fields a different value.
 - A correction or suppression never applies to a record, or retires on it, if either condition for a doubtful match is true, and is never held as one otherwise. That's for a fix that this version wrote or confirmed, after any number of imports, and that nobody has edited.
 - An addition is added exactly when each record that matches it has one of its `distinct_from` marks, and none of its identities fits more records than it's known to share that with. A mark has values of a record that matched when the addition was written or confirmed, and never fits the added record. It's either an identity, or has a value for every field of that dataset and of the added record.
 - A fix retires only when the record that it finds says what the fix says, and then never applies until it's confirmed. The five points above are about fixes that haven't retired.
 
+**Merges**
+- A new merge takes the fields that you gave, and is based on just those and the others that you name, in both records. Confirming keeps the same fields, and uses the rows that you give.
+- A merge is due exactly when it hasn't retired, and a suppression of each record, with the same identities and basis, would be due on a different row. It learns the namesakes that those would. Unless it has retired, it's held for several matches exactly when either would be.
+- A merge applies only while both of its records have all of their basis values.
+- A merge never leaves a record out unless the record that it went into is in the corrected data.
+- A due merge is held exactly when it's in one of the conflicts that are listed above. A suppression is never held for one.
+- A merge retires only if it gave a new value, and the kept record that it finds has every taken value.
+
 **The report**
 - Each fix is in the one list that its verdict calls for, so a held one is in `review`.
-- Each applied addition is in the data, and so is each value of an applied correction, unless its record is suppressed. Every other value is the source's. A source record is left out exactly when a suppression applies to it.
+- Each applied addition is in the data, and so is each value of an applied correction, unless its record is left out. So is each value that an applied merge takes. Every other value is the source's. A source record is left out exactly when a suppression applies to it, or it's an applied merge's duplicate.
+- `merged` has the id and rows of each applied merge, and of nothing else.
 
 **From night to night**
-- An import drops no fix, and changes no fix's id, note, action, basis, identities or marks.
-- After any number of imports, a correction or suppression that hasn't retired is still due on its record if the data that it was written for comes back. An import that holds it as a doubtful match doesn't retire it.
+- An import drops no fix, and changes no fix's id, note, action, basis, identities or marks. The one exception is the counts of namesakes that a merge keeps in its action.
+- After any number of imports, a correction or suppression that hasn't retired is still due on its record if the data that it was written for comes back, and so is a merge. An import that holds a correction or suppression as a doubtful match doesn't retire it.
 - Until it's next confirmed, it never applies to another record that was there when it was written, or in an import that found its record. That's so long as the other record doesn't take on one of the fix's unshared identities, such as its old key.
 - Loading gives the very ledger that was saved, so all of this holds across a save and a load. That relies on Stet's model of Maps, and on its JSON library's claims.
 - Importing the same data twice returns the same report, and leaves the same fixes. With a save and a load between, it saves the same text too.
 
 ## What's checked when a ledger is loaded
-`from_json` refuses a ledger that has repeated ids, a correction that isn't based on a field that it sets, or a fix whose identities are missing, empty or blank. NOTES.md has the whole list. It can't tell that someone has edited a value or a count, or cut down a suppression's basis.
+`from_json` refuses a ledger that has repeated ids, a correction that isn't based on a field that it sets, a merge that isn't based on a taken field in both records, or a fix whose identities are missing, empty or blank, even a duplicate's. NOTES.md has the whole list. It can't tell that someone has edited a value or a count, or cut down a suppression's basis.
 
 For a well-formed ledger, its `json.Error` gives the position and id of the first fix that breaks a rule, and says which, as in `"fixes[2]": fix 2 breaks a rule: its id is repeated`. The search is proved to find that fix. The message, and which rule it names, are only tested. Decoding a `Ledger` with the json module yourself refuses the same damage, but doesn't name the fix.
 
 ## What's only tested
-- Which other calls of `correct`, `suppress`, `add` and `confirm` are refused, and which are accepted. That includes adding a record twice.
+- Which other calls of `correct`, `suppress`, `add`, `merge` and `confirm` are refused, and which are accepted. That includes adding a record twice.
 - That what `to_json` wrote is never refused. It's proved for the same JSON without its indentation.
 - That a fix which an earlier version saved is doubted in the same way.
 - The order in which a fix tries its identities, that a correction also looks for its corrected ones, the exact counts of namesakes, and whether an addition marks a namesake by its identities or by all of its values.
+- Whether a merge that isn't due is missing, held or retired, and for what reason, beyond the points above. That includes not retiring on a doubtful match.
 - The order of the records and of the report's lists, the rows and differences that a reason names, and when a retired fix goes back to review.
 
-These have example tests. tests/model.tests also runs generated histories through a plain model, which has to agree on every report and every refusal. That model finds records by the same method as the package, so tests/tracking.tests keeps track of which record is which, and checks that a fix stays with its own and that an addition isn't doubled.
+These have example tests. tests/model.tests also runs generated histories through a plain model, which has to agree on every report and every refusal. That model finds records by the same method as the package, so tests/tracking.tests keeps track of which record is which, and checks that a fix stays with its own, that a merge loses nobody and that an addition isn't doubled.
 
 test/outside.sh adds the package to a new project, by the command at the top of this page. It checks that no trust or grant is asked for, that the first example prints what's shown, and that three damaged ledgers are refused there in the exact words.
