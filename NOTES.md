@@ -1,13 +1,13 @@
 # Notes
 
 ## Open questions
-None.
+- Should importing the same data again add to a missing fix's count? The ticket for the counts says that an import which reports a fix as missing adds one, but SPEC.md and rule 4 say that importing the same data twice changes nothing. The rule is kept, so a rerun isn't counted, and neither is a night on which the source didn't change at all. To count those, rule 4 and SPEC.md would have to make an exception.
 
 ## Rules that must always hold
 1. My fix applies by itself only while the source values it was based on are unchanged.
 2. A fix that matches several records touches none of them, and is held for review.
 3. No import loses a fix. One whose record goes missing is kept, and applies when the record is back.
-4. Importing the same data twice changes nothing: the same answer, and the same stored fixes. That goes for merges too.
+4. Importing the same data twice changes nothing: the same answer, and the same stored fixes. That goes for merges too, and for counts of missed imports.
 5. The corrected data differs from the source only where an applied fix says so.
 6. A fix retires only when the source itself says what the fix said.
 7. When its record goes, a fix doesn't jump to a namesake that was there when the record was found.
@@ -19,6 +19,8 @@ None.
 13. A well-formed ledger that's refused names its first damaged fix and the rule, in words that don't change.
 14. A merge never leaves a record out unless the record that it went into is in the corrected data.
 15. A merge applies by itself only while its basis is unchanged in both records.
+16. After an import, a fix's count of missed imports is above 0 exactly when that import reported it as missing.
+17. However high its count, a fix is kept, and applies when its record is back.
 
 ## Other rules
 - Values are compared as exact text, and an absent field equals an empty one. To match without regard to case or spacing, give the records a normalized field and use that as a fallback.
@@ -47,5 +49,8 @@ None.
 - A merge's conflict lists every fix that it conflicts with. It names the kept row if any of those is due on that row, and otherwise the duplicate's. A fix that's held as a conflict is still due, so it holds and refuses others. A refusal names the oldest.
 - A suppression of a merge's duplicate doesn't stop the kept record from getting the taken values.
 - A merge is refused first for the same row twice, then for an absent row, then for a record that can't be identified, and last for a conflict. Confirming one whose records are found in one row counts as the same row twice. Giving a duplicate's row when confirming any other kind of fix is refused.
-- A saved ledger with a missing or unknown field, or with ids that are repeated, out of order or above `last_id`, is refused whole. So is one with a correction that sets nothing or isn't based on a field that it sets, a fix with no identities or an empty or blank one, a fix whose first identity has namesakes, or an addition whose identities aren't its record's or whose `distinct_from` fits its own record. Each of a merge's records has to meet those rules for identities, and have a basis for every taken field.
+- An import that reports a fix as missing adds one to its count of missed imports, unless it has the same data as the import just before. Any other outcome, or confirming the fix, sets the count to 0. A count of 9223372036854775807 goes no higher.
+- Two imports have the *same data* if they have the same key, the same fallbacks and equal records in the same order. The order of a record's fields doesn't matter. Data that comes back after a different import is counted again.
+- A missing fix whose count is 0 gets 1 even from the same data. That happens if it was written or confirmed since the last import, or saved by a version that had no counts.
+- A saved fix without a count has a count of 0. Otherwise, a saved ledger with a missing or unknown field, or with ids that are repeated, out of order or above `last_id`, is refused whole. So is one with a correction that sets nothing or isn't based on a field that it sets, a fix with no identities or an empty or blank one, a fix whose first identity has namesakes, or an addition whose identities aren't its record's or whose `distinct_from` fits its own record. Each of a merge's records has to meet those rules for identities, and have a basis for every taken field.
 - If the first damaged fix breaks several of those rules, the message gives one, and a fault in its id comes first. Bad JSON, a missing or unknown field, or a value of the wrong type, such as a negative count, is reported before any rule, by its place in the text and not by an id.
