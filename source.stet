@@ -1,5 +1,6 @@
 // One dataset as it arrived, indexed by the fields that identify its records.
 
+import ./fingerprint { fingerprint_of }
 import ./record { Record, has_just, holds, is_filled_in, pick, value_of }
 
 // The names of fields that together tell one record from the others.
@@ -14,6 +15,8 @@ pub type Source {
   pub readonly fallbacks: List<Identity>,
   // Every field name that any record has.
   pub readonly fields: List<Text>,
+  // Tells this dataset from another, once that one is no longer at hand.
+  internal readonly fingerprint: Text,
   indexes: List<Index>,
 }
   claim every index in @indexes { index.covers(@records) }
@@ -55,7 +58,8 @@ pub fn Source.new(
   var indexes: List<Index> = [Index.new(records, key)]
   for fallback in fallbacks { indexes.push(Index.new(records, fallback)) }
   fields = field_names(records)
-  Source { records, key, fallbacks, fields, indexes }
+  fingerprint = fingerprint_of(records, key, fallbacks)
+  Source { records, key, fallbacks, fields, fingerprint, indexes }
 }
 
 fn field_names(records: [Record]) -> List<Text> {
