@@ -12,6 +12,7 @@ import ./target {
 }
 
 pub type FixId = Int
+pub type Count = Int where it >= 0
 
 pub type Action = correct(Record) | suppress | add(Record) | merge(Duplicate)
 
@@ -26,6 +27,10 @@ pub data Fix {
   basis: Record,
   is_retired: Bool,
   distinct_from: List<Record> = [],
+  // How many imports in a row, up to the latest, have reported the fix as missing.
+  missed_imports: Count = 0,
+  // The fingerprint of the last of those, so that importing its data again isn't counted.
+  last_missed_in: Text = "",
 }
 
 pub Fix is Json { omits_defaults = true }
@@ -292,6 +297,7 @@ internal fn Fix.doubt(self, row: Size, source: Source) -> Verdict? {
 // Returns the fix as an import leaves it. Its basis and its clues' values stay as a person last saw
 // them, so a wrong match on one night doesn't lead it astray for good.
 internal fn Fix.after_import(self, source: Source) -> Fix {
+  verdict = @judge(source)
   Fix {
     ..self,
     action: if @action is :merge(duplicate) {
@@ -300,13 +306,27 @@ internal fn Fix.after_import(self, source: Source) -> Fix {
       @action
     },
     clues: with_namesakes(@clues, @changes(), source),
-    is_retired: @is_retired or @judge(source) is :retired,
+    is_retired: @is_retired or verdict is :retired,
+    missed_imports: if verdict is :missing { @count_after_miss(source) } else { 0 },
+    last_missed_in: if verdict is :missing { source.fingerprint } else { "" },
   }
 }
 
-// Whether the fixes differ only in their clues, and in whether they have retired.
+fn Fix.count_after_miss(self, source: Source) -> Count {
+  is_counted = @missed_imports > 0 and @last_missed_in == source.fingerprint
+  if is_counted { @missed_imports } else { @missed_imports.saturating_add(1) }
+}
+
+// Whether the fixes differ only in their clues, their missed imports and whether they have retired.
 internal spec fn Fix.says_the_same_as(self, other: Fix) -> Bool {
-  identical(self, Fix { ..other, action: @action, clues: @clues, is_retired: @is_retired })
+  identical(self, Fix {
+    ..other,
+    action: @action,
+    clues: @clues,
+    is_retired: @is_retired,
+    missed_imports: @missed_imports,
+    last_missed_in: @last_missed_in,
+  })
     and if @action is :merge(ours) and other.action is :merge(theirs) {
       identical(ours, Duplicate { ..theirs, clues: ours.clues })
     } else {

@@ -19,6 +19,7 @@ pub type Refusal = ledger.Refusal
 
 pub type Fix = fix.Fix
 pub type FixId = fix.FixId
+pub type Count = fix.Count
 pub type Action = fix.Action
 pub type Duplicate = merge.Duplicate
 pub type Clue = target.Clue

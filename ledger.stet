@@ -317,7 +317,7 @@ pub fn Ledger.confirm(
   }
 
   if rival_of(fix, @fixes, source) is some(rival) { fail Refusal.conflicts_with(rival) }
-  @fixes[at] = fix
+  @fixes[at] = Fix { ..fix, missed_imports: 0, last_missed_in: "" }
 }
 
 spec fn is_renewal(fix: Fix, was: Fix, source: Source, chosen_row: Int?) -> Bool {

@@ -1,4 +1,4 @@
-// The data for the tests of merges.
+// The data for the tests of merges and of missed imports.
 
 import handfixes { Ledger, Record, Source }
 import ./helpers { ids }
