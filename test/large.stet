@@ -1,11 +1,11 @@
-// Carries many fixes across a large dataset whose keys have all changed. To time other sizes, give
-// it the number of records and of fixes.
+// Carries many fixes across a large dataset whose keys have all changed, and then through imports
+// that miss them all. To time other sizes, give it the number of records and of fixes.
 
 import handfixes { Ledger, Record, Source }
 
-fn dataset(size: Int, id_prefix: Str) -> Source {
+fn dataset(size: Int, id_prefix: Str, start: Int = 0) -> Source {
   var records = List<Record>()
-  for n in 0..size {
+  for n in start..start + size {
     records.push(Map.of_pairs([
       ("id", "{id_prefix}{n}"),
       ("name", "Person {n}"),
@@ -40,5 +40,16 @@ fn main() -> u8 {
   Console.print("the next import {Clock.monotonic() - written}")
 
   closed_count = report.records.count(record => record["status"] == "closed")
-  if report.records.size == size and closed_count == fix_count { 0 } else { 1 }
+  if report.records.size != size or closed_count != fix_count { return 1 }
+
+  // The second of these repeats the first, so it isn't counted.
+  for (id_prefix, count) in [("new", 1), ("new", 1), ("newer", 2)] {
+    began = Clock.monotonic()
+    ledger = Ledger.from_json(ledger.to_json())
+    missing = ledger.reconcile(dataset(size, id_prefix, start: fix_count)).missing
+    Console.print("an import that misses them {Clock.monotonic() - began}")
+    if missing.count(fix => fix.missed_imports == count) != fix_count { return 1 }
+  }
+
+  0
 }

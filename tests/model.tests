@@ -1,6 +1,6 @@
 // Runs generated histories through the package and through a slow, plain model of its rules.
 
-import handfixes { Ledger, Merged, Origin, Reason, Refusal, Report }
+import handfixes { Fix, Ledger, Merged, Origin, Reason, Refusal, Report }
 import ./helpers { ids }
 import ./small_data {
   Cell, Column, Layout, Row, agree, all_columns, is_filled, names_of, present_in, record_of,
@@ -48,6 +48,7 @@ type ModelFix {
   // For a merge, `seen` and `signs` are the kept record's, and these are the duplicate's.
   duplicate_seen: Row = [:absent; 4],
   duplicate_signs: List<Sign> = [],
+  missed_imports: Int = 0,
 }
 
 type Fate =
@@ -353,7 +354,33 @@ fn expect_agreement(report: Report, fixes: [ModelFix], rows: [Row]) {
   expect ids(report.missing) == by_fate.get_or_insert(:missing, [])
 }
 
-type Model { layout: Layout, fixes: List<ModelFix> = [], last_id: Int = 0 }
+fn expect_counts(listed: [Fix], fixes: [ModelFix]) {
+  expect listed.map(fix => (fix.id, Int(fix.missed_imports))).sorted()
+    == fixes.map(fix => (fix.id, fix.missed_imports))
+}
+
+type Model {
+  layout: Layout,
+  fixes: List<ModelFix> = [],
+  last_id: Int = 0,
+  last_import: List<Row> = [],
+}
+
+fn Model.count_misses(edit self, rows: [Row]) {
+  is_repeat = rows.size == @last_import.size
+    and List
+      .filled_by(rows.size, at => agree(rows[at], @last_import[at], all_columns))
+      .all(same => same)
+  for edit fix in @fixes {
+    if fix.fate(rows) != :missing {
+      fix.missed_imports = 0
+    } else if not is_repeat or fix.missed_imports == 0 {
+      fix.missed_imports += 1
+    }
+  }
+
+  @last_import = copy rows
+}
 
 // Writes a fix, or rewrites the one that has its id, unless it has to be refused.
 fn Model.write(edit self, draft: ModelFix, rows: [Row]) -> Int fails Refusal {
@@ -378,6 +405,7 @@ fn Model.write(edit self, draft: ModelFix, rows: [Row]) -> Int fails Refusal {
     beside: copy rows,
     layout: @layout,
     is_retired: false,
+    missed_imports: 0,
   }
 
   others = @fixes.filter(other => other.id != fix.id)
@@ -556,10 +584,16 @@ fn picked(pick: Pick, count: Int) -> Int? {
 // Each step is followed by an import, and then by the same one again.
 fn World.check_step(edit self, step: Step) {
   fresh_id = @take_step(step)
+  expect_counts(@ledger.fixes, @model.fixes)
   source = source_of(@rows, @model.layout)
   report = @ledger.reconcile(source)
   expect_agreement(report, @model.fixes, @rows)
+  @model.count_misses(@rows)
   for edit fix in @model.fixes { fix.learn(@rows) }
+
+  held = report.review.map(item => item.fix)
+  expect_counts(report.applied + held + report.retired + report.missing, @model.fixes)
+  expect_counts(@ledger.fixes, @model.fixes)
 
   // Nobody's fix is accepted and then ignored.
   if fresh_id is some(id) { expect ids(report.applied).has(id) }
