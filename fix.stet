@@ -297,6 +297,16 @@ internal fn Fix.doubt(self, row: Size, source: Source) -> Verdict? {
 // Returns the fix as an import leaves it. Its basis and its clues' values stay as a person last saw
 // them, so a wrong match on one night doesn't lead it astray for good.
 internal fn Fix.after_import(self, source: Source) -> Fix {
+  // A miss adds one while there's room, unless it was counted in the last import, of the same data.
+  claim result.missed_imports
+    == if @judge(source) is not :missing {
+      0
+    } else if @last_missed_in == source.fingerprint {
+      max(@missed_imports, 1)
+    } else {
+      min(@missed_imports + 1, Int.max_value())
+    }
+
   verdict = @judge(source)
   Fix {
     ..self,

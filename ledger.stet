@@ -71,6 +71,7 @@ spec fn Ledger.gained(self, earlier: Ledger, id: FixId, source: Source, row: Int
   @fixes.last() is some(fix)
     and identical(@fixes, earlier.fixes + [fix])
     and fix.id == id
+    and fix.missed_imports == 0
     and fix.is_written_for(source, row)
 }
 
@@ -220,6 +221,7 @@ pub fn Ledger.merge(
     @fixes.last() is some(fix)
       and identical(@fixes, old @fixes + [fix])
       and fix.id == result
+      and fix.missed_imports == 0
       and is_merge_written_for(fix, source, kept_row, duplicate_row)
   }
 
@@ -297,6 +299,9 @@ pub fn Ledger.confirm(
   claim if fails { identical(self, old self) }
   claim @fixes.size == (old @fixes).size
   claim every i, was in old @fixes { was.id == id or identical(@fixes[i], was) }
+  claim every fix in @fixes {
+    if succeeds and fix.id == id { fix.missed_imports == 0 }
+  }
 
   // The fix says what it did and watches the same fields, but is now due on the reviewer's record.
   claim every i, was in old @fixes {
@@ -327,6 +332,8 @@ spec fn is_renewal(fix: Fix, was: Fix, source: Source, chosen_row: Int?) -> Bool
     basis: fix.basis,
     is_retired: false,
     distinct_from: fix.distinct_from,
+    missed_imports: fix.missed_imports,
+    last_missed_in: fix.last_missed_in,
   })
     and (every field: Text { fix.basis.has(field) == was.basis.has(field) })
     and if chosen_row is none and was.action is not :add(_) {
@@ -372,6 +379,8 @@ spec fn is_merge_renewal(
     clues: fix.clues,
     basis: fix.basis,
     is_retired: false,
+    missed_imports: fix.missed_imports,
+    last_missed_in: fix.last_missed_in,
   })
     and fix.action is :merge(duplicate)
     and was.action is :merge(earlier)

@@ -5,6 +5,7 @@ import ./fix { Fix }
 import ./ledger { Ledger }
 import ./merge { Duplicate, is_merge_written_for, stand_in }
 import ./record { Record, holds, value_of }
+import ./report { Report }
 import ./source { Source, is_for }
 import ./target { Clue, matches_several, recognizes }
 
@@ -47,6 +48,27 @@ pub fn import_on_two_nights(edit ledger: Ledger, source: Source) -> ProofOnly<Bo
 
   saved_again = loaded.to_json()
   proof_only(identical(second, first) and saved_again == saved)
+}
+
+// After an import, a fix's count is above 0 exactly when that import reported it as missing.
+pub fn import_and_count(edit ledger: Ledger, source: Source) -> Report {
+  claim every fix in ledger.fixes {
+    (fix.missed_imports > 0) == any listed in result.missing { identical(listed, fix) }
+  }
+
+  claim every fix in result.missing { fix.missed_imports > 0 }
+  claim every fix in ledger.fixes {
+    if fix.action is :add(_) { fix.missed_imports == 0 }
+  }
+
+  report = ledger.reconcile(source)
+  prove every at, fix in ledger.fixes {
+    (fix.missed_imports > 0) == (fix.judge(source) is :missing)
+  } by {
+    settles((old ledger).fixes[at], source)
+  }
+
+  report
 }
 
 // One import teaches a fix all that the data has to teach, and doesn't change its verdict on it.
@@ -111,16 +133,24 @@ pub proof fn learns_as_suppressions(fix: Fix, source: Source) {
     imported.action is :merge(now)
       and identical(
         stand_in(imported.clues, imported.basis),
-        stand_in(fix.clues, fix.basis).after_import(source),
+        uncounted(stand_in(fix.clues, fix.basis).after_import(source)),
       )
       and identical(
         stand_in(now.clues, now.basis),
-        stand_in(was.clues, was.basis).after_import(source),
+        uncounted(stand_in(was.clues, was.basis).after_import(source)),
       )
   }
 }
 
-// Whether imports could have made this of the earlier fix. They only retire it or add namesakes.
+spec fn uncounted(fix: Fix) -> Fix { Fix { ..fix, missed_imports: 0, last_missed_in: "" } }
+
+// However high its count, a fix has the verdict that it would have with none.
+pub proof fn ignores_the_count(fix: Fix, source: Source) {
+  claim uncounted(fix).judge(source) == fix.judge(source)
+}
+
+// Whether imports could have made this of the earlier fix. They only retire it, add namesakes or
+// change its count, which may be any at all.
 spec fn descends(later: Fix, fix: Fix) -> Bool {
   later.says_the_same_as(fix)
     and adds_namesakes(later.clues, fix.clues)

@@ -74,6 +74,10 @@ pub fn report_on(source: Source, fixes: [Fix], verdicts: [Verdict]) -> Report {
     }
   }
 
+  claim every fix in result.missing {
+    any at, stored in fixes { identical(stored, fix) and verdicts[at] is :missing }
+  }
+
   claim every item in result.merged {
     any at, fix in fixes {
       fix.id == item.id and verdicts[at] == :merges(item.kept_row, item.duplicate_row)
