@@ -53,6 +53,7 @@ A `Record` maps field names to text. A `row` is a position in the **source**, co
 | `ledger.confirm(id, source, row, duplicate_row)` | Says that a fix is still right, and bases it on this source. Give `row` if it matches several records or none. For a merge, that's the kept record, and `duplicate_row` is the duplicate. |
 | `ledger.remove(id)` | Drops a fix. Nothing else does, so call it for the retired ones when you're done with them. |
 | `ledger.fixes` | Lists the fixes, oldest first. |
+| `fix.missed_imports` | Says how many imports in a row have reported the fix as missing. |
 | `ledger.to_json()`, `Ledger.from_json(text)` | Save and load the ledger. |
 
 `correct`, `suppress`, `add` and `merge` return the fix's id. A call that can't work fails with a `Refusal`, and changes nothing.
@@ -69,6 +70,11 @@ It looks for the record by its key, and then by each fallback in order.
 | None, or just one that may be a known namesake | `missing`, and kept | `applied`, but `:now_in_source` if that one isn't a namesake that a person saw |
 
 Corrections that give one field different values are held as `:conflict`. A retired fix that would apply again is held as `:mistake_returned`. A fix that's held has no effect on the data. NOTES.md has the finer rules.
+
+### How long a fix has been missing
+Each fix in a report or in `ledger.fixes` has `missed_imports`, which counts the imports in a row, up to the latest, that have reported it as missing. A report's counts include that import. The count is 0 for a new or confirmed fix, and after an import that applies it, holds it or lists it as retired. It's saved with the ledger, and one from an earlier version loads with every count at 0. It's only there for you to read, so removing a fix is still up to you.
+
+**Importing the same data again doesn't add to a count,** since that has to change nothing. So a rerun is safe, but a night on which the source didn't change at all isn't counted either. To tell, a missing fix keeps a 64-bit fingerprint of the data in `last_missed_in`.
 
 ### Doubtful matches
 A fix's *old* identities are the key and fallback values that the source gave its record when the fix was written or last confirmed. A correction or suppression that would apply to a record, or retire on it, goes to `review` as `:doubtful_match` if either of these is true:
@@ -108,10 +114,10 @@ Both are held as `:conflict`, except that a suppression still applies. A new or 
 - **Keys in the corrected data needn't be unique.** A correction or a merge can set a key that another record or an addition has.
 - **The last of several matches can get a fix.** If just one of them is left later, and the basis holds, the fix can apply without review, though its own record may be one that left.
 - **A suppression hides a duplicate whose original has gone,** which leaves neither in the data. Use a merge for a duplicate.
-- **Earlier versions of this package can't load a ledger that has a merge.**
+- **Earlier versions of this package can't load a ledger that has a merge, or a fix whose count of missed imports is above 0.**
 
 ### Time and memory
-Everything is in memory. With a million five-field records and 20,000 fixes, an import took 4 seconds, and a run that held two such datasets peaked at 1.4 GB. Writing a fix looks at all the others, which took about 0.4 ms each over those 20,000. A merge took about 1 ms. Three things cost more:
+Everything is in memory. With a million five-field records and 20,000 fixes, an import took 4 seconds, and a run that held two such datasets peaked at 1.4 GB. Writing a fix looks at all the others, which took about 0.4 ms each over those 20,000. A merge took about 1 ms. A source's fingerprint takes about 0.1 seconds for each million records. Three things cost more:
 - If you drop or change a key or a fallback, each fix that has the old one takes a pass over the records in every import, until you confirm it. That was 5 to 30 seconds for 2,000 fixes on 200,000 records.
 - An addition stores a mark for each of its namesakes, and a `:several_matches` reason lists every row. So leave an unknown value blank. A placeholder that 20,000 records share makes each such addition take about 1 MB.
 - An import compares each pair of fixes that are due on one record. With 2,000 merges into a single record that took 0.2 seconds, and with 20,000 it took 15.
@@ -148,26 +154,32 @@ These hold for every call that returns. A fix's *identities* are the key and fal
 - Each applied addition is in the data, and so is each value of an applied correction, unless its record is left out. So is each value that an applied merge takes. Every other value is the source's. A source record is left out exactly when a suppression applies to it, or it's an applied merge's duplicate.
 - `merged` has the id and rows of each applied merge, and of nothing else.
 
+**Counts of missed imports**
+- After an import, a fix's count is above 0 exactly when that import reported it as missing. An addition's is 0, and so is that of a fix that has just been written or confirmed.
+- An import that misses a fix adds one to its count, up to the largest Int. If the fix already has a count and this source's fingerprint, the count stays as it is. Which sources share a fingerprint is only tested.
+- However high its count, a fix is kept, and is due, held, retired or missing just as it would be with a count of 0. The points below hold for any count.
+
 **From night to night**
 - An import drops no fix, and changes no fix's id, note, action, basis, identities or marks. The one exception is the counts of namesakes that a merge keeps in its action.
 - After any number of imports, a correction or suppression that hasn't retired is still due on its record if the data that it was written for comes back, and so is a merge. An import that holds a correction or suppression as a doubtful match doesn't retire it.
 - Until it's next confirmed, it never applies to another record that was there when it was written, or in an import that found its record. That's so long as the other record doesn't take on one of the fix's unshared identities, such as its old key.
 - Loading gives the very ledger that was saved, so all of this holds across a save and a load. That relies on Stet's model of Maps, and on its JSON library's claims.
-- Importing the same data twice returns the same report, and leaves the same fixes. With a save and a load between, it saves the same text too.
+- Importing the same data twice returns the same report, and leaves the same fixes, with the same counts. With a save and a load between, it saves the same text too.
 
 ## What's checked when a ledger is loaded
-`from_json` refuses a ledger that has repeated ids, a correction that isn't based on a field that it sets, a merge that isn't based on a taken field in both records, or a fix whose identities are missing, empty or blank, even a duplicate's. NOTES.md has the whole list. It can't tell that someone has edited a value or a count, or cut down a suppression's basis.
+`from_json` refuses a ledger that has repeated ids, a correction that isn't based on a field that it sets, a merge that isn't based on a taken field in both records, a negative count, or a fix whose identities are missing, empty or blank, even a duplicate's. NOTES.md has the whole list. It can't tell that someone has otherwise edited a value or a count, or cut down a suppression's basis.
 
 For a well-formed ledger, its `json.Error` gives the position and id of the first fix that breaks a rule, and says which, as in `"fixes[2]": fix 2 breaks a rule: its id is repeated`. The search is proved to find that fix. The message, and which rule it names, are only tested. Decoding a `Ledger` with the json module yourself refuses the same damage, but doesn't name the fix.
 
 ## What's only tested
 - Which other calls of `correct`, `suppress`, `add`, `merge` and `confirm` are refused, and which are accepted. That includes adding a record twice.
 - That what `to_json` wrote is never refused. It's proved for the same JSON without its indentation.
-- That a fix which an earlier version saved is doubted in the same way.
+- That a fix which an earlier version saved is doubted in the same way, and has a count of 0.
+- That equal data has the same fingerprint, and other data has another. Two datasets could share one by chance or design, which would leave one missed import uncounted.
 - The order in which a fix tries its identities, that a correction also looks for its corrected ones, the exact counts of namesakes, and whether an addition marks a namesake by its identities or by all of its values.
 - Whether a merge that isn't due is missing, held or retired, and for what reason, beyond the points above. That includes not retiring on a doubtful match.
 - The order of the records and of the report's lists, the rows and differences that a reason names, and when a retired fix goes back to review.
 
-These have example tests. tests/model.tests also runs generated histories through a plain model, which has to agree on every report and every refusal. That model finds records by the same method as the package, so tests/tracking.tests keeps track of which record is which, and checks that a fix stays with its own, that a merge loses nobody and that an addition isn't doubled.
+These have example tests. tests/model.tests also runs generated histories through a plain model, which has to agree on every report, count and refusal. That model finds records by the same method as the package, so tests/tracking.tests keeps track of which record is which, and checks that a fix stays with its own, that a merge loses nobody and that an addition isn't doubled.
 
 test/outside.sh adds the package to a new project, by the command at the top of this page. It checks that no trust or grant is asked for, that the first example prints what's shown, and that three damaged ledgers are refused there in the exact words.
