@@ -123,48 +123,59 @@ Everything is in memory. With a million five-field records and 20,000 fixes, an 
 - An import compares each pair of fixes that are due on one record. With 2,000 merges into a single record that took 0.2 seconds, and with 20,000 it took 15.
 
 ## What's proved
-These hold for every call that returns. A fix's *identities* are the key and fallback values that it stores, and a record *matches* if it has any of them. An identity is *unshared* if the fix knows of no other record that had it. Under "What an import decides", a fix is any but a merge.
+These hold for every call that returns, on a ledger that nobody has edited by hand. They use these words:
+- A fix's *identities* are the key and fallback values that it stores. A record *matches* if it has any of them.
+- An identity is *shared* if the fix has noted that another record had it, and otherwise *unshared*.
+- A fix's *basis* is the source values that it's based on.
+- A fix is *due* if it would apply, were there no other fixes.
+
+Several rules depend on an identity being unshared. It's only tested that a fix never notes one as shared without cause. So **following a record to a new key is tested, and not proved.**
 
 **Writing a fix**
 - `rows_with` returns exactly the rows that have your values.
 - A correction stores just the values that you gave, apart from those that the record already has. An addition stores your record. A fix stores each of its record's identities that has no blank in it.
-- Every correction in a ledger, whether it's new, confirmed or loaded, is based on each field that it overwrites. A new fix is also based on the fields that you name, or for a suppression without `based_on`, on all but the key. Confirming keeps the same fields. Either way, the values are the record's.
-- A new correction is never accepted while an earlier one that's due on the record gives another value to a field that you named, even one that you set to the source's value.
-- A new or confirmed fix, taken by itself, applies to the data that it was written for. The other fixes are left alone, `remove` drops only the one that you name, and a refused call changes nothing. No two fixes share an id.
+- Every correction is based on each field that it overwrites. A new fix is also based on the fields that you name, and a suppression without `based_on` on all but the key. Confirming keeps the same fields. The basis has the record's values at the time.
+- A new correction is refused if an earlier one that's due on the record gives another value to a field that you named, even one that you set to the source's value.
+- A new or confirmed fix is due in the data that it was written for, and the other fixes are left alone.
+- `remove` drops only the fix that you name, and a refused call changes nothing. No two fixes share an id.
 
-**What an import decides**
-- A correction or suppression applies only to a record that has all of its basis values, and that's the only one with one of its unshared identities.
-- If several records match a correction or suppression, it's held, unless one of them is alone in having an unshared identity, and also has every other unshared one that's in the source. It's missing exactly when no record matches, or just one does and only by a shared identity.
-- A fix never applies to one record, or retires on it, while another has an identity that this one lacks, even a shared one. Fields that the fix corrects are left out of that comparison.
-- If just one record matches, by an unshared identity, and the basis holds, the correction or suppression applies, retires, is a doubtful match or is in conflict. It's held as a conflict exactly when another correction or a merge that's due on that record gives one of its fields a different value.
-- A correction or suppression never applies to a record, or retires on it, if either condition for a doubtful match is true, and is never held as one otherwise. That's for a fix that this version wrote or confirmed, after any number of imports, and that nobody has edited.
-- An addition is added exactly when each record that matches it has one of its `distinct_from` marks, and none of its identities fits more records than it's known to share that with. A mark has values of a record that matched when the addition was written or confirmed, and never fits the added record. It's either an identity, or has a value for every field of that dataset and of the added record.
-- A fix retires only when the record that it finds says what the fix says, and then never applies until it's confirmed. The five points above are about fixes that haven't retired.
+**What an import decides,** for a fix that isn't a merge and hasn't retired
+- A correction or suppression applies only to a record that has all of its basis values, and that alone has one of its unshared identities.
+- If several records match a correction or suppression, it's held, unless one stands out. That one must be alone in having an unshared identity, and have every other unshared one that's in the source.
+- A correction or suppression is missing exactly when no record matches, or just one does and only by a shared identity.
+- A fix never applies to a record, or retires on it, while another record has one of the fix's identities that this one lacks, even a shared one. Fields that the fix corrects are left out of that comparison.
+- If just one record matches, by an unshared identity, and its basis is unchanged, a correction or suppression is due, retires or is held as a doubtful match.
+- A due correction is held as a conflict exactly when another correction or a merge that's due on that record gives one of its fields a different value.
+- A correction or suppression never applies or retires if either condition under "Doubtful matches" is true, and is never held as doubtful otherwise. That's for a fix that this version wrote or confirmed.
+- An addition is added exactly when each record that matches it has one of its *marks*, and none of its identities fits more records than it has noted. The marks, in `distinct_from`, are values of the records that matched when it was written or confirmed. Each is an identity or a whole record, and none fits the added record.
+- A fix retires only when the record that it finds says what the fix says.
 
 **Merges**
 - A new merge takes the fields that you gave, and is based on just those and the others that you name, in both records. Confirming keeps the same fields, and uses the rows that you give.
-- A merge is due exactly when it hasn't retired, and a suppression of each record, with the same identities and basis, would be due on a different row. It learns the namesakes that those would. Unless it has retired, it's held for several matches exactly when either would be.
+- A merge looks for each of its records, and notes its namesakes, as a suppression with the same identities and basis would. Unless it has retired, it's due exactly when both suppressions would be, on different rows, and it's held for several matches exactly when either would be.
 - A merge applies only while both of its records have all of their basis values.
 - A merge never leaves a record out unless the record that it went into is in the corrected data.
 - A due merge is held exactly when it's in one of the conflicts that are listed above. A suppression is never held for one.
 - A merge retires only if it gave a new value, and the kept record that it finds has every taken value.
 
 **The report**
-- Each fix is in the one list that its verdict calls for, so a held one is in `review`.
-- Each applied addition is in the data, and so is each value of an applied correction, unless its record is left out. So is each value that an applied merge takes. Every other value is the source's. A source record is left out exactly when a suppression applies to it, or it's an applied merge's duplicate.
+- Each fix is in just one of `applied`, `review`, `retired` and `missing`, as the import decided.
+- A source record is left out exactly when a suppression applies to it, or it's an applied merge's duplicate. Each applied addition is in the data. That no record is listed twice is only tested.
+- A source record in the data has each value that an applied correction or merge gives it. Every other value is the source's.
 - `merged` has the id and rows of each applied merge, and of nothing else.
 
 **Counts of missed imports**
 - After an import, a fix's count is above 0 exactly when that import reported it as missing. An addition's is 0, and so is that of a fix that has just been written or confirmed.
-- An import that misses a fix adds one to its count, up to the largest Int. If the fix already has a count and this source's fingerprint, the count stays as it is. Which sources share a fingerprint is only tested.
-- However high its count, a fix is kept, and is due, held, retired or missing just as it would be with a count of 0. The points below hold for any count.
+- An import that misses a fix adds one to its count, up to the largest Int, unless it takes the data for a repeat of the import that it last counted. Telling new data from a repeat is only tested, so it isn't proved that a count ever gets past 1.
+- However high its count, a fix is kept, and is due, held, retired or missing just as it would be with a count of 0.
 
 **From night to night**
-- An import drops no fix, and changes no fix's id, note, action, basis, identities or marks. The one exception is the counts of namesakes that a merge keeps in its action.
-- After any number of imports, a correction or suppression that hasn't retired is still due on its record if the data that it was written for comes back, and so is a merge. An import that holds a correction or suppression as a doubtful match doesn't retire it.
-- Until it's next confirmed, it never applies to another record that was there when it was written, or in an import that found its record. That's so long as the other record doesn't take on one of the fix's unshared identities, such as its old key.
+- An import drops no fix. It changes only what a fix has noted of namesakes and missed imports, and whether it's marked as retired.
+- A fix that's marked as retired never applies until it's confirmed. That an import marks each fix that it lists as retired is only tested.
+- After any number of imports, a correction, suppression or merge that hasn't retired is due again if the whole dataset that it was written for comes back.
+- Until it's next confirmed, such a fix never applies to another record that was there when it was written, or in an import that found its record. **The exception is a record that takes on one of the fix's unshared identities,** as when renumbering gives it the old key.
 - Loading gives the very ledger that was saved, so all of this holds across a save and a load. That relies on Stet's model of Maps, and on its JSON library's claims.
-- Importing the same data twice returns the same report, and leaves the same fixes, with the same counts. With a save and a load between, it saves the same text too.
+- Importing the same data twice in a row returns the same report, and leaves the same fixes, with the same counts. With a save and a load between, it saves the same text too.
 
 ## What's checked when a ledger is loaded
 `from_json` refuses a ledger that has repeated ids, a correction that isn't based on a field that it sets, a merge that isn't based on a taken field in both records, a negative count, or a fix whose identities are missing, empty or blank, even a duplicate's. NOTES.md has the whole list. It can't tell that someone has otherwise edited a value or a count, or cut down a suppression's basis.
@@ -172,6 +183,7 @@ These hold for every call that returns. A fix's *identities* are the key and fal
 For a well-formed ledger, its `json.Error` gives the position and id of the first fix that breaks a rule, and says which, as in `"fixes[2]": fix 2 breaks a rule: its id is repeated`. The search is proved to find that fix. The message, and which rule it names, are only tested. Decoding a `Ledger` with the json module yourself refuses the same damage, but doesn't name the fix.
 
 ## What's only tested
+Besides the gaps that are named under "What's proved":
 - Which other calls of `correct`, `suppress`, `add`, `merge` and `confirm` are refused, and which are accepted. That includes adding a record twice.
 - That what `to_json` wrote is never refused. It's proved for the same JSON without its indentation.
 - That a fix which an earlier version saved is doubted in the same way, and has a count of 0.
