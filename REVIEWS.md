@@ -41,3 +41,39 @@ I made each of these slips in a copy. All 174 claims were still proved, and the 
 - A new correction, suppression or merge counts every fallback as shared, so it never follows its record to a new key.
 - Each added record is in the data twice.
 - All datasets have one fingerprint, so no count goes above 1.
+
+## 2027-01-08, at 6b8a422
+I looked where the review above didn't, and don't repeat what it found. From a separate project, I tried additions under renumbering, what follows a retirement, confirming on a reason's word, changing the key, dropped and misspelled fields, repeated calls, and importing the corrected data. I timed wide and sparse records, a two-field key and 100,000 fixes.
+
+These showed no bug:
+- 1,235 ledgers, each with one member removed, added or replaced.
+- 3,000 random ledgers from each of 7a3d1f3, c9700ea, 622446b and a656fb0. All load and save as the same text, and those of the last two give the same reports as they did. The last three also load today's ledgers that have no merge or count.
+- 20,000 random histories whose key and fallbacks keep changing, each ending in a repeated import, a save and a load.
+
+Records are `id,email,name,phone`, and the key is `id`. The fallbacks are `email` and then `name` in the bugs, and just `email` after them.
+
+### Bugs
+1. **When the source renumbers, an added record is in the data twice, with no review.**
+   - Input: on `1,a@x,Ann,` and `2,b@x,Ann,`, add a third Ann as `new,,Ann,555`. The first leaves, and the source gains the third, so import `1,b@x,Ann,` and `2,n@x,Ann,555`.
+   - Right: the data is those two records, and the addition is held. README.md holds it for a record that "isn't a namesake that a person saw". Nobody saw row 1, and the data shows that: its e-mail is new, and the Ann who had its id is in row 0. With the id 3 on row 1, it's held as `:now_in_source`.
+   - Got: both `2,n@x,Ann,555` and `new,,Ann,555`, with the fix applied and nothing to review.
+   - This follows the letter of NOTES.md's "knows each of its namesakes again by any identity", but breaks its "is held for any other". It's like bug 1 above, but additions are never doubted, so a new rule for doubts wouldn't cover it.
+2. **After a fallback is dropped, 50 additions that never had it make every import take minutes.**
+   - Input: 200,000 records, where record i is `i,pi@x,Nj,555-i` and j is i mod 1000, so 200 share each name. Add 50 records that have only an id and a name, from `new0` and N0 to `new49` and N49. Import the same records, with `name` as the only fallback.
+   - Right: seconds at most. README.md's cost is a pass over the records for "each fix that has the old one", or 5 to 30 seconds for 2,000 fixes at this size. None of these 50 has an e-mail.
+   - Got: 159 s, and 109 s for the next import. It took 0.1 s with both fallbacks, and 0.03 s once all 50 were confirmed. They're all listed as applied, so nothing says to confirm them. Ten additions took 30 s. Unlike in bug 2 above, every record has a key.
+
+### For the owner to decide
+I saw each of these. They follow the written rules, but could hurt.
+- **A reason can hide that the record is a stranger, and confirming then deletes her.** Merge `2,b@x,Ann,555` into `1,a@x,Ann,`, taking `phone`. When the duplicate's id goes to `2,z@x,Zed,999`, the reason is only `row 1 has changed: phone is "999" instead of "555"`. Confirm it with no rows, and the data is just `1,a@x,Ann,999`.
+- **If that merge had retired first, the reason is untrue.** It says that "the source has gone back to how it was", and names no row to check. Confirming deletes Zed in the same way. A retired correction gives that reason for a stranger too.
+- **A fix can be listed as no longer needed while its mistake is back.** Correct `1,a@x,Jon,000` to John and 111, and let it retire. On `1,a@x,John,000` it's still retired, with nothing to review. So is an addition of `9,n@x,Nia,` that the source gains and then drops, if a newer `5,n@x,Bo,` remains. Nia is then in no record, and README.md says to remove retired fixes.
+- **Changing the key turns off a fix's doubts,** since the old key then counts as a fallback that agrees. A phone correction of `1,a@x,Ann,` is held on `1,z@x,Zed,`. With the key `id` and `name`, or just `email`, Zed gets her phone unreviewed, though the new key differs too.
+- **An identity that comes later doesn't protect a fix.** Correct the phone of `1,,Ann,`, and import `1,a@x,Ann,`. On `1,z@x,Zed,` and `2,a@x,Ann,`, Zed gets it unreviewed. The same happens if the fallback itself was added after the fix. README.md doesn't say to confirm the fixes then.
+- **A misspelled field is accepted.** A merge that takes `phnoe` drops the duplicate and its phone. A suppression that's based on `nmae` goes on hiding a stub that has been filled in. With no fallbacks, an export that calls the key `ID` brings back a suppressed record and doubles an added one, with nothing to review.
+- **One wrong import retires fixes until each is confirmed.** A correction that blanks a phone retires when an export lacks that column, and the number is in the next night's data. Importing the corrected data by mistake retires corrections and additions in the same way.
+- **A merge's value can go with no review.** Merge `2,a@x,Ann,555` into `1,a@x,Ann,`, taking `phone`. With only `1,a@x,Ann,` it's held, but with only `7,a@x,Ann,` it's just missing.
+- **A correction to a merge's duplicate is listed as applied,** though its value is nowhere in the data.
+- **A repeated `correct` stores a second fix,** so removing the first doesn't undo it.
+- **A default suppression depends on which fields the export writes.** One of `1,a@x,,` is held when the stub is filled in. If the export left those empty fields out, and no other record had them, the filled record stays hidden.
+- **Sparse data makes default suppressions large.** With 200,000 four-field records and 5,000 field names in all, 2,000 of them saved as 229 MB, and the run peaked at 2.5 GB. README.md doesn't list that cost.
