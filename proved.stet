@@ -235,18 +235,41 @@ spec fn has_old_identity(record: Record, fix: Fix, seen: Record) -> Bool {
   any clue in fix.clues { holds(seen, clue.values) and holds(record, clue.values) }
 }
 
-// Whether only the key ties the record to the fix, and it has other values for an old fallback.
-spec fn fallback_denies(record: Record, fix: Fix, seen: Record, key: [Text]) -> Bool {
-  (every clue in fix.clues { is_for(clue.values, key) or not holds(record, clue.values) })
+// Whether the fix has noted a namesake for the clue, or a record in another row has its values.
+spec fn is_shared(clue: Clue, row: Size, source: Source) -> Bool {
+  clue.namesakes > 0 or any other, record in source.records {
+    other != row and holds(record, clue.values)
+  }
+}
+
+// Whether only the key and shared fallbacks tie the row to the fix, and it fills in an old fallback
+// with values that are neither the old nor the corrected ones.
+spec fn fallback_denies(row: Size, source: Source, fix: Fix, seen: Record) -> Bool {
+  record = source.records[row]
+  (every clue in fix.clues {
+    is_for(clue.values, source.key)
+      or not holds(record, clue.values)
+      or is_shared(clue, row, source)
+  })
     and any clue in fix.clues {
-      not is_for(clue.values, key)
+      not is_for(clue.values, source.key)
         and holds(seen, clue.values)
-        and every field, _ in clue.values { not value_of(record, field).is_blank() }
+        and (every field, _ in clue.values { not value_of(record, field).is_blank() })
+        and not holds(record, clue.values)
+        and any field, value in clue.values {
+          value_of(record, field) != (fix.changes().get(field) else value)
+        }
     }
 }
 
+// Whether the row meets either condition for a doubtful match.
+spec fn may_be_another(row: Size, source: Source, fix: Fix, seen: Record) -> Bool {
+  not has_old_identity(source.records[row], fix, seen) or fallback_denies(row, source, fix, seen)
+}
+
 // A fix never applies to a record, or retires on it, unless that has an identity which the source
-// gave the fix's own. Nor does it do so on the key alone while a fallback says otherwise.
+// gave the fix's own. Nor does it do so on its key and shared fallbacks alone while an old fallback
+// says otherwise.
 pub proof fn spares_strangers(
   fix: Fix,
   first: Source,
@@ -259,17 +282,45 @@ pub proof fn spares_strangers(
   require row < source.records.size and later.locate(source) == :one(row)
 
   claim if later.judge(source) is :applies(_) | :retired {
-    has_old_identity(source.records[row], fix, first.records[own_row])
-  }
-
-  claim if later.judge(source) is :applies(_) | :retired {
-    not fallback_denies(source.records[row], fix, first.records[own_row], source.key)
+    not may_be_another(row, source, later, first.records[own_row])
   }
 
   // No other match is doubted.
   claim if later.judge(source) is :held(:doubtful_match(_, _)) {
-    not has_old_identity(source.records[row], fix, first.records[own_row])
-      or fallback_denies(source.records[row], fix, first.records[own_row], source.key)
+    may_be_another(row, source, later, first.records[own_row])
+  }
+}
+
+// Nor does a merge apply to such a record, as either of its two, or retire on one.
+pub proof fn merge_spares_strangers(
+  fix: Fix,
+  first: Source,
+  own_kept: Size,
+  own_duplicate: Size,
+  later: Fix,
+  source: Source,
+  row: Size,
+) {
+  require is_merge_written_for(fix, first, own_kept, own_duplicate) and descends(later, fix)
+  require row < source.records.size
+
+  spec for_kept = stand_in(later.clues, later.basis)
+
+  claim if later.judge(source) is :merges(_, _) | :retired and not later.is_retired {
+    if for_kept.locate(source) == :one(row) {
+      not may_be_another(row, source, for_kept, first.records[own_kept])
+    }
+  }
+
+  claim if later.action is :merge(duplicate) and later.judge(source) is :merges(_, other) {
+    if other == row {
+      not may_be_another(
+        row,
+        source,
+        stand_in(duplicate.clues, duplicate.basis),
+        first.records[own_duplicate],
+      )
+    }
   }
 }
 

@@ -160,6 +160,44 @@ test "a merge loses nobody, and leaves alone the records that it was written bes
   }
 }
 
+type Job = correct | suppress | merge_as_kept | merge_as_duplicate
+
+test "a fix doesn't go to a record that it was written beside, whatever key that's given" (
+  layout: Layout,
+  job: Job,
+  heir: Row,
+  others: Others,
+  others_stay: Bool,
+) {
+  partner: Row = [:c; 4]
+  first = source_of([as_written, partner, heir] + others, layout)
+  var ledger = Ledger()
+  _ = match job {
+    :correct => ledger.correct(first, 0, rec("flag=set"))
+    :suppress => ledger.suppress(first, 0, based_on: [])
+    :merge_as_kept => ledger.merge(first, 0, 1)
+    :merge_as_duplicate => ledger.merge(first, 1, 0)
+  } catch :not_identifiable {
+    return
+  }
+
+  // The fix's record leaves, and its key goes to one that some fallback tells from it.
+  identities = layout.identities()
+  if not identities[1..].any(columns => {
+    is_filled(heir, columns) and not agree(heir, as_written, columns)
+  }) {
+    return
+  }
+
+  var renumbered = heir
+  for column in identities[0] { renumbered[column] = as_written[column] }
+  var rows: List<Row> = [renumbered, partner]
+  if others_stay { rows += others }
+  source = source_of(rows, layout)
+  report = ledger.reconcile(source)
+  expect report.records == source.records and report.retired.is_empty()
+}
+
 // Returns the identities that both rows have.
 fn shared_by(one: Row, other: Row, layout: Layout) -> List<List<Column>> {
   layout.identities().filter(columns => is_filled(one, columns) and agree(one, other, columns))
