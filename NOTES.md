@@ -10,9 +10,9 @@
 4. Importing the same data twice changes nothing: the same answer, and the same stored fixes. That goes for merges too, and for counts of missed imports.
 5. The corrected data differs from the source only where an applied fix says so.
 6. A fix retires only when the source itself says what the fix said.
-7. When its record goes, a fix doesn't jump to a namesake that was there when the record was found.
+7. When its record goes, a fix doesn't jump to a namesake that was there when the record was found. That's a guess from the data, and has limits: a namesake with the old key is still taken when no fallback contradicts it, so is a newcomer or anyone else who takes on an unshared fallback, and a real change of e-mail can cost a review.
 8. A correction never retires on a record that has none of its old identities.
-9. A correction or suppression never applies or retires on its key alone while an old fallback says that it's another record.
+9. A fix never applies or retires on its key and shared fallbacks alone while an old fallback says that it's another record.
 10. A fix that's held as a doubtful match is kept, and applies again when the data that it was written for comes back.
 11. A separate program can add and use the package without trusting it or granting it anything.
 12. README.md's first example runs as shown.

@@ -79,13 +79,14 @@ Each fix in a report or in `ledger.fixes` has `missed_imports`, which counts the
 ### Doubtful matches
 A fix's *old* identities are the key and fallback values that the source gave its record when the fix was written or last confirmed. A correction or suppression that would apply to a record, or retire on it, goes to `review` as `:doubtful_match` if either of these is true:
 - The record has none of the old identities, but only corrected ones.
-- The record has none of the fix's fallbacks, old or corrected, and has an old one filled in with other values. One with a blank part isn't filled in. Any stored identity that isn't for this source's key counts as a fallback.
+- The record has none of the fix's unshared fallbacks, old or corrected, and has an old one filled in with values that are neither the old nor the corrected ones. A fallback is shared if the fix has noted a namesake for it, or another record in this import has it. One with a blank part isn't filled in. Any stored identity that isn't for this source's key counts as a fallback.
 
 The reason lists each field of the old identities that differs, as in `row 0 may be another record: name is "Zed" instead of "Ann"`. The fix applies by itself when its record is back. If this is its record, confirm it, which needs no row, or remove it if the source has made the change. Additions, and fixes that have already retired, are never doubted.
 
-That has two limits:
-- A real rename can cost a review. So does the source's making a correction that changes all of a record's identities.
-- A stranger is still taken for the record when it has the key and no fallback says otherwise.
+These rules are guesses, and have limits:
+- A namesake with the old key, or any other stranger, is still taken for the record when no fallback contradicts it.
+- So is a newcomer with an unshared fallback, even if the key and the other fallbacks differ.
+- A real change of e-mail or of name can cost a review. So does the source's making a correction that changes all of a record's identities.
 
 ### Merges
 When a merge applies, the kept record keeps its place and origin, and gets the duplicate's source value for each taken field, even a blank. `report.merged` gives each applied merge's `id`, `duplicate_row` and `kept_row`, oldest first, so that you can repoint references. Several duplicates can go into one record, by a merge each.

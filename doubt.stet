@@ -1,7 +1,7 @@
 // Whether the one record that a fix has found may not be the one that it was written for.
 
 import ./record { Record, has_just, holds, overwrite, value_of }
-import ./source { is_for }
+import ./source { Source, is_for }
 import ./target { Clue }
 
 // Whether the source gave the fix's record this identity, and it's not just a corrected one. The
@@ -20,16 +20,35 @@ pub fn old_values(identities: [Record], basis: Record) -> Record {
   values
 }
 
-// Whether the record has none of the old identities, or has only a key, which an old fallback
-// contradicts.
-pub fn is_doubtful(record: Record, clues: [Clue], basis: Record, key: [Text]) -> Bool {
-  not clues.any(clue => is_old(clue.values, basis) and holds(record, clue.values))
-    or (not clues.any(clue => is_fallback(clue.values, key) and holds(record, clue.values))
-      and clues.any(clue => {
-        is_fallback(clue.values, key)
-          and is_old(clue.values, basis)
-          and fills_in(record, clue.values)
-      }))
+// Whether one of the source's records has none of the old identities, or an old fallback
+// contradicts it and no other vouches for it. `changes` are what the fix sets.
+pub fn is_doubtful(
+  record: Record,
+  clues: [Clue],
+  basis: Record,
+  changes: Record,
+  source: Source,
+) -> Bool {
+  if not clues.any(clue => is_old(clue.values, basis) and holds(record, clue.values)) {
+    return true
+  }
+
+  is_contradicted = clues.any(clue => {
+    is_fallback(clue.values, source.key)
+      and is_old(clue.values, basis)
+      and contradicts(record, clue.values)
+      and not has_corrected(record, clue.values, changes)
+  })
+
+  is_contradicted and not clues.any(clue => vouches_for(record, clue, source))
+}
+
+// Whether the record has this fallback, and no other record has it now or is known to have had it.
+fn vouches_for(record: Record, clue: Clue, source: Source) -> Bool {
+  is_fallback(clue.values, source.key)
+    and clue.namesakes == 0
+    and holds(record, clue.values)
+    and source.count_with(clue.values) == 1
 }
 
 // An identity that the source no longer uses counts as a fallback, even if it was once the key.
@@ -39,7 +58,12 @@ fn is_fallback(identity: Record, key: [Text]) -> Bool {
   not has_just(identity, key)
 }
 
-// Whether the record has a value for each of the identity's fields.
-fn fills_in(record: Record, identity: Record) -> Bool {
-  identity.all((field, _) => not value_of(record, field).is_blank())
+// Whether the record has a value for each of the identity's fields, but doesn't have the identity.
+fn contradicts(record: Record, identity: Record) -> Bool {
+  not holds(record, identity) and identity.all((field, _) => not value_of(record, field).is_blank())
+}
+
+// Whether the record has what the changes make of the identity.
+fn has_corrected(record: Record, identity: Record, changes: Record) -> Bool {
+  identity.all((field, value) => value_of(record, field) == (changes.get(field) else value))
 }

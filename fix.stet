@@ -290,7 +290,7 @@ fn Fix.weigh_record(self, row: Size, source: Source) -> Verdict {
 // Holds the fix if this may be another record. One that has retired can't act on it anyway.
 internal fn Fix.doubt(self, row: Size, source: Source) -> Verdict? {
   record = source.records[row]
-  if @is_retired or not is_doubtful(record, @clues, @basis, source.key) { return none }
+  if @is_retired or not is_doubtful(record, @clues, @basis, @changes(), source) { return none }
   :held(:doubtful_match(row, differences(record, old_values(@identities(), @basis))))
 }
 

@@ -237,9 +237,8 @@ spec fn has_old_identity(record: Record, fix: Fix, seen: Record) -> Bool {
 
 // Whether the fix has noted a namesake for the clue, or a record in another row has its values.
 spec fn is_shared(clue: Clue, row: Size, source: Source) -> Bool {
-  clue.namesakes > 0 or any other, record in source.records {
-    other != row and holds(record, clue.values)
-  }
+  clue.namesakes > 0
+    or any other, record in source.records { other != row and holds(record, clue.values) }
 }
 
 // Whether only the key and shared fallbacks tie the row to the fix, and it fills in an old fallback

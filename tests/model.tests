@@ -154,16 +154,24 @@ fn ModelFix.was_shown(self, row: Row) -> Bool {
   })
 }
 
-// Whether the row has no old identity, or has no fallback and other values for an old one.
-fn ModelFix.doubts(self, row: Row) -> Bool {
+// Whether the row has no old identity, or has no unshared fallback and other values for an old one.
+fn ModelFix.doubts(self, row: Row, rows: [Row]) -> Bool {
   identities = @layout.identities()
   if not identities.any(columns => is_filled(@seen, columns) and agree(row, @seen, columns)) {
     return true
   }
 
-  fallbacks = identities[1..].filter(columns => is_filled(row, columns))
-  not fallbacks.any(columns => agree(row, @seen, columns) or agree(row, @corrected(@seen), columns))
-    and fallbacks.any(columns => is_filled(@seen, columns))
+  unshared = @signs.filter(sign => {
+    sign.namesakes == 0 and rows_showing(rows, sign.row, sign.columns).size <= 1
+  })
+
+  not unshared.any(sign => sign.columns != identities[0] and agree(row, sign.row, sign.columns))
+    and identities[1..].any(columns => {
+      is_filled(@seen, columns)
+        and is_filled(row, columns)
+        and not agree(row, @seen, columns)
+        and not agree(row, @corrected(@seen), columns)
+    })
 }
 
 fn ModelFix.merge_fate(self, taken: [Column], rows: [Row]) -> Fate {
@@ -184,7 +192,7 @@ fn ModelFix.merge_fate(self, taken: [Column], rows: [Row]) -> Fate {
   if duplicate.is_empty() or duplicate == kept {
     if agree(@seen, @duplicate_seen, taken) { return :missing }
     if not agree(rows[kept[0]], @duplicate_seen, taken) { return :duplicate_gone }
-    return if @kept().doubts(rows[kept[0]]) { :doubtful } else { :retired }
+    return if @kept().doubts(rows[kept[0]], rows) { :doubtful } else { :retired }
   }
 
   if fates[0] != :applied { fates[0] } else { fates[1] }
@@ -210,7 +218,10 @@ fn ModelFix.fate(self, rows: [Row]) -> Fate {
     return if is_due { :returned } else { :retired }
   }
 
-  if @kind != :add and (is_needless or is_due) and @doubts(rows[found[0]]) { return :doubtful }
+  if @kind != :add and (is_needless or is_due) and @doubts(rows[found[0]], rows) {
+    return :doubtful
+  }
+
   if is_needless { return :retired }
   if is_due { return :applied }
   if found.size == 1 {
