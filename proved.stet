@@ -1,7 +1,7 @@
 // Laws about several calls. This file is only here for its proofs.
 
 import json
-import ./fix { Fix }
+import ./fix { Fix, Verdict }
 import ./ledger { Ledger }
 import ./merge { Duplicate, is_merge_written_for, stand_in }
 import ./record { Record, holds, value_of }
@@ -266,9 +266,14 @@ spec fn may_be_another(row: Size, source: Source, fix: Fix, seen: Record) -> Boo
   not has_old_identity(source.records[row], fix, seen) or fallback_denies(row, source, fix, seen)
 }
 
+// Whether the verdict acts on the records that were found, or tells a reviewer that they're its own.
+spec fn trusts_the_match(verdict: Verdict) -> Bool {
+  verdict is :applies(_) | :merges(_, _) | :held(:changed(_, _)) | :held(:mistake_returned)
+}
+
 // A fix never applies to a record, or retires on it, unless that has an identity which the source
 // gave the fix's own. Nor does it do so on its key and shared fallbacks alone while an old fallback
-// says otherwise.
+// says otherwise. Nor is it held on such a record as changed, or as a returned mistake.
 pub proof fn spares_strangers(
   fix: Fix,
   first: Source,
@@ -277,10 +282,11 @@ pub proof fn spares_strangers(
   source: Source,
   row: Size,
 ) {
-  require fix.is_written_for(first, own_row) and descends(later, fix) and not later.is_retired
+  require fix.is_written_for(first, own_row) and descends(later, fix)
   require row < source.records.size and later.locate(source) == :one(row)
 
-  claim if later.judge(source) is :applies(_) | :retired {
+  claim if trusts_the_match(later.judge(source))
+      or (later.judge(source) is :retired and not later.is_retired) {
     not may_be_another(row, source, later, first.records[own_row])
   }
 
@@ -290,7 +296,7 @@ pub proof fn spares_strangers(
   }
 }
 
-// Nor does a merge apply to such a record, as either of its two, or retire on one.
+// The same goes for both of a merge's records, though it retires on just the kept one.
 pub proof fn merge_spares_strangers(
   fix: Fix,
   first: Source,
@@ -305,20 +311,17 @@ pub proof fn merge_spares_strangers(
 
   spec for_kept = stand_in(later.clues, later.basis)
 
-  claim if later.judge(source) is :merges(_, _) | :retired and not later.is_retired {
+  claim if trusts_the_match(later.judge(source))
+      or (later.judge(source) is :retired and not later.is_retired) {
     if for_kept.locate(source) == :one(row) {
       not may_be_another(row, source, for_kept, first.records[own_kept])
     }
   }
 
-  claim if later.action is :merge(duplicate) and later.judge(source) is :merges(_, other) {
-    if other == row {
-      not may_be_another(
-        row,
-        source,
-        stand_in(duplicate.clues, duplicate.basis),
-        first.records[own_duplicate],
-      )
+  claim if trusts_the_match(later.judge(source)) and later.action is :merge(duplicate) {
+    for_duplicate = stand_in(duplicate.clues, duplicate.basis)
+    if for_duplicate.locate(source) == :one(row) {
+      not may_be_another(row, source, for_duplicate, first.records[own_duplicate])
     }
   }
 }

@@ -177,12 +177,11 @@ fn ModelFix.doubts(self, row: Row, rows: [Row]) -> Bool {
 fn ModelFix.merge_fate(self, taken: [Column], rows: [Row]) -> Fate {
   kept = @kept().matches(rows)
   duplicate = @duplicate().matches(rows)
+  is_either_doubted = (kept is [one] and @kept().doubts(rows[one], rows))
+    or (duplicate is [other] and @duplicate().doubts(rows[other], rows))
   if @is_retired {
-    return if kept.size == 1 and duplicate.size == 1 and kept != duplicate {
-      :returned
-    } else {
-      :retired
-    }
+    if kept.size != 1 or duplicate.size != 1 or kept == duplicate { return :retired }
+    return if is_either_doubted { :doubtful } else { :returned }
   }
 
   fates = [@kept().fate(rows), @duplicate().fate(rows)]
@@ -195,7 +194,7 @@ fn ModelFix.merge_fate(self, taken: [Column], rows: [Row]) -> Fate {
     return if @kept().doubts(rows[kept[0]], rows) { :doubtful } else { :retired }
   }
 
-  if fates[0] != :applied { fates[0] } else { fates[1] }
+  if is_either_doubted { :doubtful } else if fates.has(:changed) { :changed } else { :applied }
 }
 
 fn ModelFix.fate(self, rows: [Row]) -> Fate {
@@ -214,14 +213,9 @@ fn ModelFix.fate(self, rows: [Row]) -> Fate {
     is_due = @kind != :add and agree(row, @seen, @basis)
   }
 
-  if @is_retired {
-    return if is_due { :returned } else { :retired }
-  }
-
-  if @kind != :add and (is_needless or is_due) and @doubts(rows[found[0]], rows) {
-    return :doubtful
-  }
-
+  if @is_retired and not is_due { return :retired }
+  if @kind != :add and found is [at] and @doubts(rows[at], rows) { return :doubtful }
+  if @is_retired { return :returned }
   if is_needless { return :retired }
   if is_due { return :applied }
   if found.size == 1 {
