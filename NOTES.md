@@ -1,6 +1,7 @@
 # Notes
 
 ## Open questions
+- Should a doubtful match list the basis when the fix would otherwise retire? The basis is listed where a fix would be held as changed or as a returned mistake. On a record that already says what the fix says, the reason still lists only the old identities, as the first ticket for doubts asked, since the basis is bound to differ there.
 - Should importing the same data again add to a missing fix's count? The ticket for the counts says that an import which reports a fix as missing adds one, but SPEC.md and rule 4 say that importing the same data twice changes nothing. The rule is kept, so a rerun isn't counted, and neither is a night on which the source didn't change at all. To count those, rule 4 and SPEC.md would have to make an exception.
 
 ## Rules that must always hold
@@ -13,7 +14,7 @@
 7. When its record goes, a fix doesn't jump to a namesake that was there when the record was found. That's a guess from the data, and has limits: a namesake with the old key is still taken when no fallback contradicts it, so is a newcomer or anyone else who takes on an unshared fallback, and a real change of e-mail can cost a review.
 8. A correction never retires on a record that has none of its old identities.
 9. A fix never applies or retires on its key and shared fallbacks alone while an old fallback says that it's another record.
-10. A fix that's held as a doubtful match is kept, and applies again when the data that it was written for comes back.
+10. A fix that's held as a doubtful match is kept, and applies again when the data that it was written for comes back. One that had retired never applies until it's confirmed.
 11. A separate program can add and use the package without trusting it or granting it anything.
 12. README.md's first example runs as shown.
 13. A well-formed ledger that's refused names its first damaged fix and the rule, in words that don't change.
@@ -21,6 +22,7 @@
 15. A merge applies by itself only while its basis is unchanged in both records.
 16. After an import, a fix's count of missed imports is above 0 exactly when that import reported it as missing.
 17. However high its count, a fix is kept, and applies when its record is back.
+18. A fix is never held as changed, or as a returned mistake, on a doubtful record.
 
 ## Other rules
 - Values are compared as exact text, and an absent field equals an empty one. To match without regard to case or spacing, give the records a normalized field and use that as a fallback.

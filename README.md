@@ -65,11 +65,11 @@ It looks for the record by its key, and then by each fallback in order.
 |-|-|-|
 | One record that says what the fix says | `retired` (a correction only), unless the match is doubtful | `retired` |
 | One record whose basis is unchanged | `applied`, unless the match is doubtful | |
-| One other record | `review`, as `:changed` | `review`, as `:now_in_source` |
+| One other record | `review`, as `:changed`, unless the match is doubtful | `review`, as `:now_in_source` |
 | Several, or the key and a fallback find different ones | `review`, as `:several_matches` | the same, unless they're all known namesakes |
 | None, or just one that may be a known namesake | `missing`, and kept | `applied`, but `:now_in_source` if that one isn't a namesake that a person saw |
 
-Corrections that give one field different values are held as `:conflict`. A retired fix that would apply again is held as `:mistake_returned`. A fix that's held has no effect on the data. NOTES.md has the finer rules.
+Corrections that give one field different values are held as `:conflict`. A retired fix that would apply again is held as `:mistake_returned`, unless the match is doubtful. A fix that's held has no effect on the data. NOTES.md has the finer rules.
 
 ### How long a fix has been missing
 Each fix in a report or in `ledger.fixes` has `missed_imports`, which counts the imports in a row, up to the latest, that have reported it as missing. A report's counts include that import. The count is 0 for a new or confirmed fix, and after an import that applies it, holds it or lists it as retired. It's saved with the ledger, and one from an earlier version loads with every count at 0. It's only there for you to read, so removing a fix is still up to you.
@@ -77,11 +77,11 @@ Each fix in a report or in `ledger.fixes` has `missed_imports`, which counts the
 **Importing the same data again doesn't add to a count,** since that has to change nothing. So a rerun is safe, but a night on which the source didn't change at all isn't counted either. To tell, a missing fix keeps a 64-bit fingerprint of the data in `last_missed_in`.
 
 ### Doubtful matches
-A fix's *old* identities are the key and fallback values that the source gave its record when the fix was written or last confirmed. A correction or suppression that would apply to a record, or retire on it, goes to `review` as `:doubtful_match` if either of these is true:
+A fix's *old* identities are the key and fallback values that the source gave its record when the fix was written or last confirmed. A correction or suppression that would apply to a record, retire on it, or be held on it as changed or as a returned mistake, goes to `review` as `:doubtful_match` if either of these is true:
 - The record has none of the old identities, but only corrected ones.
 - The record has none of the fix's unshared fallbacks, old or corrected, and has an old one filled in with values that are neither the old nor the corrected ones. A fallback is shared if the fix has noted a namesake for it, or another record in this import has it. One with a blank part isn't filled in. Any stored identity that isn't for this source's key counts as a fallback.
 
-The reason lists each field of the old identities that differs, as in `row 0 may be another record: name is "Zed" instead of "Ann"`. The fix applies by itself when its record is back. If this is its record, confirm it, which needs no row, or remove it if the source has made the change. Additions, and fixes that have already retired, are never doubted.
+The reason lists each differing field of the old identities and of the basis, once, as in `row 0 may be another record: name is "Zed" instead of "Ann"`. It leaves out the basis if the fix would have retired on that record. The fix applies by itself when its record is back, unless it had already retired. If this is its record, confirm it, which needs no row, or remove it if the source has made the change. Additions are never doubted.
 
 These rules are guesses, and have limits:
 - A namesake with the old key, or any other stranger, is still taken for the record when no fallback contradicts it.
@@ -99,10 +99,10 @@ An import looks for each of the two records as it would for a suppression's. The
 | Neither record | `missing` |
 | Only the duplicate | held as `:kept_record_gone` |
 | Only the kept record, or both in one row | `missing` if it gave that record no new value. Otherwise it's `retired` if the row has every taken value, unless the match is doubtful, and held as `:duplicate_gone` if the row doesn't |
-| That either has changed or is doubtful | held for that, with the kept record's reason if both have one |
+| That either has changed or is doubtful | held for that. It names a doubtful record before one that has merely changed, and otherwise the kept record first |
 | Both as they were | *due*, and `applied` unless it conflicts |
 
-A retired merge is held as `:mistake_returned` whenever its records are each found alone, in different rows. Confirming a merge takes the duplicate's present values, and needs two records. So if the duplicate has gone for good, remove the merge, and write a correction for any values that you still want.
+A retired merge is held as `:mistake_returned` whenever its records are each found alone, in different rows, or as `:doubtful_match` if either of them is doubtful. Confirming a merge takes the duplicate's present values, and needs two records. So if the duplicate has gone for good, remove the merge, and write a correction for any values that you still want.
 
 A due merge conflicts with another due fix that:
 - suppresses its kept record;

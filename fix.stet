@@ -4,7 +4,7 @@ import json { Json }
 import ./doubt { is_doubtful, is_old, old_values }
 import ./lookalikes { accounts_for, are_from, is_full_mark, unmarked_rows }
 import ./merge { Duplicate, judge_merge }
-import ./record { Record, holds, value_of }
+import ./record { Record, holds, overwrite, value_of }
 import ./source { Source }
 import ./target {
   Clue, Location, can_identify, describes, expects_none, is_anchored, locate, matches_several,
@@ -219,12 +219,12 @@ internal fn Fix.judge_single(self, source: Source) -> Verdict {
     }
   }
 
-  // A doubt only stands in for applying or retiring. proved.stet says which matches are in doubt.
+  // proved.stet says which matches are in doubt. For a fix that has retired, a doubt only stands in
+  // for a returned mistake.
   claim if result is :held(:doubtful_match(row, _)) {
-    not @is_retired
-      and @action is not :add(_)
+    @action is not :add(_)
       and location == :one(row)
-      and (holds(source.records[row], @basis) or @is_needless_for(source.records[row]))
+      and (not @is_retired or holds(source.records[row], @basis))
   }
 
   claim if result is :held(:changed(row, _)) { location == :one(row) }
@@ -238,8 +238,12 @@ internal fn Fix.judge_single(self, source: Source) -> Verdict {
   verdict = @weigh(source)
   if not @is_retired { return verdict }
 
-  // The source was right once, so the old value may be a real change this time. A person decides.
-  if verdict is :applies(_) | :adds { :held(:mistake_returned) } else { :retired }
+  match verdict {
+    // The source was right once, so the old value may be a real change this time. A person decides.
+    :applies(_) | :adds => :held(:mistake_returned)
+    :held(:doubtful_match(_, _)) => verdict
+    else => :retired
+  }
 }
 
 // Whether the source's record says what the fix says.
@@ -279,19 +283,31 @@ fn Fix.weigh_record(self, row: Size, source: Source) -> Verdict {
       if holds(record, known) { return :retired }
       return :held(:now_in_source(row, differences(record, known)))
     }
-    :correct(changes) => if holds(record, changes) { return @doubt(row, source) else :retired }
+    :correct(changes) => if holds(record, changes) { return @retire_on(row, source) }
     :suppress | :merge(_) => {}
   }
 
-  if holds(record, @basis) { return @doubt(row, source) else :applies(row) }
-  :held(:changed(row, differences(record, @basis)))
+  if holds(record, @basis) { return @doubt(row, source, @basis) else :applies(row) }
+  if @is_retired { return :retired }
+  @doubt(row, source, @basis) else :held(:changed(row, differences(record, @basis)))
 }
 
-// Holds the fix if this may be another record. One that has retired can't act on it anyway.
-internal fn Fix.doubt(self, row: Size, source: Source) -> Verdict? {
+// Returns the verdict on a row that says what the fix says. Its basis is bound to differ, so a
+// doubt leaves that out.
+internal fn Fix.retire_on(self, row: Size, source: Source) -> Verdict {
+  if @is_retired { return :retired }
+  @doubt(row, source, Record()) else :retired
+}
+
+// Holds the fix if this may be another record, for how it differs from the old identities and from
+// the `watched` values.
+internal fn Fix.doubt(self, row: Size, source: Source, watched: Record) -> Verdict? {
   record = source.records[row]
-  if @is_retired or not is_doubtful(record, @clues, @basis, @changes(), source) { return none }
-  :held(:doubtful_match(row, differences(record, old_values(@identities(), @basis))))
+  if not is_doubtful(record, @clues, @basis, @changes(), source) { return none }
+
+  var expected = old_values(@identities(), @basis)
+  overwrite(edit expected, watched)
+  :held(:doubtful_match(row, differences(record, expected)))
 }
 
 // Returns the fix as an import leaves it. Its basis and its clues' values stay as a person last saw

@@ -75,22 +75,21 @@ pub fn judge_merge(fix: Fix, duplicate: Duplicate, source: Source) -> Verdict {
   }
 
   for_kept = stand_in(fix.clues, fix.basis)
+  for_duplicate = stand_in(duplicate.clues, duplicate.basis)
+  if fix.is_retired { return judge_retired(for_kept, for_duplicate, source) }
+
   on_kept = for_kept.judge_single(source)
-  on_duplicate = stand_in(duplicate.clues, duplicate.basis).judge_single(source)
-  rows = (row_found(on_kept), row_found(on_duplicate))
-
-  if fix.is_retired {
-    are_apart = rows is (some(kept), some(other)) and kept != other
-    return if are_apart { :held(:mistake_returned) } else { :retired }
-  }
-
+  on_duplicate = for_duplicate.judge_single(source)
   if on_kept is :held(:several_matches(_)) { return on_kept }
   if on_duplicate is :held(:several_matches(_)) { return on_duplicate }
 
-  match rows {
+  match (row_found(on_kept), row_found(on_duplicate)) {
     (none, none) => :missing
     (none, some(other)) => :held(:kept_record_gone(other))
     (some(kept), some(other)) if kept != other => {
+      // Confirming would merge a stranger, so a doubt comes before a change.
+      if on_kept is :held(:doubtful_match(_, _)) { return on_kept }
+      if on_duplicate is :held(:doubtful_match(_, _)) { return on_duplicate }
       if on_kept is :held(_) { return on_kept }
       if on_duplicate is :held(_) { return on_duplicate }
       :merges(kept, other)
@@ -102,9 +101,19 @@ pub fn judge_merge(fix: Fix, duplicate: Duplicate, source: Source) -> Verdict {
       prove for_kept.locate(source) == :one(kept)
       if holds(fix.basis, values) { return :missing }
       if not holds(source.records[kept], values) { return :held(:duplicate_gone(kept)) }
-      for_kept.doubt(kept, source) else :retired
+      for_kept.retire_on(kept, source)
     }
   }
+}
+
+// A merge that has retired goes back to review if its stand-ins find two different rows.
+fn judge_retired(for_kept: Fix, for_duplicate: Fix, source: Source) -> Verdict {
+  :one(kept) = for_kept.locate(source) else return :retired
+  :one(other) = for_duplicate.locate(source) else return :retired
+  if kept == other { return :retired }
+  for_kept.doubt(kept, source, for_kept.basis)
+    else for_duplicate.doubt(other, source, for_duplicate.basis)
+    else :held(:mistake_returned)
 }
 
 // Returns the one row that a stand-in has found, even if that has changed or is in doubt.

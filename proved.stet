@@ -116,7 +116,8 @@ proof fn settles_as_merge(fix: Fix, duplicate: Duplicate, source: Source) {
     == for_duplicate.judge_single(source)
   prove identical(stand_in(imported.clues, imported.basis).identities(), for_kept.identities())
   prove every row in 0..source.records.size {
-    stand_in(imported.clues, imported.basis).doubt(row, source) == for_kept.doubt(row, source)
+    stand_in(imported.clues, imported.basis).retire_on(row, source)
+      == for_kept.retire_on(row, source)
   }
 
   prove identical(learned.taken_values(), duplicate.taken_values())
@@ -266,7 +267,8 @@ spec fn may_be_another(row: Size, source: Source, fix: Fix, seen: Record) -> Boo
   not has_old_identity(source.records[row], fix, seen) or fallback_denies(row, source, fix, seen)
 }
 
-// Whether the verdict acts on the records that were found, or tells a reviewer that they're its own.
+// Whether the verdict acts on the records that were found, or tells a reviewer that they're its
+// own.
 spec fn trusts_the_match(verdict: Verdict) -> Bool {
   verdict is :applies(_) | :merges(_, _) | :held(:changed(_, _)) | :held(:mistake_returned)
 }
@@ -326,14 +328,15 @@ pub proof fn merge_spares_strangers(
   }
 }
 
-// An import that holds a fix in doubt leaves it ready for the data that it was written for.
+// An import that holds a fix in doubt leaves it ready for the data that it was written for, though
+// one that had retired still needs confirming.
 pub proof fn outlasts_a_doubt(fix: Fix, first: Source, row: Size, later: Fix, source: Source) {
   require fix.is_written_for(first, row) and descends(later, fix) and later.is_sound()
 
   spec held = later.after_import(source)
 
   claim if later.judge(source) is :held(:doubtful_match(_, _)) {
-    held.judge(first) == :applies(row)
+    held.judge(first) == if later.is_retired { :held(:mistake_returned) } else { :applies(row) }
   }
 
   if not held.is_retired { applies_when_restored(fix, held, first, row) }

@@ -71,8 +71,8 @@ test "a stranger who inherits the key doesn't take a saved correction, or retire
       == `row 0 may be another record: name is "Zed" instead of "Ann"`
   }
 
-  expect reasons(ledger.reconcile(just("id=1 name=Zed status=moved")))
-    == [:changed(0, [Difference { field: "status", expected: "open", found: "moved" }])]
+  moved = just("id=1 name=Zed status=moved")
+  expect_doubt(edit ledger, moved, "name=Zed status=moved", instead_of: "name=Ann status=open")
   expect ids(ledger.reconcile(just(ann)).applied) == [1]
 }
 
@@ -115,11 +115,12 @@ test "a stored identity that isn't for this source's key counts as a fallback" {
   expect_doubt(edit ledger, keyed_by_name, "id=8", instead_of: "id=1")
 }
 
-test "a fix that has retired isn't doubted" {
+test "a fix that has retired is only doubted where its mistake would have returned" {
   var ledger = with_corrected(just(ann), "status=closed")
   expect ids(ledger.reconcile(just("id=1 name=Ann status=closed")).retired) == [1]
   expect ids(ledger.reconcile(just("id=1 name=Zed status=closed")).retired) == [1]
-  expect reasons(ledger.reconcile(just("id=1 name=Zed status=open"))) == [:mistake_returned]
+  expect_doubt(edit ledger, just("id=1 name=Zed status=open"), "name=Zed", instead_of: "name=Ann")
+  expect reasons(ledger.reconcile(just(ann))) == [:mistake_returned]
 }
 
 test "a fix in doubt doesn't conflict with one for the stranger" {

@@ -52,7 +52,7 @@ test "a duplicate stays in the data while the kept record is gone" {
   expect ids(ledger.reconcile(monday()).applied) == [1]
 }
 
-test "a merge is held if either record has changed or is doubtful, and the kept one comes first" {
+test "a merge is held if either record has changed or is doubtful, and a doubt comes first" {
   var ledger = with_merge()
   (kept, duplicate, reason) = each(
     ("1,a@x,", "2,b@x,556", `row 1 has changed: phone is "556" instead of "555"`),
@@ -60,7 +60,8 @@ test "a merge is held if either record has changed or is doubtful, and the kept 
     ("1,z@x,", "2,b@x,555", `row 0 may be another record: email is "z@x" instead of "a@x"`),
     ("1,a@x,", "2,z@x,555", `row 1 may be another record: email is "z@x" instead of "b@x"`),
     ("1,z@x,", "2,b@x,556", `row 0 may be another record: email is "z@x" instead of "a@x"`),
-    ("1,a@x,111", "2,z@x,555", `row 0 has changed: phone is "111" instead of ""`),
+    ("1,a@x,111", "2,z@x,555", `row 1 may be another record: email is "z@x" instead of "b@x"`),
+    ("1,a@x,111", "2,b@x,556", `row 0 has changed: phone is "111" instead of ""`),
   )
 
   expect_held(edit ledger, [kept, duplicate], reason)
@@ -96,7 +97,9 @@ test "a merge retires once the source has made it, and is held if the duplicate 
   returned = "it had retired, but the source has gone back to how it was"
   expect_held(edit ledger, ["1,a@x,555", "2,b@x,555"], returned)
   expect_held(edit ledger, ["1,a@x,", "2,b@x,555"], returned)
-  expect_held(edit ledger, ["1,z@x,", "2,b@x,556"], returned)
+  expect_held(edit ledger, ["1,a@x,", "2,b@x,556"], returned)
+  doubt = `row 0 may be another record: email is "z@x" instead of "a@x"`
+  expect_held(edit ledger, ["1,z@x,", "2,b@x,556"], doubt)
 
   expect_retired(edit ledger, [])
   expect_retired(edit ledger, [each("1,a@x,", "2,b@x,555", "2,a@x,")])
