@@ -150,7 +150,10 @@ fn ModelFix.was_shown(self, row: Row) -> Bool {
       return agree(row, earlier, (@beside + [@seen]).flat_map(present_in))
     }
 
-    own.any(columns => agree(row, earlier, columns))
+    fallbacks = own.filter(columns => columns != @layout.identities()[0])
+    fallbacks.any(columns => agree(row, earlier, columns))
+      or (own.any(columns => agree(row, earlier, columns))
+        and not fallbacks.any(columns => is_filled(row, columns)))
   })
 }
 

@@ -1,7 +1,7 @@
 // Checks that a fix stays with its own record. The test knows which record is which, as the package
 // can't, and knows nothing of clues or of how namesakes are counted.
 
-import handfixes { Ledger, Report, Source }
+import handfixes { Identity, Ledger, Record, Report, Source }
 import ./helpers { rec }
 import ./small_data {
   Cell, Column, Layout, Row, agree, is_filled, present_in, record_of, source_of,
@@ -238,4 +238,34 @@ test "an addition only stands beside lookalikes that a person has seen" (
       expect ledger.fixes[0].is_retired or alike.any(person => person.role == :stranger)
     }
   }
+}
+
+type NamesakeCount = Int where 1 <= it <= 3
+
+test "an addition isn't doubled, whichever key the source gives it and its namesakes" (
+  is_wide: Bool,
+  count: NamesakeCount,
+  new_keys: [Pick; 4],
+  attendance: [Bool; 3],
+  is_confirmed: Bool,
+) {
+  fallbacks: List<Identity> = [if is_wide { ["name", "town"] } else { ["town"] }, ["name"]]
+  var seen = List<Record>(), later = List<Record>()
+  for at in 0..count {
+    seen.push(rec("id={at} name=Ann town={at}"))
+    if attendance[at] { later.push(rec("id={new_keys[at]} name=Ann town={at}")) }
+  }
+
+  var ledger = Ledger()
+  first = Source(seen, ["id"], fallbacks)
+  added = rec("id=new name=Ann")
+  _ = ledger.add(first, added)
+  if is_confirmed { ledger.confirm(1, first) }
+  ledger = Ledger.from_json(ledger.to_json())
+  expect ledger.reconcile(Source(later, ["id"], fallbacks)).records == later + [added]
+
+  // The source gains the added record, whose town says that it's none of the others.
+  later.push(rec("id={new_keys[3]} name=Ann town=new"))
+  report = ledger.reconcile(Source(later, ["id"], fallbacks))
+  expect report.records == later and report.review.size == 1
 }
