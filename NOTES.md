@@ -44,7 +44,8 @@
 - An addition is refused if the source has its key, or its first usable fallback when the key is blank. It retires when the source has all of its values that aren't blank, so a made-up key leads to a review.
 - An addition stands beside the namesakes that were there when it was written or confirmed, however many they are, and is held for any other.
 - An addition without a key can't stand beside a record that has its first usable fallback. It's held, and can't be confirmed, so it has to be removed and added again with a made-up key.
-- An addition knows each of its namesakes again by any identity that was that record's alone, or by all of its values if it had none, with a field that it lacked counting as empty. One that loses all of those holds the addition until it's confirmed, and so does one that a saved ledger doesn't list in `distinct_from`.
+- An addition knows each of its namesakes again by any identity that was that record's alone, or by all of its values if it had none, with a field that it lacked counting as empty. An identity that the added record has too doesn't count. The key isn't enough if the record has none of that namesake's own fallbacks, and has one of them filled in with other values. As for a doubt, any of those identities that isn't for this source's key counts as a fallback. A namesake that isn't known again holds the addition until it's confirmed, and so does one that a saved ledger doesn't list.
+- An addition that an earlier version saved, with `distinct_from`, knows a namesake again by its key whatever its fallbacks say, until it's confirmed.
 - A merge looks for each of its records as a suppression would, and learns each one's namesakes even while the other matches several rows or none. A record counts as found even if it has changed or is doubtful.
 - So a merge that takes a key or a fallback doesn't look for the kept record under the taken value. If the source makes that merge itself, the match can be doubtful, and the fix is then held until it's removed.
 - A merge *gave a new value* if its two records differed in a taken field when it was written or last confirmed. One that gave none never retires.
@@ -54,5 +55,5 @@
 - An import that reports a fix as missing adds one to its count of missed imports, unless it has the same data as the import just before. Any other outcome, or confirming the fix, sets the count to 0. A count of 9223372036854775807 goes no higher.
 - Two imports have the *same data* if they have the same key, the same fallbacks and equal records in the same order. The order of a record's fields doesn't matter. Data that comes back after a different import is counted again.
 - A missing fix whose count is 0 gets 1 even from the same data. That happens if it was written or confirmed since the last import, or saved by a version that had no counts.
-- A saved fix without a count has a count of 0. Otherwise, a saved ledger with a missing or unknown field, or with ids that are repeated, out of order or above `last_id`, is refused whole. So is one with a correction that sets nothing or isn't based on a field that it sets, a fix with no identities or an empty or blank one, a fix whose first identity has namesakes, or an addition whose identities aren't its record's or whose `distinct_from` fits its own record. Each of a merge's records has to meet those rules for identities, and have a basis for every taken field.
+- A saved fix without a count has a count of 0. Otherwise, a saved ledger with a missing or unknown field, or with ids that are repeated, out of order or above `last_id`, is refused whole. So is one with a correction that sets nothing or isn't based on a field that it sets, a fix with no identities or an empty or blank one, a fix whose first identity has namesakes, or an addition whose identities aren't its record's or whose own record has a mark in `lookalikes` or `distinct_from`. Each of a merge's records has to meet those rules for identities, and have a basis for every taken field.
 - If the first damaged fix breaks several of those rules, the message gives one, and a fault in its id comes first. Bad JSON, a missing or unknown field, or a value of the wrong type, such as a negative count, is reported before any rule, by its place in the text and not by an id.

@@ -88,6 +88,9 @@ These rules are guesses, and have limits:
 - So is a newcomer with an unshared fallback, even if the key and the other fallbacks differ.
 - A real change of e-mail or of name can cost a review. So does the source's making a correction that changes all of a record's identities.
 
+### An addition's namesakes
+An addition stands beside the namesakes that a person saw, which it keeps in `lookalikes`. It knows each again by a key or fallback that was that record's alone. But the key isn't enough when the record has none of those fallbacks, and has one of them filled in with other values. So a namesake's real change of e-mail can cost a review, and a record with a namesake's key is still taken for it when no fallback contradicts that.
+
 ### Merges
 When a merge applies, the kept record keeps its place and origin, and gets the duplicate's source value for each taken field, even a blank. `report.merged` gives each applied merge's `id`, `duplicate_row` and `kept_row`, oldest first, so that you can repoint references. Several duplicates can go into one record, by a merge each.
 
@@ -115,7 +118,8 @@ Both are held as `:conflict`, except that a suppression still applies. A new or 
 - **Keys in the corrected data needn't be unique.** A correction or a merge can set a key that another record or an addition has.
 - **The last of several matches can get a fix.** If just one of them is left later, and the basis holds, the fix can apply without review, though its own record may be one that left.
 - **A suppression hides a duplicate whose original has gone,** which leaves neither in the data. Use a merge for a duplicate.
-- **Earlier versions of this package can't load a ledger that has a merge, or a fix whose count of missed imports is above 0.**
+- **Earlier versions of this package can't load a ledger that has a merge, a fix whose count of missed imports is above 0, or an addition that this version wrote or confirmed beside a namesake.**
+- **Confirm the additions that an earlier version wrote beside namesakes.** Until you do, a record with a namesake's old key is taken for that namesake, even if it's the added one.
 
 ### Time and memory
 Everything is in memory. With a million five-field records and 20,000 fixes, an import took 4 seconds, and a run that held two such datasets peaked at 1.4 GB. Writing a fix looks at all the others, which took about 0.4 ms each over those 20,000. A merge took about 1 ms. A source's fingerprint takes about 0.1 seconds for each million records. Three things cost more:

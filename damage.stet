@@ -17,6 +17,7 @@ table Fault             | words: LogLine {
   lacks_basis           | "it isn't based on a field that it sets"
   foreign_clue          | "its identities aren't those of the record that it adds"
   marks_itself          | "its distinct_from fits the record that it adds"
+  resembles_itself      | "one of its lookalikes fits the record that it adds"
   no_duplicate_clues    | "its duplicate has no identities"
   blank_duplicate_clue  | "one of its duplicate's identities is empty or has a blank value"
   shared_duplicate_clue | "its duplicate's first identity has namesakes"
@@ -77,6 +78,9 @@ fn fault_in(fix: Fix) -> Fault? {
     :add(added) => {
       if fix.clues.any(clue => not holds(added, clue.values)) { return :foreign_clue }
       if fix.distinct_from.any(mark => holds(added, mark)) { return :marks_itself }
+      if fix.lookalikes.any(lookalike => lookalike.marks.any(mark => holds(added, mark))) {
+        return :resembles_itself
+      }
     }
     :merge(duplicate) => {
       best = duplicate.clues.first() else return :no_duplicate_clues

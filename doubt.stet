@@ -52,14 +52,14 @@ fn vouches_for(record: Record, clue: Clue, source: Source) -> Bool {
 }
 
 // An identity that the source no longer uses counts as a fallback, even if it was once the key.
-fn is_fallback(identity: Record, key: [Text]) -> Bool {
+pub fn is_fallback(identity: Record, key: [Text]) -> Bool {
   claim result == not is_for(identity, key)
 
   not has_just(identity, key)
 }
 
 // Whether the record has a value for each of the identity's fields, but doesn't have the identity.
-fn contradicts(record: Record, identity: Record) -> Bool {
+pub fn contradicts(record: Record, identity: Record) -> Bool {
   not holds(record, identity) and identity.all((field, _) => not value_of(record, field).is_blank())
 }
 

@@ -2,7 +2,7 @@
 
 import json { Json }
 import ./doubt { is_doubtful, is_old, old_values }
-import ./lookalikes { accounts_for, are_from, is_full_mark, unmarked_rows }
+import ./lookalikes { Lookalike, accounts_for, are_from, unknown_rows, with_loose_marks }
 import ./merge { Duplicate, judge_merge }
 import ./record { Record, holds, overwrite, value_of }
 import ./source { Source }
@@ -17,8 +17,8 @@ pub type Count = Int where it >= 0
 pub type Action = correct(Record) | suppress | add(Record) | merge(Duplicate)
 
 // `clues` find the fix's record, and `basis` has the source values that prompted the fix. An
-// addition has no basis but the absence of its record. Its `distinct_from` has values that mark
-// each similar record that a person saw, and so took for a different one.
+// addition has no basis but the absence of its record. Its `lookalikes` are the similar records
+// that a person saw.
 pub data Fix {
   id: FixId,
   note: Text,
@@ -26,6 +26,8 @@ pub data Fix {
   clues: List<Clue>,
   basis: Record,
   is_retired: Bool,
+  lookalikes: List<Lookalike> = [],
+  // An addition that an earlier version wrote has its lookalikes' marks here, until it's confirmed.
   distinct_from: List<Record> = [],
   // How many imports in a row, up to the latest, have reported the fix as missing.
   missed_imports: Count = 0,
@@ -42,7 +44,8 @@ pub spec fn Fix.is_sound(self) -> Bool {
   can_identify(@clues) and match @action {
     :correct(changes) => not changes.is_empty() and every field, _ in changes { @basis.has(field) }
     :add(added) => (every clue in @clues { holds(added, clue.values) })
-      and every mark in @distinct_from { not holds(added, mark) }
+      and (every mark in @distinct_from { not holds(added, mark) })
+      and every lookalike in @lookalikes { lookalike.is_distinct_from(added) }
     :merge(duplicate) => can_identify(duplicate.clues)
       and every field in duplicate.taken { @basis.has(field) and duplicate.basis.has(field) }
     :suppress => true
@@ -78,6 +81,8 @@ internal fn Fix.given_value(self, field: Str) -> Str? {
 
 internal fn Fix.identities(self) -> List<Record> { @clues.map(clue => copy clue.values) }
 
+fn Fix.all_lookalikes(self) -> List<Lookalike> { with_loose_marks(@lookalikes, @distinct_from) }
+
 internal fn Fix.locate(self, source: Source) -> Location { locate(@clues, @changes(), source) }
 
 // Whether the fix fits this source as it does on the day it's written. An addition has no row.
@@ -96,9 +101,10 @@ internal spec fn Fix.is_written_for(self, source: Source, row: Int?) -> Bool {
       @action is :add(added)
         and expects_none(@clues, source)
         and describes(@clues, added, source)
-        and accounts_for(@distinct_from, @clues, source)
-        and are_from(@distinct_from, @clues, source)
-        and every mark in @distinct_from { is_full_mark(mark, added, source) }
+        and @distinct_from.is_empty()
+        and accounts_for(@lookalikes, @clues, source)
+        and are_from(@lookalikes, @clues, source)
+        and every lookalike in @lookalikes { lookalike.has_full_marks(added, source) }
     }
 }
 
@@ -169,7 +175,7 @@ internal fn Fix.judge_single(self, source: Source) -> Verdict {
     == (not @is_retired
       and @action is :add(_)
       and location is :nowhere
-      and accounts_for(@distinct_from, @clues, source))
+      and accounts_for(@all_lookalikes(), @clues, source))
 
   // A fix is missing exactly when nothing matches it, or just one record that could be a namesake.
   claim (result is :missing)
@@ -260,7 +266,7 @@ pub spec fn Fix.is_needless_for(self, record: Record) -> Bool {
 // Returns the fix's verdict, or for one that has retired, what it would otherwise do.
 fn Fix.weigh(self, source: Source) -> Verdict {
   match @locate(source) {
-    :nowhere if @action is :add(added) => match unmarked_rows(@distinct_from, @clues, source) {
+    :nowhere if @action is :add(added) => match unknown_rows(@all_lookalikes(), @clues, source) {
       [] => :adds
       [row] => :held(:now_in_source(row, differences(source.records[row], filled_in(added))))
       else => :held(:several_matches(matching_rows(@clues, source)))

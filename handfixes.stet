@@ -4,6 +4,7 @@ pub module
 
 import ./fix
 import ./ledger
+import ./lookalikes
 import ./merge
 import ./record
 import ./report
@@ -23,6 +24,7 @@ pub type Count = fix.Count
 pub type Action = fix.Action
 pub type Duplicate = merge.Duplicate
 pub type Clue = target.Clue
+pub type Lookalike = lookalikes.Lookalike
 
 pub type Report = report.Report
 pub type Origin = report.Origin

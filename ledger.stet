@@ -5,7 +5,7 @@ import ./conflict { agrees_with_merge, in_conflict, judge_together, overruler_of
 import ./damage { find_damage }
 import ./doubt { is_old }
 import ./fix { Action, Fix, FixId }
-import ./lookalikes { mark_lookalikes }
+import ./lookalikes { Lookalike, mark_lookalikes }
 import ./merge { Duplicate, is_merge_written_for, stand_in }
 import ./record { Record, holds, pick, value_of }
 import ./report { Report, report_on }
@@ -265,20 +265,12 @@ fn Ledger.store(
   take action: Action,
   take clues: List<Clue>,
   take basis: Record,
-  take distinct_from: List<Record> = [],
+  take lookalikes: List<Lookalike> = [],
 ) -> FixId fails Refusal {
-  proved require Fix {
-    id: 0,
-    note,
-    action,
-    clues,
-    basis,
-    is_retired: false,
-    distinct_from,
-  }.is_sound()
+  proved require Fix { id: 0, note, action, clues, basis, is_retired: false, lookalikes }.is_sound()
 
   id = @last_id.checked_add(1) else fail Refusal.out_of_ids
-  fix = Fix { id, note, action, clues, basis, is_retired: false, distinct_from }
+  fix = Fix { id, note, action, clues, basis, is_retired: false, lookalikes }
   if rival_of(fix, @fixes, source) is some(rival) { fail Refusal.conflicts_with(rival) }
   @fixes.push(fix)
   @last_id = id
@@ -331,6 +323,7 @@ spec fn is_renewal(fix: Fix, was: Fix, source: Source, chosen_row: Int?) -> Bool
     clues: fix.clues,
     basis: fix.basis,
     is_retired: false,
+    lookalikes: fix.lookalikes,
     distinct_from: fix.distinct_from,
     missed_imports: fix.missed_imports,
     last_missed_in: fix.last_missed_in,
@@ -354,8 +347,8 @@ fn renewed(fix: Fix, source: Source, chosen_row: Int?) -> Fix fails Refusal {
   if fix.action is :add(added) {
     if chosen_row is not none { fail Refusal.addition_has_no_row }
     clues = identify_addition(source, added)
-    distinct_from = mark_lookalikes(added, clues, source)
-    return Fix { ..fix, clues, is_retired: false, distinct_from }
+    lookalikes = mark_lookalikes(added, clues, source)
+    return Fix { ..fix, clues, is_retired: false, lookalikes, distinct_from: [] }
   }
 
   row = chosen_row else matched_row(fix, source)

@@ -1,67 +1,92 @@
 // Tells the records that a person saw beside an addition from others, which may be the added one.
 
+import ./doubt { contradicts, is_fallback }
 import ./record { Record, holds, pick }
 import ./source { Source }
 import ./target { Clue, matches, matching_rows }
 
-// Whether each record that a clue fits has one of the marks.
-pub spec fn accounts_for(marks: [Record], clues: [Clue], source: Source) -> Bool {
+// A record that a person saw beside their addition, and so took for a different one. Its marks are
+// the identities that were its alone, or else all of its values.
+pub data Lookalike { marks: List<Record> }
+
+// Whether the record has one of the marks. The key isn't enough if another mark contradicts it,
+// since a source that renumbers may have given that key to the added record.
+internal fn Lookalike.fits(self, record: Record, key: [Text]) -> Bool {
+  @marks.any(mark => holds(record, mark) and is_fallback(mark, key))
+    or (@marks.any(mark => holds(record, mark))
+      and not @marks.any(mark => contradicts(record, mark)))
+}
+
+// Earlier versions didn't save which marks were of one record, so each of theirs stands by itself.
+pub fn with_loose_marks(lookalikes: [Lookalike], marks: [Record]) -> List<Lookalike> {
+  lookalikes + marks.map(mark => Lookalike { marks: [mark] })
+}
+
+// Whether each record that a clue fits is one of the lookalikes.
+pub spec fn accounts_for(lookalikes: [Lookalike], clues: [Clue], source: Source) -> Bool {
   every record in source.records {
     if matches(clues, record) {
-      any mark in marks { holds(record, mark) }
+      any lookalike in lookalikes { lookalike.fits(record, source.key) }
     }
   }
 }
 
-// Whether each mark is of a record that a clue fits.
-pub spec fn are_from(marks: [Record], clues: [Clue], source: Source) -> Bool {
-  every mark in marks {
-    any record in source.records { matches(clues, record) and holds(record, mark) }
+// Whether each lookalike's marks are all of one record that a clue fits.
+pub spec fn are_from(lookalikes: [Lookalike], clues: [Clue], source: Source) -> Bool {
+  every lookalike in lookalikes {
+    any record in source.records {
+      matches(clues, record) and every mark in lookalike.marks { holds(record, mark) }
+    }
   }
 }
 
-// Whether the mark is an identity, or leaves out no field of the dataset or of the added record.
-pub spec fn is_full_mark(mark: Record, added: Record, source: Source) -> Bool {
-  source.is_identity(mark)
-    or ((every field in source.fields { mark.has(field) })
-      and every field, _ in added { mark.has(field) })
+// Whether each mark is an identity, or leaves out no field of the dataset or of the added record.
+internal spec fn Lookalike.has_full_marks(self, added: Record, source: Source) -> Bool {
+  every mark in @marks {
+    source.is_identity(mark)
+      or ((every field in source.fields { mark.has(field) })
+        and every field, _ in added { mark.has(field) })
+  }
+}
+
+// Whether the added record has none of the marks.
+internal spec fn Lookalike.is_distinct_from(self, added: Record) -> Bool {
+  every mark in @marks { not holds(added, mark) }
 }
 
 // Returns values by which to know again each record that shares an identity with the added one.
-pub fn mark_lookalikes(added: Record, clues: [Clue], source: Source) -> List<Record> {
+pub fn mark_lookalikes(added: Record, clues: [Clue], source: Source) -> List<Lookalike> {
   claim accounts_for(result, clues, source) and are_from(result, clues, source)
-  claim every mark in result { is_full_mark(mark, added, source) }
+  claim every lookalike in result { lookalike.has_full_marks(added, source) }
   claim if every record in source.records { not holds(record, added) } {
-    every mark in result { not holds(added, mark) }
+    every lookalike in result { lookalike.is_distinct_from(added) }
   }
 
-  matching_rows(clues, source).flat_map(row => marks_of(source.records[row], added, source))
+  matching_rows(clues, source).map(row => mark_one(source.records[row], added, source))
 }
 
-// Returns the identities that are this record's alone, or all of its values if there are none.
-fn marks_of(record: Record, added: Record, source: Source) -> List<Record> {
-  claim not result.is_empty() and every mark in result { holds(record, mark) }
-  claim every mark in result { is_full_mark(mark, added, source) }
-  claim holds(record, added) or every mark in result { not holds(added, mark) }
+fn mark_one(record: Record, added: Record, source: Source) -> Lookalike {
+  claim result.fits(record, source.key) and every mark in result.marks { holds(record, mark) }
+  claim result.has_full_marks(added, source)
+  claim holds(record, added) or result.is_distinct_from(added)
 
   own = source.identities_of(record)
     .filter(values => source.count_with(values) == 1 and not holds(added, values))
-  if own.is_empty() { [pick(record, source.fields + added.keys())] } else { own }
+  Lookalike {
+    marks: if own.is_empty() { [pick(record, source.fields + added.keys())] } else { own },
+  }
 }
 
-// Returns the rows that a clue fits, and that have none of the marks.
-pub fn unmarked_rows(marks: [Record], clues: [Clue], source: Source) -> List<Size> {
+// Returns the rows that a clue fits, and that are none of the lookalikes.
+pub fn unknown_rows(lookalikes: [Lookalike], clues: [Clue], source: Source) -> List<Size> {
   claim every row in result { row < source.records.size }
-  claim result.is_empty() == accounts_for(marks, clues, source)
+  claim result.is_empty() == accounts_for(lookalikes, clues, source)
 
-  var marked = Set<Size>()
-  for at, mark in marks {
-    invariant every row, record in source.records {
-      marked.has(row) == any done in 0..at { holds(record, marks[done]) }
-    }
-
-    marked.extend(source.rows_with(mark))
+  var known = Set<Size>()
+  for lookalike in lookalikes {
+    rows = lookalike.marks.flat_map(mark => source.rows_with(mark))
+    known.extend(rows.filter(row => lookalike.fits(source.records[row], source.key)))
   }
 
-  matching_rows(clues, source).filter(row => not marked.has(row))
+  matching_rows(clues, source).filter(row => not known.has(row))
 }

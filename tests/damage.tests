@@ -14,6 +14,7 @@ table Fault         | rule: Str {
   sets_more         | "it isn't based on a field that it sets"
   adds_another      | "its identities aren't those of the record that it adds"
   marks_itself      | "its distinct_from fits the record that it adds"
+  resembles_itself  | "one of its lookalikes fits the record that it adds"
 }
 
 const actions: List<Text> = [`{"correct":{"city":"Bath"}}`, `"suppress"`, `{"add":{"id":"1"}}`]
@@ -25,6 +26,7 @@ type Entry { id: Id, action: Pick, fault: Fault, is_retired: Bool }
 fn Entry.saved(self) -> Text {
   clue = `{"values":{"id":"1"},"namesakes":0}`
   var action = copy actions[@action], clues: Text = clue, basis = `"city":"Bth"`, marks = ""
+  var lookalikes = ""
   match @fault {
     :sound => {}
     :no_clues => clues = ""
@@ -42,11 +44,15 @@ fn Entry.saved(self) -> Text {
       action = actions[2]
       marks = `{"id":"5"},{"id":"1"}`
     }
+    :resembles_itself => {
+      action = actions[2]
+      lookalikes = `{"marks":[{"id":"4"}]},{"marks":[{"name":"Bo"},{"id":"1"}]}`
+    }
   }
 
   """
     \{"id":{@id},"note":"","action":{action},"clues":[{clues}],"basis":\{{basis}},
-    "is_retired":{@is_retired},"distinct_from":[{marks}]}
+    "is_retired":{@is_retired},"distinct_from":[{marks}],"lookalikes":[{lookalikes}]}
     """
 }
 

@@ -102,7 +102,7 @@ test "an addition that was saved with its namesakes only counted is held until i
 
   source = people(["id=5 name=Bo"])
   expect ledger.reconcile(source).review.map(review => review.fix.id) == [4]
-  expect not ledger.to_json().contains("distinct_from")
+  expect not ledger.to_json().contains("distinct_from") and ledger.fixes[2].lookalikes.is_empty()
   ledger.confirm(4, source)
   var loaded = Ledger.from_json(ledger.to_json())
   expect ids(loaded.reconcile(source).applied) == [4]
@@ -146,6 +146,18 @@ test "a saved fix is doubted, though nothing in it marks which identities are ol
 
   expect reasons(ledger.reconcile(people(["id=9 name=John"]))) is [:doubtful_match(0, _)]
   expect ids(ledger.reconcile(people(["id=1 name=John"])).retired) == [1]
+}
+
+test "a saved addition keeps each lookalike's marks together" {
+  var ledger = Ledger.from_json(`
+    {"fixes":[{"id":1,"note":"","action":{"add":{"id":"9","name":"Bo"}},
+     "clues":[{"values":{"id":"9"},"namesakes":0},{"values":{"name":"Bo"},"namesakes":1}],
+     "basis":{},"is_retired":false,"lookalikes":[{"marks":[{"id":"1"},{"email":"b@x"}]}]}
+    ],"last_id":1}
+    `)
+
+  expect ids(ledger.reconcile(people(["id=1 name=Bo"])).applied) == [1]
+  expect reasons(ledger.reconcile(people(["id=1 email=n@x name=Bo"]))) is [:now_in_source(0, _)]
 }
 
 // Later versions have to go on reading this too.
