@@ -122,7 +122,7 @@ Both are held as `:conflict`, except that a suppression still applies. A new or 
 - **Confirm the additions that an earlier version wrote beside namesakes.** Until you do, a record with a namesake's old key is taken for that namesake, even if it's the added one.
 
 ### Time and memory
-Everything is in memory. With a million five-field records and 20,000 fixes, an import took 4 seconds, and a run that held two such datasets peaked at 1.4 GB. Writing a fix looks at all the others, which took about 0.4 ms each over those 20,000. A merge took about 1 ms. A source's fingerprint takes about 0.1 seconds for each million records. Three things cost more:
+Everything is in memory. With a million five-field records and 20,000 fixes, an import took 4 seconds, and a run that held two such datasets peaked at 1.4 GB. Writing a fix looks at all the others, which took about 0.4 ms each over those 20,000. A merge took about 1 ms. A source's fingerprint takes about 0.1 seconds for each million records. An addition adds about 0.1 seconds to an import for each 20,000 of its namesakes, whatever tells them apart. Three things cost more:
 - If you drop or change a key or a fallback, each fix that has the old one takes a pass over the records in every import, until you confirm it. That was 5 to 30 seconds for 2,000 fixes on 200,000 records.
 - An addition stores a mark for each of its namesakes, and a `:several_matches` reason lists every row. So leave an unknown value blank. A placeholder that 20,000 records share makes each such addition take about 1 MB.
 - An import compares each pair of fixes that are due on one record. With 2,000 merges into a single record that took 0.2 seconds, and with 20,000 it took 15.

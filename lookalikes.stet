@@ -2,7 +2,7 @@
 
 import ./doubt { contradicts, is_fallback }
 import ./record { Record, holds, pick }
-import ./source { Source }
+import ./source { Source, index_key }
 import ./target { Clue, matches, matching_rows }
 
 // A record that a person saw beside their addition, and so took for a different one. Its marks are
@@ -82,11 +82,32 @@ pub fn unknown_rows(lookalikes: [Lookalike], clues: [Clue], source: Source) -> L
   claim every row in result { row < source.records.size }
   claim result.is_empty() == accounts_for(lookalikes, clues, source)
 
-  var known = Set<Size>()
-  for lookalike in lookalikes {
-    rows = lookalike.marks.flat_map(mark => source.rows_with(mark))
-    known.extend(rows.filter(row => lookalike.fits(source.records[row], source.key)))
+  index = MarkIndex(lookalikes)
+  matching_rows(clues, source)
+    .filter(row => not index.finds(source.records[row], lookalikes, source.key))
+}
+
+// The positions of the lookalikes that have each mark, by the mark's fields and then its values.
+// Rows are looked up here, since the source may have no index for a mark, and searching it for each
+// of many marks takes minutes.
+type MarkIndex { owners: Map<List<Text>, Map<List<Text>, List<Size>>> }
+
+fn MarkIndex.new(lookalikes: [Lookalike]) -> MarkIndex {
+  var index = MarkIndex { owners: Map() }
+  for at, lookalike in lookalikes {
+    for mark in lookalike.marks {
+      fields = mark.keys()
+      index.owners.get_or_insert(fields, Map()).get_or_insert(index_key(mark, fields), []).push(at)
+    }
   }
 
-  matching_rows(clues, source).filter(row => not known.has(row))
+  index
+}
+
+// Whether one of the indexed lookalikes fits the record.
+fn MarkIndex.finds(self, record: Record, lookalikes: [Lookalike], key: [Text]) -> Bool {
+  @owners.any((fields, by_values) => {
+    by_values.get(index_key(record, fields)) is some(listed)
+      and listed.any(at => lookalikes[at].fits(record, key))
+  })
 }

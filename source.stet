@@ -95,7 +95,7 @@ fn Index.new(records: [Record], fields: [Text]) -> Index {
   Index { fields: copy fields, rows }
 }
 
-fn index_key(record: Record, fields: [Text]) -> List<Text> {
+internal fn index_key(record: Record, fields: [Text]) -> List<Text> {
   fields.map(field => copy value_of(record, field))
 }
 
