@@ -1,6 +1,6 @@
 // A reason has to tell the reviewer what they need to know before they confirm a fix.
 
-import ./contacts { Book }
+import ./contacts { Book, contacts }
 
 const pair: List<Str> = ["1,a@x,Ann,", "2,b@x,Ann,555"]
 const zed = "2,z@x,Zed,999"
@@ -60,4 +60,30 @@ test "a record with only a corrected identity isn't called changed" {
   book.correct(["1,a@x,Ann,"], "email=n@x phone=111")
   reason = `row 0 may be another record: id is "9" instead of "1", email is "n@x" instead of "a@x"`
   book.expect_held(["9,n@x,Nia,"], reason)
+}
+
+const strangers_and_ann: List<Str> = ["1,y@x,Yan,", "1,z@x,Zed,", "2,a@x,Ann,", "3,b@x,Bo,"]
+
+test "several matches for the key don't hide the record that a fallback finds" {
+  var book = Book { fallbacks: [["email"]] }
+  book.correct(["1,a@x,Ann,"], "phone=111")
+  book.expect_held(strangers_and_ann, "it matches rows 0, 1, 2")
+}
+
+test "nor do they for an addition" {
+  var book = Book { fallbacks: [["email"]] }
+  _ = book.ledger.add(book.source([]), contacts(["1,a@x,Ann,"])[0])
+  book.expect_held(strangers_and_ann, "it matches rows 0, 1, 2")
+}
+
+test "a merge lists every match for the record that it reports, and none for the other" {
+  var book = Book { fallbacks: [["email"]] }
+  book.merge(each(["1,a@x,Ann,", "3,b@x,Bo,"], ["3,b@x,Bo,", "1,a@x,Ann,"]), taken: [])
+  book.expect_held(strangers_and_ann, "it matches rows 0, 1, 2")
+}
+
+test "a known namesake is listed when the key and a fallback find different records" {
+  var book = Book {}
+  book.correct(["1,a@x,Ann,", "2,b@x,Ann,"], "phone=111")
+  book.expect_held(["2,b@x,Ann,", "1,n@x,Ann,", "3,a@x,Al,"], "it matches rows 0, 1, 2")
 }
