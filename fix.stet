@@ -7,7 +7,7 @@ import ./merge { Duplicate, judge_merge }
 import ./record { Record, holds, overwrite, value_of }
 import ./source { Source }
 import ./target {
-  Clue, Location, can_identify, describes, expects_none, is_anchored, locate, matches_several,
+  Clue, Location, can_identify, describes, expects_none, is_anchored, lists_matches, locate, matches_several,
   matching_rows, recognizes, stands_out, with_namesakes,
 }
 
@@ -190,6 +190,9 @@ internal fn Fix.judge_single(self, source: Source) -> Verdict {
     result is :held(:several_matches(_))
       or (location is :one(row) and stands_out(@clues, row, source))
   }
+
+  // The reviewer is offered every row that matches, even by an identity that's shared.
+  claim if result is :held(:several_matches(rows)) { lists_matches(rows, @clues, source) }
 
   // It never acts on one record while another has an identity that this one lacks, even one that
   // was shared. Only the fields that it corrects are let off, as the record has either value.

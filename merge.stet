@@ -3,7 +3,7 @@
 import ./fix { Fix, Verdict }
 import ./record { Record, holds, pick, value_of }
 import ./source { Source }
-import ./target { Clue, with_namesakes }
+import ./target { Clue, lists_matches, with_namesakes }
 
 // The record that a merge leaves out, and the fields that are `taken` from it. The fix's own clues
 // and basis are those of the record that it keeps.
@@ -61,6 +61,15 @@ pub fn judge_merge(fix: Fix, duplicate: Duplicate, source: Source) -> Verdict {
       == (stand_in(fix.clues, fix.basis).judge_single(source) is :held(:several_matches(_))
         or stand_in(duplicate.clues, duplicate.basis).judge_single(source)
           is :held(:several_matches(_)))
+  }
+
+  // The reviewer is offered every match for the kept record if that's held, or else the duplicate.
+  claim if result is :held(:several_matches(rows)) {
+    if stand_in(fix.clues, fix.basis).judge_single(source) is :held(:several_matches(_)) {
+      lists_matches(rows, fix.clues, source)
+    } else {
+      lists_matches(rows, duplicate.clues, source)
+    }
   }
 
   // It retires only if it gave a new value, and the source's kept record has all that it took.

@@ -232,6 +232,13 @@ pub spec fn matches_several(clues: [Clue], source: Source) -> Bool {
   }
 }
 
+// Whether these are just the rows that any clue fits, in order.
+pub spec fn lists_matches(rows: [Size], clues: [Clue], source: Source) -> Bool {
+  (every row, record in source.records { rows.has(row) == matches(clues, record) })
+    and (every row in rows { row < source.records.size })
+    and every at in 1..rows.size { rows[at - 1] < rows[at] }
+}
+
 // Returns every row that any clue fits, in order, whether or not it could be a known namesake.
 pub fn matching_rows(clues: [Clue], source: Source) -> List<Size> {
   claim every row, record in source.records { result.has(row) == matches(clues, record) }

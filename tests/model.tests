@@ -305,6 +305,12 @@ fn ModelFix.learn(edit self, rows: [Row]) {
   }
 }
 
+// Returns the rows that a reviewer should be offered, if the fix is held for several matches.
+fn ModelFix.choices(self, rows: [Row]) -> List<Int> {
+  sought = if @kind is :merge(_) and @kept().fate(rows) != :several { @duplicate() } else { self }
+  List.filled_by(rows.size, at => Int(at)).filter(at => sought.resembles(rows[at]))
+}
+
 fn fate_for(reason: Reason) -> Fate {
   match reason {
     :changed(_, _) => :changed
@@ -358,6 +364,12 @@ fn expect_agreement(report: Report, fixes: [ModelFix], rows: [Row]) {
   expect report.merged == merged
   expect ids(report.applied) == by_fate.get_or_insert(:applied, [])
   expect report.review.map(review => (review.fix.id, fate_for(review.reason))) == held
+  for review in report.review {
+    :several_matches(offered) = review.reason else continue
+    expect fixes.first_where(fix => fix.id == review.fix.id) is some(fix)
+      and offered.map(row => Int(row)) == fix.choices(rows)
+  }
+
   expect ids(report.retired) == by_fate.get_or_insert(:retired, [])
   expect ids(report.missing) == by_fate.get_or_insert(:missing, [])
 }
