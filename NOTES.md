@@ -23,6 +23,7 @@
 16. After an import, a fix's count of missed imports is above 0 exactly when that import reported it as missing.
 17. However high its count, a fix is kept, and applies when its record is back.
 18. A fix is never held as changed, or as a returned mistake, on a doubtful record.
+19. A reason for several matches never leaves out a matching row.
 
 ## Other rules
 - Values are compared as exact text, and an absent field equals an empty one. To match without regard to case or spacing, give the records a normalized field and use that as a fallback.

@@ -69,7 +69,7 @@ It looks for the record by its key, and then by each fallback in order.
 | Several, or the key and a fallback find different ones | `review`, as `:several_matches` | the same, unless they're all known namesakes |
 | None, or just one that may be a known namesake | `missing`, and kept | `applied`, but `:now_in_source` if that one isn't a namesake that a person saw |
 
-Corrections that give one field different values are held as `:conflict`. A retired fix that would apply again is held as `:mistake_returned`, unless the match is doubtful. A fix that's held has no effect on the data. NOTES.md has the finer rules.
+Corrections that give one field different values are held as `:conflict`. A retired fix that would apply again is held as `:mistake_returned`, unless the match is doubtful. A `:several_matches` reason lists, in order, every row that has any of the fix's identities, shared or not. A fix that's held has no effect on the data. NOTES.md has the finer rules.
 
 ### How long a fix has been missing
 Each fix in a report or in `ledger.fixes` has `missed_imports`, which counts the imports in a row, up to the latest, that have reported it as missing. A report's counts include that import. The count is 0 for a new or confirmed fix, and after an import that applies it, holds it or lists it as retired. It's saved with the ledger, and one from an earlier version loads with every count at 0. It's only there for you to read, so removing a fix is still up to you.
@@ -98,7 +98,7 @@ An import looks for each of the two records as it would for a suppression's. The
 
 | It finds | The merge is |
 |-|-|
-| Several rows for either record | held as `:several_matches`, with the kept record's rows if both have several |
+| Several rows for either record | held as `:several_matches`, with every row that matches that record, or the kept one if both have several |
 | Neither record | `missing` |
 | Only the duplicate | held as `:kept_record_gone` |
 | Only the kept record, or both in one row | `missing` if it gave that record no new value. Otherwise it's `retired` if the row has every taken value, unless the match is doubtful, and held as `:duplicate_gone` if the row doesn't |

@@ -7,8 +7,8 @@ import ./merge { Duplicate, judge_merge }
 import ./record { Record, holds, overwrite, value_of }
 import ./source { Source }
 import ./target {
-  Clue, Location, can_identify, describes, expects_none, is_anchored, lists_matches, locate, matches_several,
-  matching_rows, recognizes, stands_out, with_namesakes,
+  Clue, Location, can_identify, describes, expects_none, is_anchored, lists_matches, locate,
+  matches_several, matching_rows, recognizes, stands_out, with_namesakes,
 }
 
 pub type FixId = Int
@@ -210,9 +210,7 @@ internal fn Fix.judge_single(self, source: Source) -> Verdict {
     }
   }
 
-  claim if not @is_retired and location is :several(rows) {
-    result == :held(:several_matches(rows))
-  }
+  claim if not @is_retired and location is :several { result is :held(:several_matches(_)) }
 
   claim if not @is_retired {
     (result is :retired)
@@ -279,7 +277,9 @@ fn Fix.weigh(self, source: Source) -> Verdict {
       rows = matching_rows(@clues, source)
       if rows.size > 1 { :held(:several_matches(rows)) } else { :missing }
     }
-    :several(rows) => :held(:several_matches(rows))
+    // One that has retired stays so, and needn't pay for a list that may be long.
+    :several if @is_retired => :retired
+    :several => :held(:several_matches(matching_rows(@clues, source)))
     :one(row) => @weigh_record(row, source)
   }
 }

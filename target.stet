@@ -7,7 +7,7 @@ import ./source { Source }
 // known to have them too, so that one of those isn't taken for the record once that's gone.
 pub data Clue { values: Record, namesakes: Size }
 
-pub type Location = nowhere | one(Size) | several(List<Size>)
+pub type Location = nowhere | one(Size) | several
 
 // Whether each clue says something about a record, and the first is that record's alone.
 pub spec fn can_identify(clues: [Clue]) -> Bool {
@@ -161,12 +161,12 @@ pub fn locate(clues: [Clue], changes: Record, source: Source) -> Location {
       match result {
         :nowhere => false
         :one(row) => holds(source.records[row], clue.values)
-        :several(_) => true
+        :several => true
       }
     }
   }
 
-  claim if result is :several(_) { matches_several(clues, source) }
+  claim if result is :several { matches_several(clues, source) }
   claim (result is :nowhere) == expects_none(clues, source)
 
   for clue in clues {
@@ -175,35 +175,25 @@ pub fn locate(clues: [Clue], changes: Record, source: Source) -> Location {
       matches(clues, source.records[rows[0]]) and matches(clues, source.records[rows[1]])
     }
 
-    if rows.size > 1 { return :several(rows) }
+    if rows.size > 1 { return :several }
     if rows.size == 1 {
-      rivals = rivals_of(rows[0], clues, changes, source)
       prove every other in clues {
         if other.rivals_to(source.records[rows[0]], changes, source).first() is some(rival) {
           rival != rows[0] and matches(clues, source.records[rival])
         }
       }
 
-      return if rivals.is_empty() { :one(rows[0]) } else { :several(in_order(rows + rivals)) }
+      return if has_rival(rows[0], clues, changes, source) { :several } else { :one(rows[0]) }
     }
   }
 
   :nowhere
 }
 
-// Returns the rows that the other clues find instead of this one. When a source renumbers its
-// records, the old key leads to a stranger, and this is what gives that away.
-fn rivals_of(row: Size, clues: [Clue], changes: Record, source: Source) -> List<Size> {
-  claim result.is_empty() == every clue in clues {
-    clue.rivals_to(source.records[row], changes, source).is_empty()
-  }
-
-  var rivals = List<Size>()
-  for clue in clues {
-    rivals.append(clue.rivals_to(source.records[row], changes, source))
-  }
-
-  rivals
+// Whether the other clues find a row instead of this one. When a source renumbers its records, the
+// old key leads to a stranger, and this is what gives that away.
+fn has_rival(row: Size, clues: [Clue], changes: Record, source: Source) -> Bool {
+  clues.any(clue => not clue.rivals_to(source.records[row], changes, source).is_empty())
 }
 
 fn Clue.rivals_to(self, record: Record, changes: Record, source: Source) -> List<Size> {
@@ -241,7 +231,7 @@ pub spec fn lists_matches(rows: [Size], clues: [Clue], source: Source) -> Bool {
 
 // Returns every row that any clue fits, in order, whether or not it could be a known namesake.
 pub fn matching_rows(clues: [Clue], source: Source) -> List<Size> {
-  claim every row, record in source.records { result.has(row) == matches(clues, record) }
+  claim lists_matches(result, clues, source)
   claim (result.size > 1) == matches_several(clues, source)
 
   var rows = List<Size>()
@@ -288,7 +278,7 @@ fn Clue.with_namesakes_of(self, row: Size, source: Source) -> Clue {
 
 fn in_order(take rows: List<Size>) -> List<Size> {
   claim every row: Size { result.has(row) == rows.has(row) }
-  claim every at in 1..result.size { result[at - 1] != result[at] }
+  claim every at in 1..result.size { result[at - 1] < result[at] }
 
   var sorted = rows
   sorted.sort()

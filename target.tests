@@ -1,9 +1,15 @@
 import ./tests/helpers { people }
 
+type Found = nowhere | one(Size) | several(List<Size>)
+
 // Where the first record of one dataset is in another.
-fn follow(before: [Str], after: [Str]) -> Location {
+fn follow(before: [Str], after: [Str]) -> Found {
   clues = clues_to(people(before), 0) else panic("the first record can be told apart")
-  locate(clues, Record(), people(after))
+  match locate(clues, Record(), people(after)) {
+    :nowhere => :nowhere
+    :one(row) => :one(row)
+    :several => :several(matching_rows(clues, people(after)))
+  }
 }
 
 const ann = "id=1 email=ann@x name=Ann"
