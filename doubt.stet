@@ -10,13 +10,15 @@ pub fn is_old(identity: Record, basis: Record) -> Bool {
   identity.all((field, value) => not basis.has(field) or basis.get(field) == value)
 }
 
-// Returns each field of the old identities once, with the value that the source gave it.
-pub fn old_values(identities: [Record], basis: Record) -> Record {
+// Returns each field of the old identities once, with the value that the source gave it, and then
+// the rest of the basis if that's wanted.
+pub fn old_values(identities: [Record], basis: Record, with_basis: Bool) -> Record {
   var values = Record()
   for identity in identities {
     if is_old(identity, basis) { overwrite(edit values, identity) }
   }
 
+  if with_basis { overwrite(edit values, basis) }
   values
 }
 

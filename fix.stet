@@ -4,7 +4,7 @@ import json { Json }
 import ./doubt { is_doubtful, is_old, old_values }
 import ./lookalikes { Lookalike, accounts_for, are_from, unknown_rows, with_loose_marks }
 import ./merge { Duplicate, judge_merge }
-import ./record { Record, holds, overwrite, value_of }
+import ./record { Record, holds, value_of }
 import ./source { Source }
 import ./target {
   Clue, Location, can_identify, describes, expects_none, is_anchored, lists_matches, locate,
@@ -82,6 +82,10 @@ internal fn Fix.given_value(self, field: Str) -> Str? {
 internal fn Fix.identities(self) -> List<Record> { @clues.map(clue => copy clue.values) }
 
 fn Fix.all_lookalikes(self) -> List<Lookalike> { with_loose_marks(@lookalikes, @distinct_from) }
+
+internal fn Fix.doubts(self, record: Record, source: Source) -> Bool {
+  is_doubtful(record, @clues, @basis, @changes(), source)
+}
 
 internal fn Fix.locate(self, source: Source) -> Location { locate(@clues, @changes(), source) }
 
@@ -234,6 +238,12 @@ internal fn Fix.judge_single(self, source: Source) -> Verdict {
       and (not @is_retired or holds(source.records[row], @basis))
   }
 
+  claim if @action is not :add(_)
+      and location is :one(row)
+      and not (@is_retired and result is :retired) {
+    (result is :held(:doubtful_match(_, _))) == @doubts(source.records[row], source)
+  }
+
   claim if result is :held(:changed(row, _)) { location == :one(row) }
 
   // So a fix is never accepted and then ignored.
@@ -296,27 +306,23 @@ fn Fix.weigh_record(self, row: Size, source: Source) -> Verdict {
     :suppress | :merge(_) => {}
   }
 
-  if holds(record, @basis) { return @doubt(row, source, @basis) else :applies(row) }
+  if holds(record, @basis) { return @doubt(row, source) else :applies(row) }
   if @is_retired { return :retired }
-  @doubt(row, source, @basis) else :held(:changed(row, differences(record, @basis)))
+  @doubt(row, source) else :held(:changed(row, differences(record, @basis)))
 }
 
 // Returns the verdict on a row that says what the fix says. Its basis is bound to differ, so a
 // doubt leaves that out.
 internal fn Fix.retire_on(self, row: Size, source: Source) -> Verdict {
   if @is_retired { return :retired }
-  @doubt(row, source, Record()) else :retired
+  @doubt(row, source, with_basis: false) else :retired
 }
 
-// Holds the fix if this may be another record, for how it differs from the old identities and from
-// the `watched` values.
-internal fn Fix.doubt(self, row: Size, source: Source, watched: Record) -> Verdict? {
+// Holds the fix if this may be another record, and says how it differs.
+internal fn Fix.doubt(self, row: Size, source: Source, with_basis: Bool = true) -> Verdict? {
   record = source.records[row]
-  if not is_doubtful(record, @clues, @basis, @changes(), source) { return none }
-
-  var expected = old_values(@identities(), @basis)
-  overwrite(edit expected, watched)
-  :held(:doubtful_match(row, differences(record, expected)))
+  if not @doubts(record, source) { return none }
+  :held(:doubtful_match(row, differences(record, old_values(@identities(), @basis, with_basis))))
 }
 
 // Returns the fix as an import leaves it. Its basis and its clues' values stay as a person last saw

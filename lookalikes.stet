@@ -83,8 +83,15 @@ pub fn unknown_rows(lookalikes: [Lookalike], clues: [Clue], source: Source) -> L
   claim result.is_empty() == accounts_for(lookalikes, clues, source)
 
   index = MarkIndex(lookalikes)
-  matching_rows(clues, source)
-    .filter(row => not index.finds(source.records[row], lookalikes, source.key))
+  rows = matching_rows(clues, source)
+  unknown = rows.filter(row => not index.finds(source.records[row], lookalikes, source.key))
+  prove every row, record in source.records {
+    if rows.has(row) and not unknown.has(row) {
+      any lookalike in lookalikes { lookalike.fits(record, source.key) }
+    }
+  }
+
+  unknown
 }
 
 // The positions of the lookalikes that have each mark, by the mark's fields and then its values.
@@ -92,7 +99,29 @@ pub fn unknown_rows(lookalikes: [Lookalike], clues: [Clue], source: Source) -> L
 // of many marks takes minutes.
 type MarkIndex { owners: Map<List<Text>, Map<List<Text>, List<Size>>> }
 
+spec fn MarkIndex.lists(self, fields: List<Text>, values: List<Text>, at: Int) -> Bool {
+  @owners.get(fields) is some(by_values)
+    and by_values.get(values) is some(listed)
+    and listed.has(at)
+}
+
+spec fn MarkIndex.is_within(self, count: Int) -> Bool {
+  every _, by_values in @owners {
+    every _, listed in by_values {
+      every at in listed { at < count }
+    }
+  }
+}
+
+// Whether each of the lookalike's marks leads to this position.
+spec fn MarkIndex.covers(self, lookalike: Lookalike, at: Int) -> Bool {
+  every mark in lookalike.marks { @lists(mark.keys(), index_key(mark, mark.keys()), at) }
+}
+
 fn MarkIndex.new(lookalikes: [Lookalike]) -> MarkIndex {
+  claim every at, lookalike in lookalikes { result.covers(lookalike, at) }
+  claim result.is_within(lookalikes.size)
+
   var index = MarkIndex { owners: Map() }
   for at, lookalike in lookalikes {
     for mark in lookalike.marks {
@@ -106,6 +135,19 @@ fn MarkIndex.new(lookalikes: [Lookalike]) -> MarkIndex {
 
 // Whether one of the indexed lookalikes fits the record.
 fn MarkIndex.finds(self, record: Record, lookalikes: [Lookalike], key: [Text]) -> Bool {
+  proved require every at, lookalike in lookalikes { @covers(lookalike, at) }
+  proved require @is_within(lookalikes.size)
+
+  claim result == any lookalike in lookalikes { lookalike.fits(record, key) }
+
+  prove every lookalike in lookalikes {
+    every mark in lookalike.marks {
+      if holds(record, mark) {
+        index_key(record, mark.keys()) == index_key(mark, mark.keys())
+      }
+    }
+  }
+
   @owners.any((fields, by_values) => {
     by_values.get(index_key(record, fields)) is some(listed)
       and listed.any(at => lookalikes[at].fits(record, key))

@@ -120,9 +120,7 @@ fn judge_retired(for_kept: Fix, for_duplicate: Fix, source: Source) -> Verdict {
   :one(kept) = for_kept.locate(source) else return :retired
   :one(other) = for_duplicate.locate(source) else return :retired
   if kept == other { return :retired }
-  for_kept.doubt(kept, source, for_kept.basis)
-    else for_duplicate.doubt(other, source, for_duplicate.basis)
-    else :held(:mistake_returned)
+  for_kept.doubt(kept, source) else for_duplicate.doubt(other, source) else :held(:mistake_returned)
 }
 
 // Returns the one row that a stand-in has found, even if that has changed or is in doubt.

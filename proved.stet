@@ -1,13 +1,14 @@
 // Laws about several calls. This file is only here for its proofs.
 
 import json
+import ./doubt { is_doubtful, is_old }
 import ./fix { Fix, Verdict }
 import ./ledger { Ledger }
 import ./merge { Duplicate, is_merge_written_for, stand_in }
 import ./record { Record, holds, value_of }
 import ./report { Report }
 import ./source { Source, is_for }
-import ./target { Clue, matches_several, recognizes }
+import ./target { Clue, matches_several, recognizes, with_namesakes }
 
 // A second import of the same data returns the same report, and leaves the fixes as they were.
 pub fn import_twice(edit ledger: Ledger, source: Source) -> ProofOnly<Bool> {
@@ -94,6 +95,41 @@ proof fn settles_singly(fix: Fix, source: Source) {
   claim identical(imported.after_import(source), imported)
 
   prove identical(imported.identities(), fix.identities())
+  if fix.locate(source) is :one(row) { doubts_as_before(fix, source, row) }
+}
+
+// The namesakes that an import teaches a fix are in that import, so they were counted as shared.
+proof fn doubts_as_before(fix: Fix, source: Source, row: Size) {
+  require fix.locate(source) == :one(row)
+
+  spec record = source.records[row]
+  spec learned = with_namesakes(fix.clues, fix.changes(), source)
+
+  claim is_doubtful(record, learned, fix.basis, fix.changes(), source) == fix.doubts(record, source)
+
+  prove every at, clue in fix.clues {
+    if holds(record, clue.values) and source.count_with(clue.values) == 1 {
+      learned[at].namesakes == clue.namesakes
+    }
+  }
+}
+
+proof fn settles_as_stand_in(clues: [Clue], basis: Record, source: Source) {
+  spec before = stand_in(clues, basis)
+  spec after = stand_in(with_namesakes(clues, Record(), source), basis)
+
+  claim after.locate(source) == before.locate(source)
+  claim identical(with_namesakes(after.clues, Record(), source), after.clues)
+  claim if before.locate(source) is :one(row) {
+    after.doubt(row, source, true) == before.doubt(row, source, true)
+      and after.doubt(row, source, false) == before.doubt(row, source, false)
+  }
+
+  prove identical(after.identities(), before.identities())
+  if before.locate(source) is :one(row) {
+    doubts_as_before(before, source, row)
+    prove after.doubts(source.records[row], source) == before.doubts(source.records[row], source)
+  }
 }
 
 proof fn settles_as_merge(fix: Fix, duplicate: Duplicate, source: Source) {
@@ -114,15 +150,13 @@ proof fn settles_as_merge(fix: Fix, duplicate: Duplicate, source: Source) {
     == for_kept.judge_single(source)
   prove stand_in(learned.clues, learned.basis).judge_single(source)
     == for_duplicate.judge_single(source)
-  prove identical(stand_in(imported.clues, imported.basis).identities(), for_kept.identities())
-  prove every row in 0..source.records.size {
-    stand_in(imported.clues, imported.basis).retire_on(row, source)
-      == for_kept.retire_on(row, source)
-  }
-
+  settles_as_stand_in(fix.clues, fix.basis, source)
+  settles_as_stand_in(duplicate.clues, duplicate.basis, source)
   prove identical(learned.taken_values(), duplicate.taken_values())
   prove imported.judge(source) == fix.judge(source)
   prove identical(learned.after_import(source), learned)
+  prove identical(imported.after_import(source).clues, imported.clues)
+  prove identical(imported.after_import(source).action, imported.action)
 }
 
 // An import teaches a merge what it would teach a suppression of each record. So the laws below
@@ -181,6 +215,16 @@ pub proof fn rules_out_the_others(fix: Fix, source: Source, row: Size, other: Si
   claim if fix.locate(source) == :one(row) {
     not recognizes(fix.after_import(source).clues, source.records[other])
   }
+
+  spec learned = with_namesakes(fix.clues, fix.changes(), source)
+  prove identical(fix.after_import(source).clues, learned)
+  prove every at, clue in fix.clues {
+    if fix.locate(source) == :one(row) and holds(source.records[other], clue.values) {
+      learned[at].namesakes > 0
+    }
+  } by {
+    if fix.locate(source) == :one(row) { counts_one(source, clue.values, row) }
+  }
 }
 
 // A record that has been ruled out is never taken for the fix's own, whatever is imported with it.
@@ -192,15 +236,19 @@ pub proof fn never_jumps(fix: Fix, later: Fix, source: Source, row: Size) {
   claim later.judge(source) != :applies(row)
 }
 
-// Unless it has retired meanwhile, a fix applies again to the data that it was written for.
+// A fix applies again to the data that it was written for, or is held if it has retired meanwhile.
 pub proof fn applies_when_restored(fix: Fix, later: Fix, source: Source, row: Size) {
-  require descends(later, fix) and later.is_sound() and not later.is_retired
+  require descends(later, fix) and later.is_sound()
   require fix.is_written_for(source, row)
 
-  claim later.judge(source) == :applies(row)
+  claim later.judge(source)
+    == if later.is_retired { :held(:mistake_returned) } else { :applies(row) }
+
+  prove later.locate(source) == :one(row)
+  prove not later.doubts(source.records[row], source)
 }
 
-// So does a merge.
+// A merge that hasn't retired applies again too.
 pub proof fn merges_when_restored(fix: Fix, later: Fix, source: Source, kept: Size, other: Size) {
   require descends(later, fix) and later.is_sound() and not later.is_retired
   require is_merge_written_for(fix, source, kept, other)
@@ -267,6 +315,39 @@ spec fn may_be_another(row: Size, source: Source, fix: Fix, seen: Record) -> Boo
   not has_old_identity(source.records[row], fix, seen) or fallback_denies(row, source, fix, seen)
 }
 
+// The code tells a fix's old identities by its basis, and the laws by the record that was seen.
+proof fn doubts_as_defined(fix: Fix, seen: Record, source: Source, row: Size) {
+  require row < source.records.size
+  require every clue in fix.clues { is_old(clue.values, fix.basis) == holds(seen, clue.values) }
+
+  claim fix.doubts(source.records[row], source) == may_be_another(row, source, fix, seen)
+
+  prove every clue in fix.clues {
+    if holds(source.records[row], clue.values) {
+      (clue.namesakes == 0 and source.count_with(clue.values) == 1)
+        == not is_shared(clue, row, source)
+    }
+  } by {
+    counts_one(source, clue.values, row)
+  }
+}
+
+proof fn counts_one(source: Source, values: Record, row: Size) {
+  require row < source.records.size
+
+  claim if holds(source.records[row], values) {
+    (source.count_with(values) == 1)
+      == every other, record in source.records { other == row or not holds(record, values) }
+  }
+
+  spec rows = source.rows_with(values)
+  prove if rows.size > 1 {
+    rows[0] != rows[1]
+      and holds(source.records[rows[0]], values)
+      and holds(source.records[rows[1]], values)
+  }
+}
+
 // Whether the verdict acts on the records that were found, or tells a reviewer that they're its
 // own.
 spec fn trusts_the_match(verdict: Verdict) -> Bool {
@@ -296,6 +377,8 @@ pub proof fn spares_strangers(
   claim if later.judge(source) is :held(:doubtful_match(_, _)) {
     may_be_another(row, source, later, first.records[own_row])
   }
+
+  doubts_as_defined(later, first.records[own_row], source, row)
 }
 
 // The same goes for both of a merge's records, though it retires on just the kept one.
@@ -326,6 +409,16 @@ pub proof fn merge_spares_strangers(
       not may_be_another(row, source, for_duplicate, first.records[own_duplicate])
     }
   }
+
+  doubts_as_defined(for_kept, first.records[own_kept], source, row)
+  if later.action is :merge(duplicate) {
+    doubts_as_defined(
+      stand_in(duplicate.clues, duplicate.basis),
+      first.records[own_duplicate],
+      source,
+      row,
+    )
+  }
 }
 
 // An import that holds a fix in doubt leaves it ready for the data that it was written for, though
@@ -339,5 +432,5 @@ pub proof fn outlasts_a_doubt(fix: Fix, first: Source, row: Size, later: Fix, so
     held.judge(first) == if later.is_retired { :held(:mistake_returned) } else { :applies(row) }
   }
 
-  if not held.is_retired { applies_when_restored(fix, held, first, row) }
+  applies_when_restored(fix, held, first, row)
 }

@@ -150,6 +150,8 @@ pub fn locate(clues: [Clue], changes: Record, source: Source) -> Location {
     }
   }
 
+  claim if result is :one(row) { row < source.records.size }
+
   // A record is only found by a clue that it has never been known to share.
   claim if result is :one(row) {
     any clue in clues { clue.namesakes == 0 and clue.singles_out(row, source) }
