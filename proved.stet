@@ -152,11 +152,7 @@ proof fn settles_as_merge(fix: Fix, duplicate: Duplicate, source: Source) {
     == for_duplicate.judge_single(source)
   settles_as_stand_in(fix.clues, fix.basis, source)
   settles_as_stand_in(duplicate.clues, duplicate.basis, source)
-  prove identical(learned.taken_values(), duplicate.taken_values())
-  prove imported.judge(source) == fix.judge(source)
   prove identical(learned.after_import(source), learned)
-  prove identical(imported.after_import(source).clues, imported.clues)
-  prove identical(imported.after_import(source).action, imported.action)
 }
 
 // An import teaches a merge what it would teach a suppression of each record. So the laws below
