@@ -2,7 +2,6 @@
 
 ## Open questions
 - Should a doubtful match list the basis when the fix would otherwise retire? The basis is listed where a fix would be held as changed or as a returned mistake. On a record that already says what the fix says, the reason still lists only the old identities, as the first ticket for doubts asked, since the basis is bound to differ there.
-- Should importing the same data again add to a missing fix's count? The ticket for the counts says that an import which reports a fix as missing adds one, but SPEC.md and rule 4 say that importing the same data twice changes nothing. The rule is kept, so a rerun isn't counted, and neither is a night on which the source didn't change at all. To count those, rule 4 and SPEC.md would have to make an exception.
 
 ## Rules that must always hold
 1. My fix applies by itself only while the source values it was based on are unchanged.
@@ -34,7 +33,7 @@
 - A key that finds one record counts as one match, even if a fallback fits that record and others.
 - Nothing is learned from an import in which a fix matches several records. One that holds it on a single record, as changed or doubtful, does count that record's namesakes.
 - A fix keeps the identities that it was written with, and doesn't take on its record's new key. Confirming it renews them, and counts its namesakes afresh.
-- A correction to a key or a fallback looks for the corrected values too. It retires if the source makes the same change and the record keeps an old identity, and is held if another record turns up with them.
+- A correction to a key or a fallback looks for the corrected values too. It retires if the source makes the same change and the match isn't doubtful, and is held if another record turns up with them.
 - A fix knows only its own corrected identities. So when the source makes one fix's rename, the record's other fixes can become doubtful matches.
 - A held fix applies again by itself if the source goes back to its basis. A retired one needs confirming, and stays retired if it matches several records or none.
 - A correction that the source has only partly made is held. Values that a correction merely repeats aren't stored.
@@ -53,7 +52,7 @@
 - A merge's conflict lists every fix that it conflicts with. It names the kept row if any of those is due on that row, and otherwise the duplicate's. A fix that's held as a conflict is still due, so it holds and refuses others. A refusal names the oldest.
 - A suppression of a merge's duplicate doesn't stop the kept record from getting the taken values.
 - A merge is refused first for the same row twice, then for an absent row, then for a record that can't be identified, and last for a conflict. Confirming one whose records are found in one row counts as the same row twice. Giving a duplicate's row when confirming any other kind of fix is refused.
-- An import that reports a fix as missing adds one to its count of missed imports, unless it has the same data as the import just before. Any other outcome, or confirming the fix, sets the count to 0. A count of 9223372036854775807 goes no higher.
+- An import that reports a fix as missing adds one to its count of missed imports, unless it has the same data as the import just before, even if that was on another night. Any other outcome, or confirming the fix, sets the count to 0. A count of 9223372036854775807 goes no higher.
 - Two imports have the *same data* if they have the same key, the same fallbacks and equal records in the same order. The order of a record's fields doesn't matter. Data that comes back after a different import is counted again.
 - A missing fix whose count is 0 gets 1 even from the same data. That happens if it was written or confirmed since the last import, or saved by a version that had no counts.
 - A saved fix without a count has a count of 0. Otherwise, a saved ledger with a missing or unknown field, or with ids that are repeated, out of order or above `last_id`, is refused whole. So is one with a correction that sets nothing or isn't based on a field that it sets, a fix with no identities or an empty or blank one, a fix whose first identity has namesakes, or an addition whose identities aren't its record's or whose own record has a mark in `lookalikes` or `distinct_from`. Each of a merge's records has to meet those rules for identities, and have a basis for every taken field.

@@ -74,7 +74,7 @@ Corrections that give one field different values are held as `:conflict`. A reti
 ### How long a fix has been missing
 Each fix in a report or in `ledger.fixes` has `missed_imports`, which counts the imports in a row, up to the latest, that have reported it as missing. A report's counts include that import. The count is 0 for a new or confirmed fix, and after an import that applies it, holds it or lists it as retired. It's saved with the ledger, and one from an earlier version loads with every count at 0. It's only there for you to read, so removing a fix is still up to you.
 
-**Importing the same data again doesn't add to a count,** since that has to change nothing. So a rerun is safe, but a night on which the source didn't change at all isn't counted either. To tell, a missing fix keeps a 64-bit fingerprint of the data in `last_missed_in`.
+**Importing the same data again doesn't add to a count,** since that has to change nothing. So a rerun is safe, but a night on which the source didn't change at all isn't counted either. The same records in another order count as new data. To tell, a missing fix keeps a 64-bit fingerprint of the data in `last_missed_in`.
 
 ### Doubtful matches
 A fix's *old* identities are the key and fallback values that the source gave its record when the fix was written or last confirmed. A correction or suppression that would apply to a record, retire on it, or be held on it as changed or as a returned mistake, goes to `review` as `:doubtful_match` if either of these is true:

@@ -37,6 +37,12 @@ test "each import that misses a fix adds one, until its record is back" {
   expect counts_after(edit ledger, ["3,c@x,777"]) == [1]
 }
 
+test "the same records in another order count as new data" {
+  var ledger = with_phone_fixed()
+  expect counts_after(edit ledger, ["2,b@x,555", "3,c@x,777"]) == [1]
+  expect counts_after(edit ledger, ["3,c@x,777", "2,b@x,555"]) == [2]
+}
+
 test "each fix has its own count, which is saved" {
   var ledger = with_phone_fixed()
   _ = ledger.suppress(monday(), 1)
