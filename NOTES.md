@@ -1,7 +1,7 @@
 # Notes
 
 ## Open questions
-- Should a doubtful match list the basis when the fix would otherwise retire? The basis is listed where a fix would be held as changed or as a returned mistake. On a record that already says what the fix says, the reason still lists only the old identities, as the first ticket for doubts asked, since the basis is bound to differ there.
+- Should a doubtful match list the basis when the fix would otherwise retire? The basis is listed where a fix would be held as changed or as a returned mistake. On a record that already says what the fix says, the reason still lists only the old identities, since the basis is bound to differ there.
 
 ## Rules that must always hold
 1. My fix applies by itself only while the source values it was based on are unchanged.

@@ -124,7 +124,7 @@ Both are held as `:conflict`, except that a suppression still applies. A new or 
 ### Time and memory
 Everything is in memory. With a million five-field records and 20,000 fixes, an import took 4 seconds, and a run that held two such datasets peaked at 1.4 GB. Writing a fix looks at all the others, which took about 0.4 ms each over those 20,000. A merge took about 1 ms. A source's fingerprint takes about 0.1 seconds for each million records. An addition adds about 0.1 seconds to an import for each 20,000 of its namesakes, whatever tells them apart. Three things cost more:
 - If you drop or change a key or a fallback, each fix that has the old one takes a pass over the records in every import, until you confirm it. That was 5 to 30 seconds for 2,000 fixes on 200,000 records.
-- An addition stores a mark for each of its namesakes, and a `:several_matches` reason lists every row. So leave an unknown value blank. A placeholder that 20,000 records share makes each such addition take about 1 MB.
+- An addition stores a mark for each of its namesakes, and a `:several_matches` reason lists every row that matches, namesakes included. So leave an unknown value blank. A placeholder that 20,000 records share makes each such addition take 2 MB or more.
 - An import compares each pair of fixes that are due on one record. With 2,000 merges into a single record that took 0.2 seconds, and with 20,000 it took 15.
 
 ## What's proved
@@ -151,8 +151,7 @@ Several rules depend on an identity being unshared. It's only tested that a fix 
 - A fix never applies to a record, or retires on it, while another record has one of the fix's identities that this one lacks, even a shared one. Fields that the fix corrects are left out of that comparison.
 - If just one record matches, by an unshared identity, and its basis is unchanged, a correction or suppression is due, retires or is held as a doubtful match.
 - A due correction is held as a conflict exactly when another correction or a merge that's due on that record gives one of its fields a different value.
-- A correction or suppression never applies or retires if either condition under "Doubtful matches" is true, and is never held as doubtful otherwise. That's for a fix that this version wrote or confirmed.
-- An addition is added exactly when each record that matches it has one of its *marks*, and none of its identities fits more records than it has noted. The marks, in `distinct_from`, are values of the records that matched when it was written or confirmed. Each is an identity or a whole record, and none fits the added record.
+- An addition is added exactly when each record that matches it is known again by its *marks*, and none of its identities fits more records than it has noted. The marks, in `lookalikes`, are values of the records that matched when it was written or confirmed, kept together for each record. Each is an identity or a whole record, and none fits the added record. Which marks are enough to know a record again, and so that a contradicted key isn't, is only tested.
 - A fix retires only when the record that it finds says what the fix says.
 
 **Merges**
@@ -162,6 +161,12 @@ Several rules depend on an identity being unshared. It's only tested that a fix 
 - A merge never leaves a record out unless the record that it went into is in the corrected data.
 - A due merge is held exactly when it's in one of the conflicts that are listed above. A suppression is never held for one.
 - A merge retires only if it gave a new value, and the kept record that it finds has every taken value.
+
+**Reasons and doubts**
+- A correction, suppression or merge never applies to a record that meets either condition under "Doubtful matches", and never retires on one, though a fix that has already retired may stay so. A merge retires on its kept record.
+- It's never held as changed, or as a returned mistake, while a record that it has found meets either condition.
+- A correction or suppression is only held as doubtful if its record meets one. These three rules are for a fix that this version wrote or confirmed.
+- A reason for several matches lists just the rows that match, in order. For a merge, those are the kept record's if that's held for several, and otherwise the duplicate's.
 
 **The report**
 - Each fix is in just one of `applied`, `review`, `retired` and `missing`, as the import decided.
@@ -178,7 +183,7 @@ Several rules depend on an identity being unshared. It's only tested that a fix 
 - An import drops no fix. It changes only what a fix has noted of namesakes and missed imports, and whether it's marked as retired.
 - A fix that's marked as retired never applies until it's confirmed. That an import marks each fix that it lists as retired is only tested.
 - After any number of imports, a correction, suppression or merge that hasn't retired is due again if the whole dataset that it was written for comes back.
-- Until it's next confirmed, such a fix never applies to another record that was there when it was written, or in an import that found its record. **The exception is a record that takes on one of the fix's unshared identities,** as when renumbering gives it the old key.
+- Until it's next confirmed, such a fix never applies to another record that was there when it was written, or in an import that found its record. **The exception is a record that takes on one of the fix's unshared identities,** as when renumbering gives it the old key. With only that key, it's taken only when no old fallback contradicts it.
 - Loading gives the very ledger that was saved, so all of this holds across a save and a load. That relies on Stet's model of Maps, and on its JSON library's claims.
 - Importing the same data twice in a row returns the same report, and leaves the same fixes, with the same counts. With a save and a load between, it saves the same text too.
 
@@ -191,11 +196,12 @@ For a well-formed ledger, its `json.Error` gives the position and id of the firs
 Besides the gaps that are named under "What's proved":
 - Which other calls of `correct`, `suppress`, `add`, `merge` and `confirm` are refused, and which are accepted. That includes adding a record twice.
 - That what `to_json` wrote is never refused. It's proved for the same JSON without its indentation.
-- That a fix which an earlier version saved is doubted in the same way, and has a count of 0.
+- That a fix which an earlier version saved is doubted in the same way, has a count of 0, and stands beside the namesakes in its `distinct_from`.
+- How long an import takes. test/many_namesakes.stet times additions beside many namesakes.
 - That equal data has the same fingerprint, and other data has another. Two datasets could share one by chance or design, which would leave one missed import uncounted.
 - The order in which a fix tries its identities, that a correction also looks for its corrected ones, the exact counts of namesakes, and whether an addition marks a namesake by its identities or by all of its values.
-- Whether a merge that isn't due is missing, held or retired, and for what reason, beyond the points above. That includes not retiring on a doubtful match.
-- The order of the records and of the report's lists, the rows and differences that a reason names, and when a retired fix goes back to review.
+- Whether a merge that isn't due is missing, held or retired, and for what reason, beyond the points above. That includes which record a doubt names.
+- The order of the records and of the report's lists, the differences that a reason lists, the rows that the other reasons name, and when a retired fix goes back to review.
 
 These have example tests. tests/model.tests also runs generated histories through a plain model, which has to agree on every report, count and refusal. That model finds records by the same method as the package, so tests/tracking.tests keeps track of which record is which, and checks that a fix stays with its own, that a merge loses nobody and that an addition isn't doubled.
 
