@@ -1,28 +1,18 @@
 # Notes
 
-## Open questions
-- Should a doubtful match list the basis when the fix would otherwise retire? The basis is listed where a fix would be held as changed or as a returned mistake. On a record that already says what the fix says, the reason still lists only the old identities, since the basis is bound to differ there.
-
 ## Rules that must always hold
-1. My fix applies by itself only while the source values it was based on are unchanged.
-2. A fix that matches several records touches none of them, and is held for review.
-3. No import loses a fix. One whose record goes missing is kept, and applies when the record is back.
-4. Importing the same data twice changes nothing: the same answer, and the same stored fixes. That goes for merges too, and for counts of missed imports.
+1. A fix applies by itself only while the source values that it was based on are unchanged. For a merge, that's in both records.
+2. A fix that matches several records touches none of them. It's held for review, and its reason leaves out no matching row.
+3. No import loses a fix. One that's missing, however high its count, or held as a doubtful match, applies again when the data that it was written for comes back. One that had retired never applies until it's confirmed.
+4. Importing the same data twice changes nothing: the same answer, and the same stored fixes and counts.
 5. The corrected data differs from the source only where an applied fix says so.
 6. A fix retires only when the source itself says what the fix said.
-7. When its record goes, a fix doesn't jump to a namesake that was there when the record was found. That's a guess from the data, and has limits: a namesake with the old key is still taken when no fallback contradicts it, so is a newcomer or anyone else who takes on an unshared fallback, and a real change of e-mail can cost a review.
-8. A correction never retires on a record that has none of its old identities.
-9. A fix never applies or retires on its key and shared fallbacks alone while an old fallback says that it's another record.
-10. A fix that's held as a doubtful match is kept, and applies again when the data that it was written for comes back. One that had retired never applies until it's confirmed.
-11. A separate program can add and use the package without trusting it or granting it anything.
-12. README.md's first example runs as shown.
-13. A well-formed ledger that's refused names its first damaged fix and the rule, in words that don't change.
-14. A merge never leaves a record out unless the record that it went into is in the corrected data.
-15. A merge applies by itself only while its basis is unchanged in both records.
-16. After an import, a fix's count of missed imports is above 0 exactly when that import reported it as missing.
-17. However high its count, a fix is kept, and applies when its record is back.
-18. A fix is never held as changed, or as a returned mistake, on a doubtful record.
-19. A reason for several matches never leaves out a matching row.
+7. When its record goes, a fix doesn't jump to a namesake that was there when the record was found. That's a guess from the data, and README.md gives its limits.
+8. A correction, suppression or merge never applies to a doubtful record, retires on it, or is held on it as changed or as a returned mistake. A record is doubtful if it has none of the fix's old identities, or has only its key and shared fallbacks while an old fallback says that it's another record.
+9. A merge never leaves a record out unless the record that it went into is in the corrected data.
+10. After an import, a fix's count of missed imports is above 0 exactly when that import reported it as missing.
+11. A well-formed ledger that's refused names its first damaged fix and the rule, in words that don't change.
+12. A separate program can add the package, and run README.md's example as shown, without trusting the package or granting it anything.
 
 ## Other rules
 - Values are compared as exact text, and an absent field equals an empty one. To match without regard to case or spacing, give the records a normalized field and use that as a fallback.
@@ -33,7 +23,7 @@
 - A key that finds one record counts as one match, even if a fallback fits that record and others.
 - Nothing is learned from an import in which a fix matches several records. One that holds it on a single record, as changed or doubtful, does count that record's namesakes.
 - A fix keeps the identities that it was written with, and doesn't take on its record's new key. Confirming it renews them, and counts its namesakes afresh.
-- A correction to a key or a fallback looks for the corrected values too. It retires if the source makes the same change and the match isn't doubtful, and is held if another record turns up with them.
+- A correction to a key or a fallback looks for the corrected values too. It's held if another record turns up with them. It retires if the source makes the same change, unless the match is doubtful, or the old values have gone to another record. Then it's held, in the second case for several matches. Records that its known namesakes could account for don't hold it.
 - A fix knows only its own corrected identities. So when the source makes one fix's rename, the record's other fixes can become doubtful matches.
 - A held fix applies again by itself if the source goes back to its basis. A retired one needs confirming, and stays retired if it matches several records or none.
 - A correction that the source has only partly made is held. Values that a correction merely repeats aren't stored.
