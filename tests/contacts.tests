@@ -53,3 +53,8 @@ pub fn Book.expect_retired(edit self, lines: [Str]) {
   report = @reconcile(lines)
   expect report.records == contacts(lines) and ids(report.retired) == [1]
 }
+
+pub fn Book.expect_missing(edit self, lines: [Str]) {
+  report = @reconcile(lines)
+  expect report.records == contacts(lines) and ids(report.missing) == [1]
+}

@@ -1,4 +1,5 @@
 import handfixes { Difference, Ledger }
+import ./contacts { Book }
 import ./helpers { ids, people, reasons, rec, recs, with_city_fixed }
 
 test "a correction outlasts an import, and leaves the other values alone" {
@@ -107,4 +108,14 @@ test "a correction is held when its key and its name find different records, nam
   report = ledger.reconcile(source)
   expect report.records == source.records and reasons(report) == [:several_matches([0, 1])]
   expect ledger.confirm(1, source) fails :row_needed
+}
+
+test "an identity that comes later doesn't protect a correction until it's confirmed" {
+  var book = Book { fallbacks: [["email"]] }
+  book.correct(["1,,Ann,"], "phone=111")
+  book.expect_applied(["1,a@x,Ann,"], giving: ["1,a@x,Ann,111"])
+  renumbered = ["1,z@x,Zed,", "2,a@x,Ann,"]
+  book.expect_applied(renumbered, giving: ["1,z@x,Zed,111", "2,a@x,Ann,"])
+  book.ledger.confirm(1, book.source(["1,a@x,Ann,"]))
+  book.expect_held(renumbered, "it matches rows 0, 1")
 }

@@ -1,6 +1,7 @@
 // A fix finds one record, but the data can't say whether that's the one that it was written for.
 
 import handfixes { Difference, Identity, Ledger, Source }
+import ./contacts { Book, contacts }
 import ./helpers { ids, reasons, rec, recs }
 
 // A dataset of one record, whose key is id.
@@ -130,4 +131,25 @@ test "a fix in doubt doesn't conflict with one for the stranger" {
   expect ledger.reconcile(stranger).records == recs(["id=1 name=Zed status=moved"])
   expect ledger.confirm(1, stranger) fails :conflicts_with(2)
   expect ledger.reconcile(just(ann)).records == recs(["id=1 name=Ann status=closed"])
+}
+
+fn with_wide_key(line: Str) -> Source { Source(contacts([line]), ["id", "name"], [["email"]]) }
+
+test "changing the key turns off a fix's doubts until it's confirmed" {
+  var book = Book { fallbacks: [["email"]] }
+  book.correct(["1,a@x,Ann,"], "phone=111")
+  stranger = with_wide_key("1,z@x,Zed,")
+  expect book.ledger.reconcile(stranger).records == contacts(["1,z@x,Zed,111"])
+  book.ledger.confirm(1, with_wide_key("1,a@x,Ann,"))
+  report = book.ledger.reconcile(stranger)
+  expect report.records == stranger.records and ids(report.missing) == [1]
+  expect book.ledger.fixes[0].missed_imports == 1
+}
+
+test "a merge that takes the only fallback is doubted when the source makes it" {
+  var book = Book { fallbacks: [["email"]] }
+  lines = ["1,a@x,Ann,", "2,b@x,Ann,555"]
+  book.merge(lines, ["email"])
+  book.expect_applied(lines, giving: ["1,b@x,Ann,"])
+  book.expect_held(["1,b@x,Ann,"], `row 0 may be another record: email is "b@x" instead of "a@x"`)
 }

@@ -2,6 +2,7 @@ import handfixes { Ledger, Merged }
 import ./customers {
   customers, expect_held, expect_missing, expect_retired, monday, records, with_merge,
 }
+import ./contacts { Book, contacts }
 import ./helpers { ids, people, recs }
 
 test "a merge leaves the duplicate out, and follows both records to new keys and rows" {
@@ -146,4 +147,13 @@ test "it learns one record's namesakes while the other matches several rows" {
   _ = ledger.reconcile(customers(["7,a@x,", "8,a@x,", "2,b@x,555", "6,b@x,555"]))
   reason = "row 0 took values from a duplicate that has gone"
   expect_held(edit ledger, ["1,a@x,", "6,b@x,555"], reason)
+}
+
+test "a merge takes a misspelt field as a blank" {
+  var book = Book { fallbacks: [["email"]] }
+  lines = ["1,a@x,Ann,", "2,b@x,Ann,555"]
+  book.merge(lines, ["phnoe"])
+  report = book.reconcile(lines)
+  expect report.records == recs(["id=1 email=a@x name=Ann phone= phnoe="])
+  expect ids(report.applied) == [1]
 }

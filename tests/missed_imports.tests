@@ -1,5 +1,6 @@
 import handfixes { Fix, Ledger }
 import ./customers { customers, expect_held, monday, with_merge }
+import ./contacts { Book }
 import ./helpers { ids, reasons, rec, refusal_of }
 
 // Fix 1 corrects the phone of Monday's row 0.
@@ -170,4 +171,17 @@ test "a ledger with no missing fixes is saved as it was before there were counts
   }
 
   expect not ledger.to_json().contains("missed")
+}
+
+test "a count grows while the record is there, if it has only an identity that was once shared" {
+  var book = Book { fallbacks: [["email"]] }
+  book.correct(["1,a@x,Ann,"], "phone=111")
+  book.expect_applied(["1,a@x,Ann,", "2,a@x,Ann,"], giving: ["1,a@x,Ann,111", "2,a@x,Ann,"])
+  book.expect_missing(["7,a@x,Ann,"])
+  expect counts(book.ledger.fixes) == [1]
+  book.expect_missing(["8,a@x,Ann,"])
+  expect counts(book.ledger.fixes) == [2]
+  book.ledger.confirm(1, book.source(["8,a@x,Ann,"]), row: 0)
+  book.expect_applied(["8,a@x,Ann,"], giving: ["8,a@x,Ann,111"])
+  expect counts(book.ledger.fixes) == [0]
 }

@@ -1,5 +1,8 @@
-import handfixes { Difference, Ledger }
+import handfixes { Difference, Ledger, Source }
+import ./contacts { Book }
 import ./helpers { ids, people, reasons, rec, recs }
+
+const returned = "it had retired, but the source has gone back to how it was"
 
 // Fix 1 changed a city from Bth to Bath, and then the source did the same.
 fn with_retired_fix() -> Ledger {
@@ -59,4 +62,27 @@ test "a corrected name applies and retires beside records that have the old name
   expect ids(ledger.reconcile(before).applied) == [1]
   after = people(["id=1 name=Anne", "id=2 name=Ann", "id=3 name=Anne"])
   expect ids(ledger.reconcile(after).retired) == [1]
+}
+
+test "a retired fix stays retired while only part of its mistake is back" {
+  var book = Book { fallbacks: [["email"]] }
+  book.correct(["1,a@x,Jon,000"], "name=John phone=111")
+  book.expect_retired(["1,a@x,John,111"])
+  book.expect_retired(["1,a@x,John,000"])
+  book.expect_held(["1,a@x,Jon,000"], returned)
+}
+
+test "a corrected fallback doesn't retire while another record has the old value" {
+  var book = Book { fallbacks: [["email"]] }
+  book.correct(["1,b@x,Ann,"], "email=a@x")
+  book.expect_held(["1,a@x,Ann,", "2,b@x,Bo,"], "it matches rows 0, 1")
+  book.expect_retired(["1,a@x,Ann,"])
+}
+
+test "an import that lacks a column retires a fix that blanks it" {
+  var book = Book { fallbacks: [["email"]] }
+  book.correct(["1,a@x,Ann,555"], "phone=")
+  without_phones = Source(recs(["id=1 email=a@x name=Ann"]), ["id"], [["email"]])
+  expect ids(book.ledger.reconcile(without_phones).retired) == [1]
+  book.expect_held(["1,a@x,Ann,555"], returned)
 }

@@ -1,0 +1,47 @@
+// The words in which calls are refused.
+
+import handfixes { Refusal }
+import ./contacts { Book, contacts }
+import ./helpers { rec }
+
+fn expect_refused(words: Str, call: fn() fails Refusal) {
+  call() catch refusal {
+    expect "{refusal}" == words
+    return
+  }
+
+  panic("the call should have been refused")
+}
+
+test "a refused call says why, and changes nothing" {
+  var book = Book { fallbacks: [["email"]] }
+  source = book.source(["1,a@x,Ann,", "2,b@x,Bo,", ",,Cy,"])
+  edit ledger = book.ledger
+  _ = ledger.correct(source, 0, rec("phone=111"))
+  before = ledger.to_json()
+
+  expect_refused("a record can't be merged into itself", () => { _ = ledger.merge(source, 0, 0) })
+  expect_refused("the source has no row 3", () => { _ = ledger.suppress(source, 3) })
+  expect_refused("no key or fallback tells this record from the others", () => {
+    _ = ledger.suppress(source, 2)
+  })
+
+  expect_refused("the source already has those values", () => {
+    _ = ledger.correct(source, 1, rec("name=Bo"))
+  })
+
+  expect_refused("the source already has that record", () => {
+    _ = ledger.add(source, contacts(["2,n@x,Nia,"])[0])
+  })
+
+  expect_refused("it conflicts with fix 1, which has to be removed first", () => {
+    _ = ledger.correct(source, 0, rec("phone=222"))
+  })
+
+  expect_refused("there is no fix 9", () => { _ = ledger.remove(9) })
+  expect_refused("only a merge has a duplicate's row", () => {
+    ledger.confirm(1, source, duplicate_row: 1)
+  })
+
+  expect ledger.to_json() == before
+}
