@@ -6,6 +6,7 @@ import ./fix
 import ./ledger
 import ./lookalikes
 import ./merge
+import ./reason
 import ./record
 import ./report
 import ./source
@@ -30,5 +31,5 @@ pub type Report = report.Report
 pub type Origin = report.Origin
 pub type Merged = report.Merged
 pub type Review = report.Review
-pub type Reason = fix.Reason
-pub type Difference = fix.Difference
+pub type Reason = reason.Reason
+pub type Difference = reason.Difference

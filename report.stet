@@ -1,7 +1,8 @@
 // What an import returns: the corrected data, and what became of each fix.
 
 import ./conflict { are_compatible }
-import ./fix { Fix, FixId, Reason, Verdict }
+import ./fix { Fix, FixId, Verdict }
+import ./reason { Reason }
 import ./record { Record, overwrite, value_of }
 import ./source { Source }
 
