@@ -1,5 +1,7 @@
 // Whether the one record that a fix has found may not be the one that it was written for.
 
+import ./fix { Fix }
+import ./reason { Reason, differences }
 import ./record { Record, has_just, holds, overwrite, value_of }
 import ./source { Source, is_for }
 import ./target { Clue }
@@ -10,39 +12,22 @@ pub fn is_old(identity: Record, basis: Record) -> Bool {
   identity.all((field, value) => not basis.has(field) or basis.get(field) == value)
 }
 
-// Returns each field of the old identities once, with the value that the source gave it, and then
-// the rest of the basis if that's wanted.
-pub fn old_values(identities: [Record], basis: Record, with_basis: Bool) -> Record {
-  var values = Record()
-  for identity in identities {
-    if is_old(identity, basis) { overwrite(edit values, identity) }
-  }
-
-  if with_basis { overwrite(edit values, basis) }
-  values
-}
-
-// Whether one of the source's records has none of the old identities, or an old fallback
-// contradicts it and no other vouches for it. `changes` are what the fix sets.
-pub fn is_doubtful(
-  record: Record,
-  clues: [Clue],
-  basis: Record,
-  changes: Record,
-  source: Source,
-) -> Bool {
-  if not clues.any(clue => is_old(clue.values, basis) and holds(record, clue.values)) {
+// Whether one of the source's records has none of the fix's old identities, or an old fallback
+// contradicts it and no other vouches for it.
+pub fn is_doubtful(fix: Fix, record: Record, source: Source) -> Bool {
+  if not fix.clues.any(clue => is_old(clue.values, fix.basis) and holds(record, clue.values)) {
     return true
   }
 
-  is_contradicted = clues.any(clue => {
+  changes = fix.changes()
+  is_contradicted = fix.clues.any(clue => {
     is_fallback(clue.values, source.key)
-      and is_old(clue.values, basis)
+      and is_old(clue.values, fix.basis)
       and contradicts(record, clue.values)
       and not has_corrected(record, clue.values, changes)
   })
 
-  is_contradicted and not clues.any(clue => vouches_for(record, clue, source))
+  is_contradicted and not fix.clues.any(clue => vouches_for(record, clue, source))
 }
 
 // Whether the record has this fallback, and no other record has it now or is known to have had it.
@@ -68,4 +53,21 @@ pub fn contradicts(record: Record, identity: Record) -> Bool {
 // Whether the record has what the changes make of the identity.
 fn has_corrected(record: Record, identity: Record, changes: Record) -> Bool {
   identity.all((field, value) => value_of(record, field) == (changes.get(field) else value))
+}
+
+// Says how a doubtful row differs from the fix's old identities, and then from the rest of its
+// basis if that's wanted. Each field is listed once.
+pub fn reason_for_doubt(fix: Fix, row: Size, source: Source, lists_basis: Bool) -> Reason {
+  expected = old_values(fix.identities(), fix.basis, lists_basis)
+  :doubtful_match(row, differences(source.records[row], expected))
+}
+
+fn old_values(identities: [Record], basis: Record, with_basis: Bool) -> Record {
+  var values = Record()
+  for identity in identities {
+    if is_old(identity, basis) { overwrite(edit values, identity) }
+  }
+
+  if with_basis { overwrite(edit values, basis) }
+  values
 }

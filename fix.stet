@@ -3,7 +3,7 @@
 part fix/history, fix/judging
 
 import json { Json }
-import ./doubt { is_doubtful, is_old, old_values }
+import ./doubt { is_doubtful, is_old, reason_for_doubt }
 import ./lookalikes { Lookalike, accounts_for, are_from, unknown_rows, with_loose_marks }
 import ./merge { Duplicate, judge_merge }
 import ./reason { Reason, differences }
@@ -86,11 +86,23 @@ internal fn Fix.identities(self) -> List<Record> { @clues.map(clue => copy clue.
 
 fn Fix.all_lookalikes(self) -> List<Lookalike> { with_loose_marks(@lookalikes, @distinct_from) }
 
-internal fn Fix.doubts(self, record: Record, source: Source) -> Bool {
-  is_doubtful(record, @clues, @basis, @changes(), source)
+internal fn Fix.locate(self, source: Source) -> Location { locate(@clues, @changes(), source) }
+
+// Whether the source's record says what the fix says.
+pub spec fn Fix.is_needless_for(self, record: Record) -> Bool {
+  match @action {
+    :correct(changes) => every field, value in changes { value_of(record, field) == value }
+    :add(added) => every field, value in added {
+      value.is_blank() or value_of(record, field) == value
+    }
+    :suppress | :merge(_) => false
+  }
 }
 
-internal fn Fix.locate(self, source: Source) -> Location { locate(@clues, @changes(), source) }
+// Whether the fix is a correction, and the record already has all of its values.
+internal fn Fix.is_made_in(self, record: Record) -> Bool {
+  @action is :correct(changes) and holds(record, changes)
+}
 
 // Whether the fix fits this source as it does on the day it's written. An addition has no row.
 internal spec fn Fix.is_written_for(self, source: Source, row: Int?) -> Bool {

@@ -354,7 +354,7 @@ fn renewed(fix: Fix, source: Source, chosen_row: Int?) -> Fix fails Refusal {
   row = chosen_row else matched_row(fix, source)
   record = source.records.get(row) else fail Refusal.no_such_row(row)
   changes = fix.changes()
-  if fix.action is :correct(_) and holds(record, changes) { fail Refusal.nothing_to_change }
+  if fix.is_made_in(record) { fail Refusal.nothing_to_change }
   clues = clues_to(source, row, changes) else fail Refusal.not_identifiable
   Fix { ..fix, clues, basis: pick(record, fix.basis.keys()), is_retired: false }
 }

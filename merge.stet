@@ -1,5 +1,6 @@
 // A fix that folds a duplicate into the record to keep, and what becomes of it in a dataset.
 
+import ./doubt { is_doubtful, reason_for_doubt }
 import ./fix { Fix, Verdict }
 import ./record { Record, holds, pick, value_of }
 import ./source { Source }
@@ -85,7 +86,7 @@ pub fn judge_merge(fix: Fix, duplicate: Duplicate, source: Source) -> Verdict {
 
   for_kept = stand_in(fix.clues, fix.basis)
   for_duplicate = stand_in(duplicate.clues, duplicate.basis)
-  if fix.is_retired { return judge_retired(for_kept, for_duplicate, source) }
+  if fix.is_retired { return judge_retired_merge(for_kept, for_duplicate, source) }
 
   on_kept = for_kept.judge_single(source)
   on_duplicate = for_duplicate.judge_single(source)
@@ -110,17 +111,25 @@ pub fn judge_merge(fix: Fix, duplicate: Duplicate, source: Source) -> Verdict {
       prove for_kept.locate(source) == :one(kept)
       if holds(fix.basis, values) { return :missing }
       if not holds(source.records[kept], values) { return :held(:duplicate_gone(kept)) }
-      for_kept.retire_on(kept, source)
+      for_kept.retire_unless_doubtful(kept, source)
     }
   }
 }
 
 // A merge that has retired goes back to review if its stand-ins find two different rows.
-fn judge_retired(for_kept: Fix, for_duplicate: Fix, source: Source) -> Verdict {
+fn judge_retired_merge(for_kept: Fix, for_duplicate: Fix, source: Source) -> Verdict {
   :one(kept) = for_kept.locate(source) else return :retired
   :one(other) = for_duplicate.locate(source) else return :retired
   if kept == other { return :retired }
-  for_kept.doubt(kept, source) else for_duplicate.doubt(other, source) else :held(:mistake_returned)
+  if is_doubtful(for_kept, source.records[kept], source) {
+    return :held(reason_for_doubt(for_kept, kept, source, lists_basis: true))
+  }
+
+  if is_doubtful(for_duplicate, source.records[other], source) {
+    return :held(reason_for_doubt(for_duplicate, other, source, lists_basis: true))
+  }
+
+  :held(:mistake_returned)
 }
 
 // Returns the one row that a stand-in has found, even if that has changed or is in doubt.

@@ -1,7 +1,7 @@
 // Laws about several calls. This file is only here for its proofs.
 
 import json
-import ./doubt { is_doubtful, is_old }
+import ./doubt { is_doubtful, is_old, reason_for_doubt }
 import ./fix { Fix, Verdict }
 import ./ledger { Ledger }
 import ./merge { Duplicate, is_merge_written_for, stand_in }
@@ -105,7 +105,8 @@ proof fn doubts_as_before(fix: Fix, source: Source, row: Size) {
   spec record = source.records[row]
   spec learned = with_namesakes(fix.clues, fix.changes(), source)
 
-  claim is_doubtful(record, learned, fix.basis, fix.changes(), source) == fix.doubts(record, source)
+  claim is_doubtful(Fix { ..fix, clues: learned }, record, source)
+    == is_doubtful(fix, record, source)
 
   prove every at, clue in fix.clues {
     if holds(record, clue.values) and source.count_with(clue.values) == 1 {
@@ -121,14 +122,18 @@ proof fn settles_as_stand_in(clues: [Clue], basis: Record, source: Source) {
   claim after.locate(source) == before.locate(source)
   claim identical(with_namesakes(after.clues, Record(), source), after.clues)
   claim if before.locate(source) is :one(row) {
-    after.doubt(row, source, true) == before.doubt(row, source, true)
-      and after.doubt(row, source, false) == before.doubt(row, source, false)
+    is_doubtful(after, source.records[row], source)
+        == is_doubtful(before, source.records[row], source)
+      and reason_for_doubt(after, row, source, true) == reason_for_doubt(before, row, source, true)
+      and reason_for_doubt(after, row, source, false)
+        == reason_for_doubt(before, row, source, false)
   }
 
   prove identical(after.identities(), before.identities())
   if before.locate(source) is :one(row) {
     doubts_as_before(before, source, row)
-    prove after.doubts(source.records[row], source) == before.doubts(source.records[row], source)
+    prove is_doubtful(after, source.records[row], source)
+      == is_doubtful(before, source.records[row], source)
   }
 }
 
@@ -241,7 +246,7 @@ pub proof fn applies_when_restored(fix: Fix, later: Fix, source: Source, row: Si
     == if later.is_retired { :held(:mistake_returned) } else { :applies(row) }
 
   prove later.locate(source) == :one(row)
-  prove not later.doubts(source.records[row], source)
+  prove not is_doubtful(later, source.records[row], source)
 }
 
 // A merge that hasn't retired applies again too.
@@ -316,7 +321,7 @@ proof fn doubts_as_defined(fix: Fix, seen: Record, source: Source, row: Size) {
   require row < source.records.size
   require every clue in fix.clues { is_old(clue.values, fix.basis) == holds(seen, clue.values) }
 
-  claim fix.doubts(source.records[row], source) == may_be_another(row, source, fix, seen)
+  claim is_doubtful(fix, source.records[row], source) == may_be_another(row, source, fix, seen)
 
   prove every clue in fix.clues {
     if holds(source.records[row], clue.values) {

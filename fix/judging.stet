@@ -97,7 +97,7 @@ internal fn Fix.judge_single(self, source: Source) -> Verdict {
   claim if @action is not :add(_)
       and location is :one(row)
       and not (@is_retired and result is :retired) {
-    (result is :held(:doubtful_match(_, _))) == @doubts(source.records[row], source)
+    (result is :held(:doubtful_match(_, _))) == is_doubtful(self, source.records[row], source)
   }
 
   claim if result is :held(:changed(row, _)) { location == :one(row) }
@@ -108,78 +108,70 @@ internal fn Fix.judge_single(self, source: Source) -> Verdict {
     if @is_written_for(source, row) { result == :applies(row) }
   }
 
-  verdict = @weigh(source)
-  if not @is_retired { return verdict }
-
-  match verdict {
-    // The source was right once, so the old value may be a real change this time. A person decides.
-    :applies(_) | :adds => :held(:mistake_returned)
-    :held(:doubtful_match(_, _)) => verdict
-    else => :retired
-  }
+  if @is_retired { return @judge_retired(source) }
+  if @action is :add(added) { return @judge_addition(added, source) }
+  @judge_correction_or_suppression(source)
 }
 
-// Whether the source's record says what the fix says.
-pub spec fn Fix.is_needless_for(self, record: Record) -> Bool {
-  match @action {
-    :correct(changes) => every field, value in changes { value_of(record, field) == value }
-    :add(added) => every field, value in added {
-      value.is_blank() or value_of(record, field) == value
-    }
-    :suppress | :merge(_) => false
+fn Fix.judge_correction_or_suppression(self, source: Source) -> Verdict {
+  :one(row) = @locate(source) else {
+    // Even if known namesakes could account for these rows, the record may be among them.
+    rows = matching_rows(@clues, source)
+    return if rows.size > 1 { :held(:several_matches(rows)) } else { :missing }
   }
-}
 
-// Returns the fix's verdict, or for one that has retired, what it would otherwise do.
-fn Fix.weigh(self, source: Source) -> Verdict {
-  match @locate(source) {
-    :nowhere if @action is :add(added) => match unknown_rows(@all_lookalikes(), @clues, source) {
-      [] => :adds
-      [row] => :held(:now_in_source(row, differences(source.records[row], filled_in(added))))
-      else => :held(:several_matches(matching_rows(@clues, source)))
-    }
-    :nowhere => {
-      // Namesakes are only counted, so the record may be among them, under a new key.
-      rows = matching_rows(@clues, source)
-      if rows.size > 1 { :held(:several_matches(rows)) } else { :missing }
-    }
-    // One that has retired stays so, and needn't pay for a list that may be long.
-    :several if @is_retired => :retired
-    :several => :held(:several_matches(matching_rows(@clues, source)))
-    :one(row) => @weigh_record(row, source)
-  }
-}
-
-fn Fix.weigh_record(self, row: Size, source: Source) -> Verdict {
   record = source.records[row]
-  match @action {
-    :add(added) => {
-      known = filled_in(added)
-      if holds(record, known) { return :retired }
-      return :held(:now_in_source(row, differences(record, known)))
-    }
-    :correct(changes) => if holds(record, changes) { return @retire_on(row, source) }
-    :suppress | :merge(_) => {}
+  if @is_made_in(record) { return @retire_unless_doubtful(row, source) }
+  if is_doubtful(self, record, source) {
+    return :held(reason_for_doubt(self, row, source, lists_basis: true))
   }
 
-  if holds(record, @basis) { return @doubt(row, source) else :applies(row) }
-  if @is_retired { return :retired }
-  @doubt(row, source) else :held(:changed(row, differences(record, @basis)))
+  if not holds(record, @basis) { return :held(:changed(row, differences(record, @basis))) }
+  :applies(row)
 }
 
 // Returns the verdict on a row that says what the fix says. Its basis is bound to differ, so a
 // doubt leaves that out.
-internal fn Fix.retire_on(self, row: Size, source: Source) -> Verdict {
-  if @is_retired { return :retired }
-  @doubt(row, source, with_basis: false) else :retired
+internal fn Fix.retire_unless_doubtful(self, row: Size, source: Source) -> Verdict {
+  if not is_doubtful(self, source.records[row], source) { return :retired }
+  :held(reason_for_doubt(self, row, source, lists_basis: false))
 }
 
-// Holds the fix if this may be another record, and says how it differs.
-internal fn Fix.doubt(self, row: Size, source: Source, with_basis: Bool = true) -> Verdict? {
-  record = source.records[row]
-  if not @doubts(record, source) { return none }
-  :held(:doubtful_match(row, differences(record, old_values(@identities(), @basis, with_basis))))
+fn Fix.judge_addition(self, added: Record, source: Source) -> Verdict {
+  match @locate(source) {
+    :nowhere => match unknown_rows(@all_lookalikes(), @clues, source) {
+      [] => :adds
+      [row] => :held(:now_in_source(row, differences(source.records[row], filled_in(added))))
+      else => :held(:several_matches(matching_rows(@clues, source)))
+    }
+    :one(row) => {
+      record = source.records[row]
+      known = filled_in(added)
+      if holds(record, known) { return :retired }
+      :held(:now_in_source(row, differences(record, known)))
+    }
+    :several => :held(:several_matches(matching_rows(@clues, source)))
+  }
 }
 
 // The source may know what the person had to leave blank, so only the rest is compared.
 fn filled_in(added: Record) -> Record { added.filter((_, value) => not value.is_blank()) }
+
+// A fix that has retired stays so until the whole of its mistake is back. Even then it's only held,
+// since the source was right once, and the old value may be a real change this time.
+fn Fix.judge_retired(self, source: Source) -> Verdict {
+  location = @locate(source)
+  if @action is :add(_) {
+    is_absent = location is :nowhere and unknown_rows(@all_lookalikes(), @clues, source).is_empty()
+    return if is_absent { :held(:mistake_returned) } else { :retired }
+  }
+
+  :one(row) = location else return :retired
+  record = source.records[row]
+  if @is_made_in(record) or not holds(record, @basis) { return :retired }
+  if is_doubtful(self, record, source) {
+    return :held(reason_for_doubt(self, row, source, lists_basis: true))
+  }
+
+  :held(:mistake_returned)
+}
