@@ -19,12 +19,11 @@ pub fn is_doubtful(fix: Fix, record: Record, source: Source) -> Bool {
     return true
   }
 
-  changes = fix.changes()
   is_contradicted = fix.clues.any(clue => {
     is_fallback(clue.values, source.key)
       and is_old(clue.values, fix.basis)
       and contradicts(record, clue.values)
-      and not has_corrected(record, clue.values, changes)
+      and not has_corrected(record, clue.values, fix.changes())
   })
 
   is_contradicted and not fix.clues.any(clue => vouches_for(record, clue, source))

@@ -1,7 +1,7 @@
 // The fixes for one dataset, which outlive each import of it.
 
 import json { Json }
-import ./conflict { agrees_with_merge, in_conflict, judge_together, overruler_of, rival_of }
+import ./conflict { agrees_with_merge, in_conflict, judge_together, rival_for_values, rival_of }
 import ./damage { find_damage }
 import ./doubt { is_old }
 import ./fix { Action, Fix, FixId }
@@ -131,7 +131,7 @@ pub fn Ledger.correct(
   changes = values.filter((field, value) => value_of(record, field) != value)
 
   // But one may be an attempt to undo an earlier fix, which would go on applying.
-  if changes != values and overruler_of(values, row, @fixes, source) is some(rival) {
+  if changes != values and rival_for_values(values, row, @fixes, source) is some(rival) {
     fail Refusal.conflicts_with(rival)
   }
 
