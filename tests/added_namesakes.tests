@@ -1,34 +1,38 @@
 // The source renumbers the namesakes that an addition was written beside.
 
 import handfixes { Ledger }
-import ./contacts { Book, contacts }
+import ./helpers { ann, expect_applied, expect_held, people, rec, two_anns }
 
-const two_anns: List<Str> = ["1,a@x,Ann,", "2,b@x,Ann,"]
-const mine = "new,,Ann,555"
-const renumbered: List<Str> = ["1,b@x,Ann,", "2,n@x,Ann,555"]
+const mine = "id=new email= name=Ann phone=555"
+
+const renumbered: List<Str> = [
+  "id=1 email=b@x name=Ann phone=",
+  "id=2 email=n@x name=Ann phone=555",
+]
+
 const may_be_mine = `row 1 may be the added record, but id is "2" instead of "new"`
 
-fn added_beside(lines: [Str]) -> Book {
-  var book = Book {}
-  _ = book.ledger.add(book.source(lines), contacts([mine])[0])
-  book.ledger = Ledger.from_json(book.ledger.to_json())
-  book
+fn added_beside(lines: [Str]) -> Ledger {
+  var ledger = Ledger()
+  _ = ledger.add(people(lines), rec(mine))
+  ledger = Ledger.from_json(ledger.to_json())
+  ledger
 }
 
-fn expect_added(edit book: Book, lines: [Str]) {
-  book.expect_applied(lines, giving: lines + [mine])
+fn expect_added(edit ledger: Ledger, lines: [Str]) {
+  expect_applied(edit ledger, people(lines), giving: lines + [mine])
 }
 
 test "an addition isn't doubled when its record arrives with a namesake's key" {
-  var book = added_beside(two_anns)
-  book.expect_held(renumbered, may_be_mine)
-  expect_added(edit book, ["1,b@x,Ann,"])
-  expect_added(edit book, ["1,a@x,Ann,", "2,,Ann,"])
+  var ledger = added_beside(two_anns)
+  expect_held(edit ledger, people(renumbered), may_be_mine)
+  expect_added(edit ledger, ["id=1 email=b@x name=Ann phone="])
+  expect_added(edit ledger, [ann, "id=2 email= name=Ann phone="])
 }
 
 test "one namesake's fallback doesn't contradict another's key" {
-  var book = added_beside(["1,,Ann,", ",b@x,Ann,"])
-  expect_added(edit book, ["1,n@x,Ann,", ",b@x,Ann,"])
+  var ledger = added_beside(["id=1 email= name=Ann phone=", "id= email=b@x name=Ann phone="])
+  expect_added(edit ledger, ["id=1 email=n@x name=Ann phone=", "id= email=b@x name=Ann phone="])
 }
 
 // The same addition, as an earlier version saved it. Later versions have to go on reading this.
@@ -40,9 +44,9 @@ const saved = `
   `
 
 test "an earlier version's addition stands beside its namesakes, and is wary once it's confirmed" {
-  var book = Book { ledger: Ledger.from_json(saved) }
-  expect_added(edit book, two_anns)
-  expect_added(edit book, ["7,a@x,Ann,", "2,,Ann,"])
-  book.ledger.confirm(1, book.source(two_anns))
-  book.expect_held(renumbered, may_be_mine)
+  var ledger = Ledger.from_json(saved)
+  expect_added(edit ledger, two_anns)
+  expect_added(edit ledger, ["id=7 email=a@x name=Ann phone=", "id=2 email= name=Ann phone="])
+  ledger.confirm(1, people(two_anns))
+  expect_held(edit ledger, people(renumbered), may_be_mine)
 }

@@ -1,6 +1,8 @@
 import handfixes { Difference, Ledger }
-import ./contacts { Book }
-import ./helpers { ids, people, reasons, rec, recs, with_city_fixed }
+import ./helpers {
+  ann, by_email, expect_applied, expect_held, ids, people, reasons, rec, recs, with_city_fixed,
+  with_corrected,
+}
 
 test "a correction outlasts an import, and leaves the other values alone" {
   var ledger = with_city_fixed()
@@ -83,8 +85,8 @@ test "a correction doesn't jump to a namesake that arrived after it was written"
 
 test "a night of doubled rows leaves no mark" {
   var ledger = with_city_fixed()
-  ann = "id=1 name=Ann city=Bth"
-  expect reasons(ledger.reconcile(people([ann, ann]))) == [:several_matches([0, 1])]
+  line = "id=1 name=Ann city=Bth"
+  expect reasons(ledger.reconcile(people([line, line]))) == [:several_matches([0, 1])]
   expect ledger.fixes == with_city_fixed().fixes
 }
 
@@ -111,11 +113,11 @@ test "a correction is held when its key and its name find different records, nam
 }
 
 test "an identity that comes later doesn't protect a correction until it's confirmed" {
-  var book = Book { fallbacks: [["email"]] }
-  book.correct(["1,,Ann,"], "phone=111")
-  book.expect_applied(["1,a@x,Ann,"], giving: ["1,a@x,Ann,111"])
-  renumbered = ["1,z@x,Zed,", "2,a@x,Ann,"]
-  book.expect_applied(renumbered, giving: ["1,z@x,Zed,111", "2,a@x,Ann,"])
-  book.ledger.confirm(1, book.source(["1,a@x,Ann,"]))
-  book.expect_held(renumbered, "it matches rows 0, 1")
+  var ledger = with_corrected(by_email(["id=1 email= name=Ann phone="]), "phone=111")
+  expect_applied(edit ledger, by_email([ann]), giving: ["id=1 email=a@x name=Ann phone=111"])
+  renumbered = ["id=1 email=z@x name=Zed phone=", "id=2 email=a@x name=Ann phone="]
+  corrected = ["id=1 email=z@x name=Zed phone=111", "id=2 email=a@x name=Ann phone="]
+  expect_applied(edit ledger, by_email(renumbered), giving: corrected)
+  ledger.confirm(1, by_email([ann]))
+  expect_held(edit ledger, by_email(renumbered), "it matches rows 0, 1")
 }

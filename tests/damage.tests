@@ -1,7 +1,7 @@
 // Writes ledgers whose fixes have known faults, and checks what loading says of them.
 
 import handfixes { Ledger }
-import ./helpers { refusal_of }
+import ./helpers { ids, refusal_of }
 
 table Fault         | rule: Str {
   sound             | ""

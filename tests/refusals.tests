@@ -1,8 +1,7 @@
 // The words in which calls are refused.
 
-import handfixes { Refusal }
-import ./contacts { Book, contacts }
-import ./helpers { rec }
+import handfixes { Ledger, Refusal }
+import ./helpers { ann, by_email, rec }
 
 fn expect_refused(words: Str, call: fn() fails Refusal) {
   call() catch refusal {
@@ -14,9 +13,8 @@ fn expect_refused(words: Str, call: fn() fails Refusal) {
 }
 
 test "a refused call says why, and changes nothing" {
-  var book = Book { fallbacks: [["email"]] }
-  source = book.source(["1,a@x,Ann,", "2,b@x,Bo,", ",,Cy,"])
-  edit ledger = book.ledger
+  var ledger = Ledger()
+  source = by_email([ann, "id=2 email=b@x name=Bo phone=", "id= email= name=Cy phone="])
   _ = ledger.correct(source, 0, rec("phone=111"))
   before = ledger.to_json()
 
@@ -31,7 +29,7 @@ test "a refused call says why, and changes nothing" {
   })
 
   expect_refused("the source already has that record", () => {
-    _ = ledger.add(source, contacts(["2,n@x,Nia,"])[0])
+    _ = ledger.add(source, rec("id=2 email=n@x name=Nia phone="))
   })
 
   expect_refused("it conflicts with fix 1, which has to be removed first", () => {

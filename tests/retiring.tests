@@ -1,8 +1,8 @@
-import handfixes { Difference, Ledger, Source }
-import ./contacts { Book }
-import ./helpers { ids, people, reasons, rec, recs }
-
-const returned = "it had retired, but the source has gone back to how it was"
+import handfixes { Difference, Ledger }
+import ./helpers {
+  ann, by_email, expect_held, expect_retired, ids, mistake_returned, people, reasons, rec, recs,
+  with_corrected,
+}
 
 // Fix 1 changed a city from Bth to Bath, and then the source did the same.
 fn with_retired_fix() -> Ledger {
@@ -65,24 +65,21 @@ test "a corrected name applies and retires beside records that have the old name
 }
 
 test "a retired fix stays retired while only part of its mistake is back" {
-  var book = Book { fallbacks: [["email"]] }
-  book.correct(["1,a@x,Jon,000"], "name=John phone=111")
-  book.expect_retired(["1,a@x,John,111"])
-  book.expect_retired(["1,a@x,John,000"])
-  book.expect_held(["1,a@x,Jon,000"], returned)
+  jon = by_email(["id=1 email=a@x name=Jon phone=000"])
+  var ledger = with_corrected(jon, "name=John phone=111")
+  expect_retired(edit ledger, by_email(["id=1 email=a@x name=John phone=111"]))
+  expect_retired(edit ledger, by_email(["id=1 email=a@x name=John phone=000"]))
+  expect_held(edit ledger, by_email(["id=1 email=a@x name=Jon phone=000"]), mistake_returned)
 }
 
 test "a corrected fallback doesn't retire while another record has the old value" {
-  var book = Book { fallbacks: [["email"]] }
-  book.correct(["1,b@x,Ann,"], "email=a@x")
-  book.expect_held(["1,a@x,Ann,", "2,b@x,Bo,"], "it matches rows 0, 1")
-  book.expect_retired(["1,a@x,Ann,"])
+  var ledger = with_corrected(by_email(["id=1 email=b@x name=Ann phone="]), "email=a@x")
+  expect_held(edit ledger, by_email([ann, "id=2 email=b@x name=Bo phone="]), "it matches rows 0, 1")
+  expect_retired(edit ledger, by_email([ann]))
 }
 
 test "an import that lacks a column retires a fix that blanks it" {
-  var book = Book { fallbacks: [["email"]] }
-  book.correct(["1,a@x,Ann,555"], "phone=")
-  without_phones = Source(recs(["id=1 email=a@x name=Ann"]), ["id"], [["email"]])
-  expect ids(book.ledger.reconcile(without_phones).retired) == [1]
-  book.expect_held(["1,a@x,Ann,555"], returned)
+  var ledger = with_corrected(by_email(["id=1 email=a@x name=Ann phone=555"]), "phone=")
+  expect_retired(edit ledger, by_email(["id=1 email=a@x name=Ann"]))
+  expect_held(edit ledger, by_email(["id=1 email=a@x name=Ann phone=555"]), mistake_returned)
 }

@@ -1,7 +1,6 @@
 import handfixes { Ledger }
 import json
-import ./customers { monday, records }
-import ./helpers { ids, people, reasons, rec, recs, refusal_of, with_city_fixed }
+import ./helpers { ids, monday, people, reasons, rec, recs, refusal_of, with_city_fixed }
 
 // Later versions have to go on reading this.
 const saved = `
@@ -173,7 +172,7 @@ const saved_merge = `
 
 test "a saved merge applies" {
   var ledger = Ledger.from_json(saved_merge)
-  expect ledger.reconcile(monday()).records == records(["1,a@x,555"])
+  expect ledger.reconcile(monday()).records == recs(["id=1 email=a@x phone=555"])
 }
 
 test "a merge is refused if either record lacks sound identities, or a basis for a taken field" {
