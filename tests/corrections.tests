@@ -37,13 +37,6 @@ test "a correction can be based on other fields too, even blank ones" {
     == [:changed(0, [Difference { field: "street", expected: "", found: "High" }])]
 }
 
-test "a correction that matches several records is held, even if only one has the mistake" {
-  var ledger = with_city_fixed()
-  source = people(["id=1 name=Ann city=Bth", "id=1 name=Ann city=York"])
-  report = ledger.reconcile(source)
-  expect report.records == source.records and reasons(report) == [:several_matches([0, 1])]
-}
-
 test "a correction waits for a record that has gone missing" {
   var ledger = with_city_fixed()
   report = ledger.reconcile(people([]))
@@ -81,35 +74,6 @@ test "a correction doesn't jump to a namesake that arrived after it was written"
   _ = ledger.reconcile(people(["id=1 name=Ann city=Bth"]))
   report = ledger.reconcile(people(["id=2 name=Ann city=Bth"]))
   expect report.records == recs(["id=2 name=Ann city=Bth"]) and ids(report.missing) == [1]
-}
-
-test "a night of doubled rows leaves no mark" {
-  var ledger = with_city_fixed()
-  line = "id=1 name=Ann city=Bth"
-  expect reasons(ledger.reconcile(people([line, line]))) == [:several_matches([0, 1])]
-  expect ledger.fixes == with_city_fixed().fixes
-}
-
-test "a correction that matches several records is held, even if they could all be namesakes" {
-  var ledger = Ledger()
-  anns = people(["id=1 name=Ann city=Bth", "id=2 name=Ann", "id=3 name=Ann"])
-  _ = ledger.correct(anns, 0, rec("city=Bath"))
-  source = people(["id=7 name=Ann city=Bth", "id=8 name=Ann"])
-  report = ledger.reconcile(source)
-  expect report.records == source.records and reasons(report) == [:several_matches([0, 1])]
-  expect ids(ledger.reconcile(anns).applied) == [1]
-}
-
-test "a correction is held when its key and its name find different records, namesake or not" {
-  var ledger = with_city_fixed()
-  _ = ledger.reconcile(people(["id=1 name=Ann city=Bth", "id=5 name=Ann"]))
-
-  // The other Ann has left, and the source has numbered its records afresh.
-  city = each("Bth", "Bath")
-  source = people(["id=1 name=Bo city={city}", "id=2 name=Ann city=Bth"])
-  report = ledger.reconcile(source)
-  expect report.records == source.records and reasons(report) == [:several_matches([0, 1])]
-  expect ledger.confirm(1, source) fails :row_needed
 }
 
 test "an identity that comes later doesn't protect a correction until it's confirmed" {

@@ -1,7 +1,109 @@
-// Writes ledgers whose fixes have known faults, and checks what loading says of them.
+// Which saved ledgers are refused, and in what words.
 
 import handfixes { Ledger }
-import ./helpers { ids, refusal_of }
+import json
+import ./helpers { ids, people, rec, refusal_of }
+import ./saved_ledgers { saved_ledger, saved_merge }
+
+test "a damaged ledger is refused" {
+  damaged = each(
+    "",
+    saved_ledger.first_bytes(200),
+    saved_ledger.replace(`"id":2`, `"id":1`),
+    saved_ledger.replace(`"last_id":5`, `"last_id":3`),
+    saved_ledger.replace(`,"basis":{"city":"Bth"}`, ""),
+    saved_ledger.replace(`,"is_retired":false`, ""),
+    saved_ledger.replace("is_retired", "retired"),
+  )
+
+  expect Ledger.from_json(damaged) fails json.Error { .. }
+}
+
+// Whether the saved ledger is refused after this edit, and not just for its syntax.
+fn breaks_a_rule(from: Str, to: Str) -> Bool {
+  _ = Ledger.from_json(saved_ledger.replace(from, to)) catch e {
+    return "{e}".contains("breaks a rule")
+  }
+
+  false
+}
+
+test "a correction that isn't based on every field that it overwrites is refused" {
+  (from, to) = each(
+    (`"basis":{"city":"Bth"}`, `"basis":{}`),
+    (`"basis":{"city":"Bth"}`, `"basis":{"town":"Bth"}`),
+    (`{"city":"Bath"}`, `{"city":"Bath","age":"40"}`),
+    (`{"city":"Bath"}`, `{}`),
+  )
+
+  expect breaks_a_rule(from, to)
+}
+
+test "a fix whose clues could lead to a stranger, or to nobody, is refused" {
+  id = each(1, 2, 9)
+  clue = `{"values":{"id":"ID"},"namesakes":0}`.replace("ID", "{id}")
+  damaged = each(
+    "",
+    `{"values":{},"namesakes":0}`,
+    clue + `,{"values":{},"namesakes":0}`,
+    clue + `,{"values":{"email":""},"namesakes":0}`,
+    clue + `,{"values":{"name":"Ann","city":" "},"namesakes":0}`,
+    clue.replace(":0", ":1"),
+  )
+
+  expect breaks_a_rule(clue, damaged)
+}
+
+test "an addition whose clues are another record's is refused" {
+  expect breaks_a_rule(`{"add":{"id":"9"}}`, `{"add":{"id":"1"}}`)
+}
+
+test "an addition that would take its own record for a different one is refused" {
+  added = `{"add":{"id":"9"}}`
+  mark = each(`{}`, `{"id":"9"}`, `{"name":""}`)
+  expect breaks_a_rule(added, added + `,"distinct_from":[MARK]`.replace("MARK", mark))
+}
+
+test "a refused ledger names the damaged fix, and the rule that it breaks" {
+  var ledger = Ledger()
+  source = people(["id=1 status=open", "id=2 status=moved", "id=3 status=open"])
+  for row in 0..3 { _ = ledger.correct(source, row, rec("status=closed")) }
+  text = json.encode(ledger)
+  expect refusal_of(text.replace(`"basis":{"status":"moved"}`, `"basis":{}`))
+    == `"fixes[1]": fix 2 breaks a rule: it isn't based on a field that it sets`
+  expect refusal_of(text.replace(`"id":3`, `"id":2`))
+    == `"fixes[2]": fix 2 breaks a rule: its id is repeated`
+}
+
+test "a ledger that isn't well-formed is refused for that, even if it breaks a rule too" {
+  repeated = saved_ledger.replace(`"id":2`, `"id":1`)
+  (damaged, words) = each(
+    (repeated + "x", "has a syntax error"),
+    (repeated.replace(`"last_id":5`, `"last_id":5,"other":1`), "isn't allowed here"),
+    (repeated.replace(`"namesakes":0`, `"namesakes":-1`), "fixes[0].clues[0].namesakes"),
+  )
+
+  expect refusal_of(damaged) is some(message) and message.contains(words)
+}
+
+test "a merge is refused if either record lacks sound identities, or a basis for a taken field" {
+  (from, to, rule) = each(
+    (`{"values":{"id":"1"},"namesakes":0}`, "", "it has no identities"),
+    (`{"id":"1"}`, `{}`, "one of its identities is empty or has a blank value"),
+    (`{"id":"1"}`, `{"id":" "}`, "one of its identities is empty or has a blank value"),
+    (`"1"},"namesakes":0`, `"1"},"namesakes":1`, "its first identity has namesakes"),
+    (`{"values":{"id":"2"},"namesakes":0}`, "", "its duplicate has no identities"),
+    (`{"id":"2"}`, `{}`, "one of its duplicate's identities is empty or has a blank value"),
+    (`{"id":"2"}`, `{"id":" "}`, "one of its duplicate's identities is empty or has a blank value"),
+    (`"2"},"namesakes":0`, `"2"},"namesakes":1`, "its duplicate's first identity has namesakes"),
+    (`{"phone":""}`, `{}`, "it isn't based on the kept record's value for a field that it takes"),
+    (`{"phone":"555"}`, `{}`, "it isn't based on the duplicate's value for a field that it takes"),
+  )
+
+  expect refusal_of(saved_merge.replace(from, to)) == "\"fixes[1]\": fix 4 breaks a rule: {rule}"
+}
+
+// The rest writes ledgers whose fixes have known faults, and checks what loading says of them.
 
 table Fault         | rule: Str {
   sound             | ""

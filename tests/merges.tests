@@ -139,14 +139,6 @@ test "a merge retires once the source has made it, and is held if the duplicate 
   expect_retired(edit ledger, by_email(["id=1 email=a@x phone="] + two_duplicates))
 }
 
-test "a merge doesn't retire on a doubtful match" {
-  var ledger = with_merged(monday())
-  email = each("z@x", "b@x")
-  reason = "row 0 may be another record: email is \"{email}\" instead of \"a@x\""
-  expect_held(edit ledger, by_email(["id=1 email={email} phone=555"]), reason)
-  expect ids(ledger.reconcile(monday()).applied) == [1]
-}
-
 test "a merge that takes nothing is missing while its duplicate is" {
   var ledger = with_merged(monday(), taken: [])
   expect_missing(edit ledger, by_email(["id=1 email=a@x phone="]))

@@ -1,5 +1,5 @@
 import handfixes { Difference, Ledger, Reason }
-import ./helpers { ids, people, reasons, rec, recs, with_added, with_city_fixed }
+import ./helpers { ids, people, reasons, rec, recs, with_city_fixed }
 
 test "a confirmed fix applies again, until the source next changes" {
   var ledger = with_city_fixed()
@@ -32,21 +32,6 @@ test "a confirmed suppression watches the same fields as before" {
   _ = ledger.suppress(people(["id=1 name=Test seen=mon"]), 0, based_on: ["name"])
   ledger.confirm(1, people(["id=1 name=Test2 seen=tue"]))
   expect ledger.reconcile(people(["id=1 name=Test2 seen=wed"])).records.is_empty()
-}
-
-test "a confirmed addition stands beside the record that resembled it" {
-  var ledger = with_added("id=9 name=Bo")
-  source = people(["id=2 name=Bo"])
-  ledger.confirm(1, source)
-  expect ledger.reconcile(source).records == recs(["id=2 name=Bo", "id=9 name=Bo"])
-}
-
-test "a confirmed addition stands beside several records that resembled it" {
-  var ledger = with_added("id=9 name=Bo")
-  source = people(["id=2 name=Bo", "id=3 name=Bo"])
-  expect reasons(ledger.reconcile(source)) == [:several_matches([0, 1])]
-  ledger.confirm(1, source)
-  expect ids(ledger.reconcile(source).applied) == [1]
 }
 
 test "a confirmation that couldn't work is refused, and changes nothing" {

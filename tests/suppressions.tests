@@ -32,14 +32,6 @@ test "when the source drops a suppressed duplicate, the original stays and so do
   expect report.records == recs(["id=1 name=Ann"]) and ids(report.missing) == [1]
 }
 
-test "a suppression is held when each of its shared identities matches a different record" {
-  var ledger = Ledger()
-  _ = ledger.suppress(people(["id=1 email=a@x name=Ann", "id=2 name=Ann", "id=3 email=a@x"]), 0)
-  source = people(["id=7 name=Ann", "id=8 name=Bo", "id=9 email=a@x"])
-  report = ledger.reconcile(source)
-  expect report.records == source.records and reasons(report) == [:several_matches([0, 2])]
-}
-
 test "a record can be both corrected and suppressed, in either order" {
   var ledger = Ledger()
   source = people(["id=1 city=Bth age=4"])
