@@ -1,4 +1,4 @@
-// The rule for fixes that are each due, but can't both apply.
+// The rule for fixes that are each due, but can't both apply. Each is then the other's rival.
 //
 // `in_conflict` states it for the claims, and `Demand.conflicts_with` is its one form in code. An
 // import calls that to hold such fixes, and the ledger calls it to refuse a new or confirmed one.
@@ -11,7 +11,7 @@ import ./source { Source }
 import ./target { Clue }
 
 // Whether two corrections or merges give one field different values.
-pub spec fn contradicts(a: Fix, b: Fix) -> Bool {
+pub spec fn disagree(a: Fix, b: Fix) -> Bool {
   any field: Text {
     a.given_value(field) is some(ours) and b.given_value(field) is some(theirs) and ours != theirs
   }
@@ -19,20 +19,20 @@ pub spec fn contradicts(a: Fix, b: Fix) -> Bool {
 
 // Whether the first fix is a due merge, and the other is a due fix that it can't apply beside.
 spec fn is_blocked(merge: Fix, ours: Verdict, other: Fix, theirs: Verdict) -> Bool {
-  ours is :merges(kept, duplicate) and match theirs {
-    :applies(row) if other.action is :suppress => row == kept
-    :applies(row) => (row == kept or row == duplicate) and contradicts(merge, other)
-    :merges(their_kept, their_duplicate) => their_duplicate == duplicate
+  ours is :due_to_merge(kept, duplicate) and match theirs {
+    :due(row) if other.action is :suppress => row == kept
+    :due(row) => (row == kept or row == duplicate) and disagree(merge, other)
+    :due_to_merge(their_kept, their_duplicate) => their_duplicate == duplicate
       or their_duplicate == kept
       or their_kept == duplicate
-      or (their_kept == kept and contradicts(merge, other))
-    :adds | :held(_) | :missing | :retired => false
+      or (their_kept == kept and disagree(merge, other))
+    :due_to_add | :held(_) | :missing | :retired => false
   }
 }
 
 // Whether two fixes with these verdicts conflict.
 pub spec fn in_conflict(a: Fix, ours: Verdict, b: Fix, theirs: Verdict) -> Bool {
-  (ours is :applies(_) and theirs == ours and contradicts(a, b))
+  (ours is :due(_) and theirs == ours and disagree(a, b))
     or is_blocked(a, ours, b, theirs)
     or is_blocked(b, theirs, a, ours)
 }
@@ -65,12 +65,12 @@ fn demands_of(fix: Fix, verdict: Verdict) -> List<Demand> {
   }
 
   match verdict {
-    :applies(row) => [Demand { row, role: single_role(fix), values: fix.given_values() }]
-    :merges(kept, duplicate) => [
+    :due(row) => [Demand { row, role: single_role(fix), values: fix.given_values() }]
+    :due_to_merge(kept, duplicate) => [
       Demand { row: kept, role: :keeps, values: fix.given_values() },
       Demand { row: duplicate, role: :merges_away, values: fix.given_values() },
     ]
-    :adds | :held(_) | :missing | :retired => []
+    :due_to_add | :held(_) | :missing | :retired => []
   }
 }
 
@@ -82,10 +82,10 @@ fn single_role(fix: Fix) -> Role {
 // Whether a fix with this verdict is due on the demand's row, in a way that the demand rules out.
 fn Demand.conflicts_with(self, other: Fix, verdict: Verdict) -> Bool {
   match verdict {
-    :applies(row) => row == @row and @rules_out(other, single_role(other))
-    :merges(kept, duplicate) => (kept == @row and @rules_out(other, :keeps))
+    :due(row) => row == @row and @rules_out(other, single_role(other))
+    :due_to_merge(kept, duplicate) => (kept == @row and @rules_out(other, :keeps))
       or (duplicate == @row and @rules_out(other, :merges_away))
-    :adds | :held(_) | :missing | :retired => false
+    :due_to_add | :held(_) | :missing | :retired => false
   }
 }
 

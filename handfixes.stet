@@ -1,4 +1,15 @@
 // Keeps manual corrections on top of records that an import regenerates.
+//
+// README.md explains the terms that a user needs. The code has three for values that tell a record
+// from the others, and two for records that resemble a fix's own:
+// - An identity is a record's values for the key or for one fallback, with none of them blank. The
+//   type `Identity` has just the names of those fields.
+// - A clue is an identity that a fix stores to find its own record, with a count of its namesakes.
+// - A mark is what an addition stores to recognize a record that isn't its own. It's an identity
+//   that was that record's alone, or else all of that record's values.
+// - A namesake is any other record that has one of a fix's identities. A clue only counts them.
+// - A lookalike is a namesake that a person saw when they wrote or confirmed an addition. The
+//   addition remembers each one by its marks.
 
 pub module
 

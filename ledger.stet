@@ -110,14 +110,14 @@ pub fn Ledger.correct(
   // No earlier fix that's due on the row overrules any value that was asked for, stored or not.
   claim every other in old @fixes {
     if succeeds and other.action is :correct(theirs) and other.judge(source) returns verdict {
-      verdict != :applies(row)
+      verdict != :due(row)
         or every field, value in values { not theirs.has(field) or theirs.get(field) == value }
     }
   }
 
   claim every other in old @fixes {
     if succeeds and other.judge(source) returns verdict {
-      if verdict is :merges(kept, duplicate) and (kept == row or duplicate == row) {
+      if verdict is :due_to_merge(kept, duplicate) and (kept == row or duplicate == row) {
         agrees_with_merge(values, other)
       }
     }
@@ -470,9 +470,7 @@ pub fn Ledger.reconcile(edit self, source: Source) -> Report {
   // Nobody vanishes. A row is in the data, is suppressed, or went into a row that's in the data.
   claim every row in 0..source.records.size {
     result.origins.has(:source(row))
-      or (any fix in @fixes {
-        fix.action is :suppress and fix.judge(source) == :applies(row)
-      })
+      or (any fix in @fixes { fix.action is :suppress and fix.judge(source) == :due(row) })
       or any item in result.merged { item.duplicate_row == row }
   }
 

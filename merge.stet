@@ -39,20 +39,20 @@ pub spec fn is_merge_written_for(fix: Fix, source: Source, kept: Int, other: Int
 }
 
 pub fn judge_merge(fix: Fix, duplicate: Duplicate, source: Source) -> Verdict {
-  claim result is not :applies(_) | :adds
+  claim result is not :due(_) | :due_to_add
 
   // It's due exactly when a suppression of each record would be, on different rows.
   claim every kept: Size {
     every other: Size {
-      (result == :merges(kept, other))
+      (result == :due_to_merge(kept, other))
         == (not fix.is_retired
           and kept != other
-          and stand_in(fix.clues, fix.basis).judge_single(source) == :applies(kept)
-          and stand_in(duplicate.clues, duplicate.basis).judge_single(source) == :applies(other))
+          and stand_in(fix.clues, fix.basis).judge_single(source) == :due(kept)
+          and stand_in(duplicate.clues, duplicate.basis).judge_single(source) == :due(other))
     }
   }
 
-  claim if result is :merges(kept, other) {
+  claim if result is :due_to_merge(kept, other) {
     holds(source.records[kept], fix.basis) and holds(source.records[other], duplicate.basis)
   }
 
@@ -102,7 +102,7 @@ pub fn judge_merge(fix: Fix, duplicate: Duplicate, source: Source) -> Verdict {
       if on_duplicate is :held(:doubtful_match(_, _)) { return on_duplicate }
       if on_kept is :held(_) { return on_kept }
       if on_duplicate is :held(_) { return on_duplicate }
-      :merges(kept, other)
+      :due_to_merge(kept, other)
     }
     (some(kept), _) => {
       // A merge that gave no new value can't tell a source that has merged the two from one that
@@ -135,7 +135,7 @@ fn judge_retired_merge(for_kept: Fix, for_duplicate: Fix, source: Source) -> Ver
 // Returns the one row that a stand-in has found, even if that has changed or is in doubt.
 fn row_found(verdict: Verdict) -> Size? {
   match verdict {
-    :applies(row) | :held(:changed(row, _)) | :held(:doubtful_match(row, _)) => row
+    :due(row) | :held(:changed(row, _)) | :held(:doubtful_match(row, _)) => row
     else => none
   }
 }

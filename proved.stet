@@ -234,7 +234,7 @@ pub proof fn never_jumps(fix: Fix, later: Fix, source: Source, row: Size) {
   require row < source.records.size and not recognizes(fix.clues, source.records[row])
 
   claim later.locate(source) != :one(row)
-  claim later.judge(source) != :applies(row)
+  claim later.judge(source) != :due(row)
 }
 
 // A fix applies again to the data that it was written for, or is held if it has retired meanwhile.
@@ -242,8 +242,7 @@ pub proof fn applies_when_restored(fix: Fix, later: Fix, source: Source, row: Si
   require descends(later, fix) and later.is_sound()
   require fix.is_written_for(source, row)
 
-  claim later.judge(source)
-    == if later.is_retired { :held(:mistake_returned) } else { :applies(row) }
+  claim later.judge(source) == if later.is_retired { :held(:mistake_returned) } else { :due(row) }
 
   prove later.locate(source) == :one(row)
   prove not is_doubtful(later, source.records[row], source)
@@ -254,7 +253,7 @@ pub proof fn merges_when_restored(fix: Fix, later: Fix, source: Source, kept: Si
   require descends(later, fix) and later.is_sound() and not later.is_retired
   require is_merge_written_for(fix, source, kept, other)
 
-  claim later.judge(source) == :merges(kept, other)
+  claim later.judge(source) == :due_to_merge(kept, other)
 
   applies_when_restored(
     stand_in(fix.clues, fix.basis),
@@ -352,7 +351,7 @@ proof fn counts_one(source: Source, values: Record, row: Size) {
 // Whether the verdict acts on the records that were found, or tells a reviewer that they're its
 // own.
 spec fn trusts_the_match(verdict: Verdict) -> Bool {
-  verdict is :applies(_) | :merges(_, _) | :held(:changed(_, _)) | :held(:mistake_returned)
+  verdict is :due(_) | :due_to_merge(_, _) | :held(:changed(_, _)) | :held(:mistake_returned)
 }
 
 // A fix never applies to a record, or retires on it, unless that has an identity which the source
@@ -430,7 +429,7 @@ pub proof fn outlasts_a_doubt(fix: Fix, first: Source, row: Size, later: Fix, so
   spec held = later.after_import(source)
 
   claim if later.judge(source) is :held(:doubtful_match(_, _)) {
-    held.judge(first) == if later.is_retired { :held(:mistake_returned) } else { :applies(row) }
+    held.judge(first) == if later.is_retired { :held(:mistake_returned) } else { :due(row) }
   }
 
   applies_when_restored(fix, held, first, row)

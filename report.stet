@@ -29,13 +29,15 @@ pub data Report {
 // Whether the fix is in the list that its verdict calls for, and shows in the data if it applies.
 internal spec fn Report.bears_out(self, fix: Fix, verdict: Verdict) -> Bool {
   match verdict {
-    :applies(row) => lists(@applied, fix) and every at, origin in @origins {
+    :due(row) => lists(@applied, fix) and every at, origin in @origins {
       if origin == :source(row) { at < @records.size and shows(@records[at], fix) }
     }
-    :adds => lists(@applied, fix) and fix.action is :add(added) and any at, record in @records {
-      @origins.get(at) == :added(fix.id) and identical(record, added)
-    }
-    :merges(kept_row, duplicate_row) => lists(@applied, fix)
+    :due_to_add => lists(@applied, fix)
+      and fix.action is :add(added)
+      and any at, record in @records {
+        @origins.get(at) == :added(fix.id) and identical(record, added)
+      }
+    :due_to_merge(kept_row, duplicate_row) => lists(@applied, fix)
       and @merged.has(Merged { id: fix.id, duplicate_row, kept_row })
       and @origins.has(:source(kept_row))
       and not @origins.has(:source(duplicate_row))
@@ -71,7 +73,7 @@ pub fn report_on(source: Source, fixes: [Fix], verdicts: [Verdict]) -> Report {
     == fixes.size
   claim every fix in result.applied {
     any at, stored in fixes {
-      identical(stored, fix) and verdicts[at] is :applies(_) | :adds | :merges(_, _)
+      identical(stored, fix) and verdicts[at] is :due(_) | :due_to_add | :due_to_merge(_, _)
     }
   }
 
@@ -81,12 +83,12 @@ pub fn report_on(source: Source, fixes: [Fix], verdicts: [Verdict]) -> Report {
 
   claim every item in result.merged {
     any at, fix in fixes {
-      fix.id == item.id and verdicts[at] == :merges(item.kept_row, item.duplicate_row)
+      fix.id == item.id and verdicts[at] == :due_to_merge(item.kept_row, item.duplicate_row)
     }
   }
 
   claim every at, fix in fixes {
-    if verdicts[at] is :merges(kept_row, duplicate_row) {
+    if verdicts[at] is :due_to_merge(kept_row, duplicate_row) {
       result.merged.has(Merged { id: fix.id, duplicate_row, kept_row })
     }
   }
@@ -97,7 +99,7 @@ pub fn report_on(source: Source, fixes: [Fix], verdicts: [Verdict]) -> Report {
       :source(row) => row < rows.size and identical(rows[row], some(result.records[at]))
       :added(id) => any i, fix in fixes {
         fix.id == id
-          and verdicts[i] is :adds
+          and verdicts[i] is :due_to_add
           and fix.action is :add(added)
           and identical(added, result.records[at])
       }
@@ -108,7 +110,7 @@ pub fn report_on(source: Source, fixes: [Fix], verdicts: [Verdict]) -> Report {
 
   claim every row in 0..source.records.size {
     result.origins.has(:source(row))
-      or (any at, fix in fixes { fix.action is :suppress and verdicts[at] == :applies(row) })
+      or (any at, fix in fixes { fix.action is :suppress and verdicts[at] == :due(row) })
       or any item in result.merged { item.duplicate_row == row }
   }
 
@@ -125,14 +127,14 @@ pub fn report_on(source: Source, fixes: [Fix], verdicts: [Verdict]) -> Report {
 
   for at, fix in fixes {
     match verdicts[at] {
-      :applies(_) => report.applied.push(fix)
-      :adds => {
+      :due(_) => report.applied.push(fix)
+      :due_to_add => {
         :add(record) = fix.action else panic("only an addition adds")
         report.records.push(record)
         report.origins.push(:added(fix.id))
         report.applied.push(fix)
       }
-      :merges(kept_row, duplicate_row) => {
+      :due_to_merge(kept_row, duplicate_row) => {
         report.applied.push(fix)
         report.merged.push(Merged { id: fix.id, duplicate_row, kept_row })
       }
@@ -148,8 +150,8 @@ pub fn report_on(source: Source, fixes: [Fix], verdicts: [Verdict]) -> Report {
 // Whether one of the first `count` fixes suppresses this row, or merges it into another.
 spec fn is_left_out(row: Int, fixes: [Fix], verdicts: [Verdict], count: Int) -> Bool {
   any at in 0..count {
-    (verdicts[at] is :applies(target) and target == row and fixes[at].action is :suppress)
-      or (verdicts[at] is :merges(_, duplicate) and duplicate == row)
+    (verdicts[at] is :due(target) and target == row and fixes[at].action is :suppress)
+      or (verdicts[at] is :due_to_merge(_, duplicate) and duplicate == row)
   }
 }
 
@@ -166,7 +168,7 @@ spec fn has_only_given_values(
     every field: Text {
       if kept is some(record) and record.get(field) != source.records[row].get(field) {
         any at in 0..count {
-          verdicts[at] is :applies(target) | :merges(target, _)
+          verdicts[at] is :due(target) | :due_to_merge(target, _)
             and target == row
             and record.has(field)
             and fixes[at].given_value(field) == value_of(record, field)
@@ -179,7 +181,7 @@ spec fn has_only_given_values(
 // Whether each of the first `count` fixes that applies shows in its row, unless that's left out.
 spec fn show_each(rows: [Record?], fixes: [Fix], verdicts: [Verdict], count: Int) -> Bool {
   every at in 0..count {
-    if verdicts[at] is :applies(row) | :merges(row, _)
+    if verdicts[at] is :due(row) | :due_to_merge(row, _)
         and row < rows.size
         and rows[row] is some(record) {
       shows(record, fixes[at])
@@ -199,7 +201,7 @@ fn corrected(source: Source, fixes: [Fix], verdicts: [Verdict]) -> List<Record?>
   // No correction or merge is undone by a later one.
   claim if are_compatible(fixes, verdicts) { show_each(result, fixes, verdicts, fixes.size) }
   claim every at in 0..fixes.size {
-    if verdicts[at] is :merges(kept, duplicate) {
+    if verdicts[at] is :due_to_merge(kept, duplicate) {
       kept < result.size
         and duplicate < result.size
         and result[duplicate] is none
@@ -214,16 +216,18 @@ fn corrected(source: Source, fixes: [Fix], verdicts: [Verdict]) -> List<Record?>
     invariant has_only_given_values(rows, source, fixes, verdicts, at)
     invariant if are_compatible(fixes, verdicts) { show_each(rows, fixes, verdicts, at) }
     invariant every done in 0..at {
-      if verdicts[done] is :merges(kept, duplicate) { kept < rows.size and duplicate < rows.size }
+      if verdicts[done] is :due_to_merge(kept, duplicate) {
+        kept < rows.size and duplicate < rows.size
+      }
     }
 
-    if verdicts[at] is :merges(kept_row, duplicate_row) {
+    if verdicts[at] is :due_to_merge(kept_row, duplicate_row) {
       :merge(duplicate) = fix.action else panic("only a merge merges")
       if edit rows[kept_row] is some(record) { overwrite(edit record, duplicate.taken_values()) }
       rows[duplicate_row] = none
     }
 
-    :applies(row) = verdicts[at] else continue
+    :due(row) = verdicts[at] else continue
     match fix.action {
       :correct(changes) => if edit rows[row] is some(record) { overwrite(edit record, changes) }
       :suppress => rows[row] = none

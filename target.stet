@@ -64,7 +64,7 @@ pub fn clues_to(source: Source, row: Size, changes: Record = Record()) -> List<C
   clues.sort_by(clue => clue.namesakes > 0)
   prove every clue in clues { clue.counts_all_but(row, source) }
   prove every clue in clues {
-    clue.rivals_to(source.records[row], changes, source).is_empty()
+    clue.rows_instead_of(source.records[row], changes, source).is_empty()
   }
 
   prove clues[0].namesakes == 0
@@ -127,14 +127,15 @@ pub spec fn stands_out(clues: [Clue], row: Int, source: Source) -> Bool {
     }
 }
 
-// Whether the clue at `first` is the first to find anything, finds just this row, and has no rival.
+// Whether the clue at `first` is the first to find anything, it finds just this row, and no clue
+// points elsewhere.
 spec fn leads_to(clues: [Clue], changes: Record, first: Int, row: Size, source: Source) -> Bool {
   0 <= first < clues.size
     and row < source.records.size
     and clues[first].candidates(source) == [row]
     and (every at in 0..first { clues[at].candidates(source).is_empty() })
     and every clue in clues {
-      clue.rivals_to(source.records[row], changes, source).is_empty()
+      clue.rows_instead_of(source.records[row], changes, source).is_empty()
     }
 }
 
@@ -180,12 +181,16 @@ pub fn locate(clues: [Clue], changes: Record, source: Source) -> Location {
     if rows.size > 1 { return :several }
     if rows.size == 1 {
       prove every other in clues {
-        if other.rivals_to(source.records[rows[0]], changes, source).first() is some(rival) {
-          rival != rows[0] and matches(clues, source.records[rival])
+        if other.rows_instead_of(source.records[rows[0]], changes, source).first() is some(row) {
+          row != rows[0] and matches(clues, source.records[row])
         }
       }
 
-      return if has_rival(rows[0], clues, changes, source) { :several } else { :one(rows[0]) }
+      return if points_elsewhere(rows[0], clues, changes, source) {
+        :several
+      } else {
+        :one(rows[0])
+      }
     }
   }
 
@@ -194,11 +199,12 @@ pub fn locate(clues: [Clue], changes: Record, source: Source) -> Location {
 
 // Whether the other clues find a row instead of this one. When a source renumbers its records, the
 // old key leads to a stranger, and this is what gives that away.
-fn has_rival(row: Size, clues: [Clue], changes: Record, source: Source) -> Bool {
-  clues.any(clue => not clue.rivals_to(source.records[row], changes, source).is_empty())
+fn points_elsewhere(row: Size, clues: [Clue], changes: Record, source: Source) -> Bool {
+  clues.any(clue => not clue.rows_instead_of(source.records[row], changes, source).is_empty())
 }
 
-fn Clue.rivals_to(self, record: Record, changes: Record, source: Source) -> List<Size> {
+// Returns the rows that the clue points to, if it doesn't fit this record.
+fn Clue.rows_instead_of(self, record: Record, changes: Record, source: Source) -> List<Size> {
   if holds(record, @values) { return [] }
 
   // A corrected field has its old value or its new one, so known namesakes may have the other.

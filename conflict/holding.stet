@@ -7,7 +7,7 @@ part of conflict
 pub spec fn are_compatible(fixes: [Fix], verdicts: [Verdict]) -> Bool {
   verdicts.size == fixes.size and every at in 0..fixes.size {
     not has_rival(at, fixes, verdicts)
-      and if verdicts[at] is :merges(kept, duplicate) { kept != duplicate }
+      and if verdicts[at] is :due_to_merge(kept, duplicate) { kept != duplicate }
   }
 }
 
@@ -24,12 +24,13 @@ pub fn judge_together(fixes: [Fix], source: Source) -> List<Verdict> {
   claim are_compatible(fixes, result)
   claim every at, fix in fixes {
     identical(result[at], fix.judge(source))
-      or (fix.judge(source) is :applies(_) | :merges(_, _) and result[at] is :held(:conflict(_, _)))
+      or (fix.judge(source) is :due(_) | :due_to_merge(_, _)
+        and result[at] is :held(:conflict(_, _)))
   }
 
   // A due fix is held exactly when it conflicts with another, and isn't a suppression.
   claim every at, fix in fixes {
-    if fix.judge(source) is :applies(_) | :merges(_, _) {
+    if fix.judge(source) is :due(_) | :due_to_merge(_, _) {
       (result[at] is :held(_))
         == (fix.action is not :suppress and any other_at, other in fixes {
           other_at != at and in_conflict(fix, fix.judge(source), other, other.judge(source))
@@ -44,8 +45,8 @@ pub fn judge_together(fixes: [Fix], source: Source) -> List<Verdict> {
   for at, verdict in alone {
     invariant lists_due_fixes(fixes_by_row, alone, at)
 
-    if verdict is :applies(row) { fixes_by_row.get_or_insert(row, []).push(at) }
-    if verdict is :merges(kept, duplicate) {
+    if verdict is :due(row) { fixes_by_row.get_or_insert(row, []).push(at) }
+    if verdict is :due_to_merge(kept, duplicate) {
       fixes_by_row.get_or_insert(kept, []).push(at)
       fixes_by_row.get_or_insert(duplicate, []).push(at)
     }
@@ -106,8 +107,9 @@ fn judge_among(
 // This is only for speed, as most fixes have their rows to themselves.
 fn shares_a_row(verdict: Verdict, fixes_by_row: Map<Size, List<Size>>) -> Bool {
   match verdict {
-    :applies(row) => fixes_by_row[row].size > 1
-    :merges(kept, duplicate) => fixes_by_row[kept].size > 1 or fixes_by_row[duplicate].size > 1
-    :adds | :held(_) | :missing | :retired => false
+    :due(row) => fixes_by_row[row].size > 1
+    :due_to_merge(kept, duplicate) =>
+      fixes_by_row[kept].size > 1 or fixes_by_row[duplicate].size > 1
+    :due_to_add | :held(_) | :missing | :retired => false
   }
 }

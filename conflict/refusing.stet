@@ -1,4 +1,4 @@
-// Finds the fix for which a new or confirmed one has to be refused, which is called its rival.
+// Finds the rival for which a new or confirmed fix has to be refused.
 
 part of conflict
 
@@ -11,7 +11,7 @@ pub fn rival_of(fix: Fix, fixes: [Fix], source: Source) -> FixId? {
   }
 
   verdict = fix.judge(source)
-  if verdict is :adds {
+  if verdict is :due_to_add {
     return oldest_other(
       fix.id,
       fixes,

@@ -2,10 +2,12 @@
 
 part of fix
 
+// A fix is due if it would apply, were there no other fixes. `judge_together` then holds those that
+// conflict, and the rest are applied. `due` is for a correction or a suppression.
 pub type Verdict =
-  | applies(row: Size)
-  | adds
-  | merges(kept: Size, duplicate: Size)
+  | due(row: Size)
+  | due_to_add
+  | due_to_merge(kept: Size, duplicate: Size)
   | held(Reason)
   | missing
   | retired
@@ -13,9 +15,9 @@ pub type Verdict =
 // Whether the fix is due on this row. A merge is due on both of its rows.
 internal fn Verdict.is_due_on(self, row: Int) -> Bool {
   match self {
-    :applies(own) => own == row
-    :merges(kept, duplicate) => kept == row or duplicate == row
-    :adds | :held(_) | :missing | :retired => false
+    :due(own) => own == row
+    :due_to_merge(kept, duplicate) => kept == row or duplicate == row
+    :due_to_add | :held(_) | :missing | :retired => false
   }
 }
 
@@ -28,10 +30,10 @@ internal fn Fix.judge(self, source: Source) -> Verdict {
 internal fn Fix.judge_single(self, source: Source) -> Verdict {
   spec location = @locate(source)
 
-  claim if result is :applies(row) { location == :one(row) and holds(source.records[row], @basis) }
+  claim if result is :due(row) { location == :one(row) and holds(source.records[row], @basis) }
 
-  claim if result is :applies(_) { not @is_retired and @action is not :add(_) }
-  claim (result is :adds)
+  claim if result is :due(_) { not @is_retired and @action is not :add(_) }
+  claim (result is :due_to_add)
     == (not @is_retired
       and @action is :add(_)
       and location is :nowhere
@@ -57,8 +59,7 @@ internal fn Fix.judge_single(self, source: Source) -> Verdict {
   // It never acts on one record while another has an identity that this one lacks, even one that
   // was shared. Only the fields that it corrects are let off, as the record has either value.
   claim every row, record in source.records {
-    if result == :applies(row)
-        or (result is :retired and not @is_retired and location == :one(row)) {
+    if result == :due(row) or (result is :retired and not @is_retired and location == :one(row)) {
       every clue in @clues {
         if source.records.any(other => holds(other, clue.values)) {
           every field, value in clue.values {
@@ -82,7 +83,7 @@ internal fn Fix.judge_single(self, source: Source) -> Verdict {
   // A fix that's still needed does apply while its basis holds, unless the match is in doubt.
   claim if not @is_retired and @action is not :add(_) and location is :one(row) {
     if holds(source.records[row], @basis) {
-      result == :applies(row) or result is :retired | :held(:doubtful_match(_, _))
+      result == :due(row) or result is :retired | :held(:doubtful_match(_, _))
     }
   }
 
@@ -103,9 +104,9 @@ internal fn Fix.judge_single(self, source: Source) -> Verdict {
   claim if result is :held(:changed(row, _)) { location == :one(row) }
 
   // So a fix is never accepted and then ignored.
-  claim if @is_written_for(source, none) { result is :adds }
+  claim if @is_written_for(source, none) { result is :due_to_add }
   claim every row in 0..source.records.size {
-    if @is_written_for(source, row) { result == :applies(row) }
+    if @is_written_for(source, row) { result == :due(row) }
   }
 
   if @is_retired { return @judge_retired(source) }
@@ -127,7 +128,7 @@ fn Fix.judge_correction_or_suppression(self, source: Source) -> Verdict {
   }
 
   if not holds(record, @basis) { return :held(:changed(row, differences(record, @basis))) }
-  :applies(row)
+  :due(row)
 }
 
 // Returns the verdict on a row that says what the fix says. Its basis is bound to differ, so a
@@ -140,7 +141,7 @@ internal fn Fix.retire_unless_doubtful(self, row: Size, source: Source) -> Verdi
 fn Fix.judge_addition(self, added: Record, source: Source) -> Verdict {
   match @locate(source) {
     :nowhere => match unknown_rows(@all_lookalikes(), @clues, source) {
-      [] => :adds
+      [] => :due_to_add
       [row] => :held(:now_in_source(row, differences(source.records[row], filled_in(added))))
       else => :held(:several_matches(matching_rows(@clues, source)))
     }

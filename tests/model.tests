@@ -229,7 +229,7 @@ fn ModelFix.fate(self, rows: [Row]) -> Fate {
   if rows.count(row => @resembles(row)) > 1 { :several } else { :missing }
 }
 
-fn ModelFix.contradicts(self, other: ModelFix, rows: [Row]) -> Bool {
+fn ModelFix.disagrees_with(self, other: ModelFix, rows: [Row]) -> Bool {
   @kind is :correct(ours) and other.overrules(ours, @matches(rows), rows)
 }
 
@@ -260,7 +260,7 @@ fn ModelFix.is_blocked_by(self, other: ModelFix, rows: [Row]) -> Bool {
 }
 
 fn ModelFix.conflicts_with(self, other: ModelFix, rows: [Row]) -> Bool {
-  @contradicts(other, rows) or @is_blocked_by(other, rows) or other.is_blocked_by(self, rows)
+  @disagrees_with(other, rows) or @is_blocked_by(other, rows) or other.is_blocked_by(self, rows)
 }
 
 fn ModelFix.overrules(self, asked: Row, found: [Int], rows: [Row]) -> Bool {
