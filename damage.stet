@@ -77,6 +77,8 @@ fn fault_in(fix: Fix) -> Fault? {
     }
     :add(added) => {
       if fix.clues.any(clue => not holds(added, clue.values)) { return :foreign_clue }
+
+      // These break one rule, but the message names the saved field that has the mark.
       if fix.distinct_from.any(mark => holds(added, mark)) { return :marks_itself }
       if fix.lookalikes.any(lookalike => lookalike.marks.any(mark => holds(added, mark))) {
         return :resembles_itself

@@ -4,7 +4,9 @@ part fix/history, fix/judging
 
 import json { Json }
 import ./doubt { is_doubtful, is_old, reason_for_doubt }
-import ./lookalikes { Lookalike, accounts_for, are_from, unknown_rows, with_loose_marks }
+import ./lookalikes {
+  Lookalike, accounts_for, all_lookalikes, is_marked_for, marks_only_others, unknown_rows,
+}
 import ./merge { Duplicate, judge_merge }
 import ./reason { Reason, differences }
 import ./record { Record, holds, value_of }
@@ -46,9 +48,8 @@ pub Fix is Json { omits_defaults = true }
 pub spec fn Fix.is_sound(self) -> Bool {
   can_identify(@clues) and match @action {
     :correct(changes) => not changes.is_empty() and every field, _ in changes { @basis.has(field) }
-    :add(added) => (every clue in @clues { holds(added, clue.values) })
-      and (every mark in @distinct_from { not holds(added, mark) })
-      and every lookalike in @lookalikes { lookalike.is_distinct_from(added) }
+    :add(added) =>
+      (every clue in @clues { holds(added, clue.values) }) and marks_only_others(self, added)
     :merge(duplicate) => can_identify(duplicate.clues)
       and every field in duplicate.taken { @basis.has(field) and duplicate.basis.has(field) }
     :suppress => true
@@ -84,8 +85,6 @@ internal fn Fix.given_value(self, field: Str) -> Str? {
 
 internal fn Fix.identities(self) -> List<Record> { @clues.map(clue => copy clue.values) }
 
-fn Fix.all_lookalikes(self) -> List<Lookalike> { with_loose_marks(@lookalikes, @distinct_from) }
-
 internal fn Fix.locate(self, source: Source) -> Location { locate(@clues, @changes(), source) }
 
 // Whether the source's record says what the fix says.
@@ -120,9 +119,6 @@ internal spec fn Fix.is_written_for(self, source: Source, row: Int?) -> Bool {
       @action is :add(added)
         and expects_none(@clues, source)
         and describes(@clues, added, source)
-        and @distinct_from.is_empty()
-        and accounts_for(@lookalikes, @clues, source)
-        and are_from(@lookalikes, @clues, source)
-        and every lookalike in @lookalikes { lookalike.has_full_marks(added, source) }
+        and is_marked_for(self, added, source)
     }
 }

@@ -5,7 +5,7 @@ import ./conflict { agrees_with_merge, in_conflict, judge_together, rival_for_va
 import ./damage { find_damage }
 import ./doubt { is_old }
 import ./fix { Action, Fix, FixId }
-import ./lookalikes { Lookalike, mark_lookalikes }
+import ./lookalikes { with_fresh_marks }
 import ./merge { Duplicate, is_merge_written_for, stand_in }
 import ./record { Record, holds, pick, value_of }
 import ./report { Report, report_on }
@@ -144,7 +144,7 @@ pub fn Ledger.correct(
     if changes == values and agrees_with_merge(changes, other) { agrees_with_merge(values, other) }
   }
 
-  @store(source, note, :correct(changes), clues, basis)
+  @store(new_fix(note, :correct(changes), clues, basis), source)
 }
 
 // Leaves a source row out of the corrected data. The fix is based on the fields that `based_on`
@@ -175,7 +175,7 @@ pub fn Ledger.suppress(
   record = source.records.get(row) else fail Refusal.no_such_row(row)
   clues = clues_to(source, row) else fail Refusal.not_identifiable
   all_but_key = source.fields.filter(field => not source.key.has(field))
-  @store(source, note, :suppress, clues, pick(record, based_on else all_but_key))
+  @store(new_fix(note, :suppress, clues, pick(record, based_on else all_but_key)), source)
 }
 
 // Adds a record that the source lacks. If you don't know what key the source will give it, leave
@@ -189,7 +189,7 @@ pub fn Ledger.add(edit self, source: Source, record: Record, note: Str = "") -> 
   claim if succeeds { @gained(old self, result, source, none) } else { identical(self, old self) }
 
   clues = identify_addition(source, record)
-  @store(source, note, :add(record), clues, Record(), mark_lookalikes(record, clues, source))
+  @store(with_fresh_marks(new_fix(note, :add(record), clues, Record()), record, source), source)
 }
 
 fn identify_addition(source: Source, record: Record) -> List<Clue> fails Refusal {
@@ -244,7 +244,7 @@ pub fn Ledger.merge(
     basis: pick(source.records[duplicate_row], watched),
   }
 
-  @store(source, note, :merge(duplicate), clues, pick(source.records[kept_row], watched))
+  @store(new_fix(note, :merge(duplicate), clues, pick(source.records[kept_row], watched)), source)
 }
 
 // Returns the clues to a merge's kept record, and those to its duplicate.
@@ -258,19 +258,16 @@ fn identify_pair(source: Source, kept_row: Int, duplicate_row: Int) -> (List<Clu
   (to_kept, to_duplicate)
 }
 
-fn Ledger.store(
-  edit self,
-  source: Source,
-  note: Str,
-  take action: Action,
-  take clues: List<Clue>,
-  take basis: Record,
-  take lookalikes: List<Lookalike> = [],
-) -> FixId fails Refusal {
-  proved require Fix { id: 0, note, action, clues, basis, is_retired: false, lookalikes }.is_sound()
+// It gets its id when it's stored.
+fn new_fix(note: Str, take action: Action, take clues: List<Clue>, take basis: Record) -> Fix {
+  Fix { id: 0, note, action, clues, basis, is_retired: false }
+}
+
+fn Ledger.store(edit self, take draft: Fix, source: Source) -> FixId fails Refusal {
+  proved require draft.is_sound()
 
   id = @last_id.checked_add(1) else fail Refusal.out_of_ids
-  fix = Fix { id, note, action, clues, basis, is_retired: false, lookalikes }
+  fix = Fix { ..draft, id }
   if rival_of(fix, @fixes, source) is some(rival) { fail Refusal.conflicts_with(rival) }
   @fixes.push(fix)
   @last_id = id
@@ -318,16 +315,9 @@ pub fn Ledger.confirm(
 }
 
 spec fn is_renewal(fix: Fix, was: Fix, source: Source, chosen_row: Int?) -> Bool {
-  identical(fix, Fix {
-    ..was,
-    clues: fix.clues,
-    basis: fix.basis,
-    is_retired: false,
-    lookalikes: fix.lookalikes,
-    distinct_from: fix.distinct_from,
-    missed_imports: fix.missed_imports,
-    last_missed_in: fix.last_missed_in,
-  })
+  fix.id == was.id
+    and fix.note == was.note
+    and identical(fix.action, was.action)
     and (every field: Text { fix.basis.has(field) == was.basis.has(field) })
     and if chosen_row is none and was.action is not :add(_) {
       any row in 0..source.records.size {
@@ -347,8 +337,7 @@ fn renewed(fix: Fix, source: Source, chosen_row: Int?) -> Fix fails Refusal {
   if fix.action is :add(added) {
     if chosen_row is not none { fail Refusal.addition_has_no_row }
     clues = identify_addition(source, added)
-    lookalikes = mark_lookalikes(added, clues, source)
-    return Fix { ..fix, clues, is_retired: false, lookalikes, distinct_from: [] }
+    return with_fresh_marks(Fix { ..fix, clues, is_retired: false }, added, source)
   }
 
   row = chosen_row else matched_row(fix, source)

@@ -1,6 +1,10 @@
 // Tells the records that a person saw beside an addition from others, which may be the added one.
+//
+// A fix saves their marks in `lookalikes`, or in `distinct_from` if an earlier version wrote it.
+// Only this module handles that difference, apart from the two messages in damage.stet.
 
 import ./doubt { contradicts, is_fallback }
+import ./fix { Fix }
 import ./record { Record, holds, pick }
 import ./source { Source, index_key }
 import ./target { Clue, matches, matching_rows }
@@ -18,8 +22,22 @@ internal fn Lookalike.fits(self, record: Record, key: [Text]) -> Bool {
 }
 
 // Earlier versions didn't save which marks were of one record, so each of theirs stands by itself.
-pub fn with_loose_marks(lookalikes: [Lookalike], marks: [Record]) -> List<Lookalike> {
-  lookalikes + marks.map(mark => Lookalike { marks: [mark] })
+pub fn all_lookalikes(fix: Fix) -> List<Lookalike> {
+  fix.lookalikes + fix.distinct_from.map(mark => Lookalike { marks: [mark] })
+}
+
+// Whether the added record has none of the fix's marks.
+pub spec fn marks_only_others(fix: Fix, added: Record) -> Bool {
+  (every mark in fix.distinct_from { not holds(added, mark) })
+    and every lookalike in fix.lookalikes { lookalike.is_distinct_from(added) }
+}
+
+// Whether the fix has the marks of just this source's namesakes, as on the day it's written.
+pub spec fn is_marked_for(fix: Fix, added: Record, source: Source) -> Bool {
+  fix.distinct_from.is_empty()
+    and accounts_for(fix.lookalikes, fix.clues, source)
+    and are_from(fix.lookalikes, fix.clues, source)
+    and every lookalike in fix.lookalikes { lookalike.has_full_marks(added, source) }
 }
 
 // Whether each record that a clue fits is one of the lookalikes.
@@ -32,7 +50,7 @@ pub spec fn accounts_for(lookalikes: [Lookalike], clues: [Clue], source: Source)
 }
 
 // Whether each lookalike's marks are all of one record that a clue fits.
-pub spec fn are_from(lookalikes: [Lookalike], clues: [Clue], source: Source) -> Bool {
+spec fn are_from(lookalikes: [Lookalike], clues: [Clue], source: Source) -> Bool {
   every lookalike in lookalikes {
     any record in source.records {
       matches(clues, record) and every mark in lookalike.marks { holds(record, mark) }
@@ -41,7 +59,7 @@ pub spec fn are_from(lookalikes: [Lookalike], clues: [Clue], source: Source) -> 
 }
 
 // Whether each mark is an identity, or leaves out no field of the dataset or of the added record.
-internal spec fn Lookalike.has_full_marks(self, added: Record, source: Source) -> Bool {
+spec fn Lookalike.has_full_marks(self, added: Record, source: Source) -> Bool {
   every mark in @marks {
     source.is_identity(mark)
       or ((every field in source.fields { mark.has(field) })
@@ -54,15 +72,16 @@ internal spec fn Lookalike.is_distinct_from(self, added: Record) -> Bool {
   every mark in @marks { not holds(added, mark) }
 }
 
-// Returns values by which to know again each record that shares an identity with the added one.
-pub fn mark_lookalikes(added: Record, clues: [Clue], source: Source) -> List<Lookalike> {
-  claim accounts_for(result, clues, source) and are_from(result, clues, source)
-  claim every lookalike in result { lookalike.has_full_marks(added, source) }
+// Replaces the fix's marks with those of each record that shares an identity with the added one.
+pub fn with_fresh_marks(take fix: Fix, added: Record, source: Source) -> Fix {
+  claim is_marked_for(result, added, source)
   claim if every record in source.records { not holds(record, added) } {
-    every lookalike in result { lookalike.is_distinct_from(added) }
+    marks_only_others(result, added)
   }
 
-  matching_rows(clues, source).map(row => mark_one(source.records[row], added, source))
+  lookalikes =
+    matching_rows(fix.clues, source).map(row => mark_one(source.records[row], added, source))
+  Fix { ..fix, lookalikes, distinct_from: [] }
 }
 
 fn mark_one(record: Record, added: Record, source: Source) -> Lookalike {

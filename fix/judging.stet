@@ -37,7 +37,7 @@ internal fn Fix.judge_single(self, source: Source) -> Verdict {
     == (not @is_retired
       and @action is :add(_)
       and location is :nowhere
-      and accounts_for(@all_lookalikes(), @clues, source))
+      and accounts_for(all_lookalikes(self), @clues, source))
 
   // A fix is missing exactly when nothing matches it, or just one record that could be a namesake.
   claim (result is :missing)
@@ -140,7 +140,7 @@ internal fn Fix.retire_unless_doubtful(self, row: Size, source: Source) -> Verdi
 
 fn Fix.judge_addition(self, added: Record, source: Source) -> Verdict {
   match @locate(source) {
-    :nowhere => match unknown_rows(@all_lookalikes(), @clues, source) {
+    :nowhere => match unknown_rows(all_lookalikes(self), @clues, source) {
       [] => :due_to_add
       [row] => :held(:now_in_source(row, differences(source.records[row], filled_in(added))))
       else => :held(:several_matches(matching_rows(@clues, source)))
@@ -163,7 +163,8 @@ fn filled_in(added: Record) -> Record { added.filter((_, value) => not value.is_
 fn Fix.judge_retired(self, source: Source) -> Verdict {
   location = @locate(source)
   if @action is :add(_) {
-    is_absent = location is :nowhere and unknown_rows(@all_lookalikes(), @clues, source).is_empty()
+    is_absent =
+      location is :nowhere and unknown_rows(all_lookalikes(self), @clues, source).is_empty()
     return if is_absent { :held(:mistake_returned) } else { :retired }
   }
 
