@@ -19,6 +19,7 @@ import ./lookalikes
 import ./merge
 import ./reason
 import ./record
+import ./refusal
 import ./report
 import ./source
 import ./target
@@ -28,7 +29,7 @@ pub type Identity = source.Identity
 pub type Source = source.Source
 
 pub type Ledger = ledger.Ledger
-pub type Refusal = ledger.Refusal
+pub type Refusal = refusal.Refusal
 
 pub type Fix = fix.Fix
 pub type FixId = fix.FixId
