@@ -8,7 +8,7 @@ import ./damage { find_damage }
 import ./doubt { is_old }
 import ./fix { Action, Fix, FixId }
 import ./lookalikes { with_fresh_marks }
-import ./merge { Duplicate, is_merge_written_for, stand_in }
+import ./merge { Duplicate, duplicate_side, is_merge_written_for, kept_side }
 import ./record { Record, holds, pick, value_of }
 import ./refusal { Refusal }
 import ./report { Report, report_on }

@@ -24,8 +24,13 @@ internal fn Duplicate.after_import(self, source: Source) -> Duplicate {
   Duplicate { ..self, clues: with_namesakes(@clues, Record(), source) }
 }
 
-// A merge looks for each of its records just as this suppression of that record would.
-pub fn stand_in(clues: [Clue], basis: Record) -> Fix {
+// A merge has a side for each of its two records. That's a suppression of the record, which is
+// never applied, but finds and judges the record as the merge does.
+pub fn kept_side(fix: Fix) -> Fix { side(fix.clues, fix.basis) }
+
+pub fn duplicate_side(duplicate: Duplicate) -> Fix { side(duplicate.clues, duplicate.basis) }
+
+fn side(clues: [Clue], basis: Record) -> Fix {
   Fix { id: 0, note: "", action: :suppress, clues: copy clues, basis, is_retired: false }
 }
 
@@ -34,8 +39,8 @@ pub spec fn is_merge_written_for(fix: Fix, source: Source, kept: Int, other: Int
   not fix.is_retired
     and kept != other
     and fix.action is :merge(duplicate)
-    and stand_in(fix.clues, fix.basis).is_written_for(source, kept)
-    and stand_in(duplicate.clues, duplicate.basis).is_written_for(source, other)
+    and kept_side(fix).is_written_for(source, kept)
+    and duplicate_side(duplicate).is_written_for(source, other)
 }
 
 pub fn judge_merge(fix: Fix, duplicate: Duplicate, source: Source) -> Verdict {
@@ -47,8 +52,8 @@ pub fn judge_merge(fix: Fix, duplicate: Duplicate, source: Source) -> Verdict {
       (result == :due_to_merge(kept, other))
         == (not fix.is_retired
           and kept != other
-          and stand_in(fix.clues, fix.basis).judge_single(source) == :due(kept)
-          and stand_in(duplicate.clues, duplicate.basis).judge_single(source) == :due(other))
+          and kept_side(fix).judge_single(source) == :due(kept)
+          and duplicate_side(duplicate).judge_single(source) == :due(other))
     }
   }
 
@@ -59,14 +64,13 @@ pub fn judge_merge(fix: Fix, duplicate: Duplicate, source: Source) -> Verdict {
   // It's held if either of those would be held for several matches.
   claim if not fix.is_retired {
     (result is :held(:several_matches(_)))
-      == (stand_in(fix.clues, fix.basis).judge_single(source) is :held(:several_matches(_))
-        or stand_in(duplicate.clues, duplicate.basis).judge_single(source)
-          is :held(:several_matches(_)))
+      == (kept_side(fix).judge_single(source) is :held(:several_matches(_))
+        or duplicate_side(duplicate).judge_single(source) is :held(:several_matches(_)))
   }
 
   // The reviewer is offered every match for the kept record if that's held, or else the duplicate.
   claim if result is :held(:several_matches(rows)) {
-    if stand_in(fix.clues, fix.basis).judge_single(source) is :held(:several_matches(_)) {
+    if kept_side(fix).judge_single(source) is :held(:several_matches(_)) {
       lists_matches(rows, fix.clues, source)
     } else {
       lists_matches(rows, duplicate.clues, source)
@@ -75,7 +79,7 @@ pub fn judge_merge(fix: Fix, duplicate: Duplicate, source: Source) -> Verdict {
 
   // It retires only if it gave a new value, and the source's kept record has all that it took.
   claim if result is :retired and not fix.is_retired {
-    stand_in(fix.clues, fix.basis).locate(source) is :one(kept)
+    kept_side(fix).locate(source) is :one(kept)
       and (any field in duplicate.taken {
         value_of(fix.basis, field) != value_of(duplicate.basis, field)
       })
@@ -84,8 +88,8 @@ pub fn judge_merge(fix: Fix, duplicate: Duplicate, source: Source) -> Verdict {
       }
   }
 
-  for_kept = stand_in(fix.clues, fix.basis)
-  for_duplicate = stand_in(duplicate.clues, duplicate.basis)
+  for_kept = kept_side(fix)
+  for_duplicate = duplicate_side(duplicate)
   if fix.is_retired { return judge_retired_merge(for_kept, for_duplicate, source) }
 
   on_kept = for_kept.judge_single(source)
@@ -116,7 +120,7 @@ pub fn judge_merge(fix: Fix, duplicate: Duplicate, source: Source) -> Verdict {
   }
 }
 
-// A merge that has retired goes back to review if its stand-ins find two different rows.
+// A merge that has retired goes back to review if its sides find two different rows.
 fn judge_retired_merge(for_kept: Fix, for_duplicate: Fix, source: Source) -> Verdict {
   :one(kept) = for_kept.locate(source) else return :retired
   :one(other) = for_duplicate.locate(source) else return :retired
@@ -132,7 +136,7 @@ fn judge_retired_merge(for_kept: Fix, for_duplicate: Fix, source: Source) -> Ver
   :held(:mistake_returned)
 }
 
-// Returns the one row that a stand-in has found, even if that has changed or is in doubt.
+// Returns the one row that a side has found, even if that has changed or is in doubt.
 fn row_found(verdict: Verdict) -> Size? {
   match verdict {
     :due(row) | :held(:changed(row, _)) | :held(:doubtful_match(row, _)) => row

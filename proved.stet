@@ -4,7 +4,7 @@ import json
 import ./doubt { is_doubtful, is_old, reason_for_doubt }
 import ./fix { Fix, Verdict }
 import ./ledger { Ledger }
-import ./merge { Duplicate, is_merge_written_for, stand_in }
+import ./merge { Duplicate, duplicate_side, is_merge_written_for, kept_side }
 import ./record { Record, holds, value_of }
 import ./report { Report }
 import ./source { Source, is_for }
@@ -115,9 +115,10 @@ proof fn doubts_as_before(fix: Fix, source: Source, row: Size) {
   }
 }
 
-proof fn settles_as_stand_in(clues: [Clue], basis: Record, source: Source) {
-  spec before = stand_in(clues, basis)
-  spec after = stand_in(with_namesakes(clues, Record(), source), basis)
+proof fn settles_as_side(before: Fix, source: Source) {
+  require before.action is :suppress
+
+  spec after = Fix { ..before, clues: with_namesakes(before.clues, Record(), source) }
 
   claim after.locate(source) == before.locate(source)
   claim identical(with_namesakes(after.clues, Record(), source), after.clues)
@@ -145,18 +146,16 @@ proof fn settles_as_merge(fix: Fix, duplicate: Duplicate, source: Source) {
   claim imported.judge(source) == fix.judge(source)
   claim identical(imported.after_import(source), imported)
 
-  spec for_kept = stand_in(fix.clues, fix.basis)
-  spec for_duplicate = stand_in(duplicate.clues, duplicate.basis)
+  spec for_kept = kept_side(fix)
+  spec for_duplicate = duplicate_side(duplicate)
   spec learned = duplicate.after_import(source)
   learns_as_suppressions(fix, source)
   settles_singly(for_kept, source)
   settles_singly(for_duplicate, source)
-  prove stand_in(imported.clues, imported.basis).judge_single(source)
-    == for_kept.judge_single(source)
-  prove stand_in(learned.clues, learned.basis).judge_single(source)
-    == for_duplicate.judge_single(source)
-  settles_as_stand_in(fix.clues, fix.basis, source)
-  settles_as_stand_in(duplicate.clues, duplicate.basis, source)
+  prove kept_side(imported).judge_single(source) == for_kept.judge_single(source)
+  prove duplicate_side(learned).judge_single(source) == for_duplicate.judge_single(source)
+  settles_as_side(for_kept, source)
+  settles_as_side(for_duplicate, source)
   prove identical(learned.after_import(source), learned)
 }
 
@@ -167,14 +166,8 @@ pub proof fn learns_as_suppressions(fix: Fix, source: Source) {
 
   claim if fix.action is :merge(was) {
     imported.action is :merge(now)
-      and identical(
-        stand_in(imported.clues, imported.basis),
-        uncounted(stand_in(fix.clues, fix.basis).after_import(source)),
-      )
-      and identical(
-        stand_in(now.clues, now.basis),
-        uncounted(stand_in(was.clues, was.basis).after_import(source)),
-      )
+      and identical(kept_side(imported), uncounted(kept_side(fix).after_import(source)))
+      and identical(duplicate_side(now), uncounted(duplicate_side(was).after_import(source)))
   }
 }
 
@@ -255,19 +248,9 @@ pub proof fn merges_when_restored(fix: Fix, later: Fix, source: Source, kept: Si
 
   claim later.judge(source) == :due_to_merge(kept, other)
 
-  applies_when_restored(
-    stand_in(fix.clues, fix.basis),
-    stand_in(later.clues, later.basis),
-    source,
-    kept,
-  )
+  applies_when_restored(kept_side(fix), kept_side(later), source, kept)
   if fix.action is :merge(was) and later.action is :merge(now) {
-    applies_when_restored(
-      stand_in(was.clues, was.basis),
-      stand_in(now.clues, now.basis),
-      source,
-      other,
-    )
+    applies_when_restored(duplicate_side(was), duplicate_side(now), source, other)
   }
 }
 
@@ -394,7 +377,7 @@ pub proof fn merge_spares_strangers(
   require is_merge_written_for(fix, first, own_kept, own_duplicate) and descends(later, fix)
   require row < source.records.size
 
-  spec for_kept = stand_in(later.clues, later.basis)
+  spec for_kept = kept_side(later)
 
   claim if trusts_the_match(later.judge(source))
       or (later.judge(source) is :retired and not later.is_retired) {
@@ -404,7 +387,7 @@ pub proof fn merge_spares_strangers(
   }
 
   claim if trusts_the_match(later.judge(source)) and later.action is :merge(duplicate) {
-    for_duplicate = stand_in(duplicate.clues, duplicate.basis)
+    for_duplicate = duplicate_side(duplicate)
     if for_duplicate.locate(source) == :one(row) {
       not may_be_another(row, source, for_duplicate, first.records[own_duplicate])
     }
@@ -412,12 +395,7 @@ pub proof fn merge_spares_strangers(
 
   doubts_as_defined(for_kept, first.records[own_kept], source, row)
   if later.action is :merge(duplicate) {
-    doubts_as_defined(
-      stand_in(duplicate.clues, duplicate.basis),
-      first.records[own_duplicate],
-      source,
-      row,
-    )
+    doubts_as_defined(duplicate_side(duplicate), first.records[own_duplicate], source, row)
   }
 }
 

@@ -127,8 +127,8 @@ fn renewed_merge(
     is_merge_renewal(result, fix, source, chosen_kept, chosen_duplicate)
   }
 
-  kept_row = chosen_kept else matched_row(stand_in(fix.clues, fix.basis), source)
-  duplicate_row = chosen_duplicate else matched_row(stand_in(was.clues, was.basis), source)
+  kept_row = chosen_kept else matched_row(kept_side(fix), source)
+  duplicate_row = chosen_duplicate else matched_row(duplicate_side(was), source)
   (clues, duplicate_clues) = identify_pair(source, kept_row, duplicate_row)
   duplicate = Duplicate {
     ..was,
