@@ -5,15 +5,14 @@ part ledger/confirming, ledger/importing, ledger/saving, ledger/writing
 import json { Json }
 import ./conflict { agrees_with_merge, in_conflict, judge_together, rival_for_values, rival_of }
 import ./damage { find_damage }
-import ./doubt { is_old }
 import ./fix { Action, Fix, FixId }
-import ./lookalikes { with_fresh_marks }
 import ./merge { Duplicate, duplicate_side, is_merge_written_for, kept_side }
 import ./record { Record, holds, pick, value_of }
 import ./refusal { Refusal }
 import ./report { Report, report_on }
 import ./source { Source }
-import ./target { Clue, clues_to, clues_to_absent, stands_out }
+import ./target { Clue, stands_out }
+import ./tie { tie_addition, tie_merge, tie_to_row }
 
 // Loading tests these claims, since a saved ledger may have been edited.
 pub type Ledger { pub readonly fixes: List<Fix>, last_id: FixId }

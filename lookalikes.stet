@@ -72,16 +72,20 @@ internal spec fn Lookalike.is_distinct_from(self, added: Record) -> Bool {
   every mark in @marks { not holds(added, mark) }
 }
 
-// Replaces the fix's marks with those of each record that shares an identity with the added one.
-pub fn with_fresh_marks(take fix: Fix, added: Record, source: Source) -> Fix {
+// Returns the addition with these clues, and with the marks of just the records that they fit.
+pub fn with_clues_and_marks(
+  fix: Fix,
+  added: Record,
+  take clues: List<Clue>,
+  source: Source,
+) -> Fix {
   claim is_marked_for(result, added, source)
   claim if every record in source.records { not holds(record, added) } {
     marks_only_others(result, added)
   }
 
-  lookalikes =
-    matching_rows(fix.clues, source).map(row => mark_one(source.records[row], added, source))
-  Fix { ..fix, lookalikes, distinct_from: [] }
+  lookalikes = matching_rows(clues, source).map(row => mark_one(source.records[row], added, source))
+  Fix { ..fix, clues, lookalikes, distinct_from: [] }
 }
 
 fn mark_one(record: Record, added: Record, source: Source) -> Lookalike {

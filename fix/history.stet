@@ -35,6 +35,11 @@ fn Fix.count_after_miss(self, source: Source) -> Count {
   if is_counted { @missed_imports } else { @missed_imports.saturating_add(1) }
 }
 
+// Returns the fix without its retirement or its count, as confirming leaves it.
+internal fn Fix.without_history(take self) -> Fix {
+  Fix { ..self, is_retired: false, missed_imports: 0, last_missed_in: "" }
+}
+
 // Whether the fixes differ only in their clues, their missed imports and whether they have retired.
 internal spec fn Fix.says_the_same_as(self, other: Fix) -> Bool {
   identical(self, Fix {

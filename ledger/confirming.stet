@@ -32,16 +32,52 @@ pub fn Ledger.confirm(
   }
 
   at = @position(id)
-  fix = match @fixes[at].action {
-    :merge(duplicate) => renewed_merge(@fixes[at], duplicate, source, row, duplicate_row)
-    _ if duplicate_row is not none => fail Refusal.not_a_merge
-    else => renewed(@fixes[at], source, row)
-  }
-
+  fix = renewed(@fixes[at], source, row, duplicate_row)
   if rival_of(fix, @fixes, source) is some(rival) { fail Refusal.conflicts_with(rival) }
-  @fixes[at] = Fix { ..fix, missed_imports: 0, last_missed_in: "" }
+  @fixes[at] = fix
 }
 
+// Ties the fix to the rows that the reviewer chose, or else to those that it finds. It goes on
+// watching the same fields, and starts afresh in every other way.
+fn renewed(fix: Fix, source: Source, chosen_row: Int?, chosen_duplicate: Int?) -> Fix
+    fails Refusal {
+  proved require fix.is_sound()
+
+  claim if succeeds { result.is_sound() }
+  claim if succeeds {
+    if fix.action is :merge(_) {
+      is_merge_renewal(result, fix, source, chosen_row, chosen_duplicate)
+    } else {
+      is_renewal(result, fix, source, chosen_row)
+    }
+  }
+
+  tied = match fix.action {
+    :merge(duplicate) => tie_merge(
+      fix,
+      duplicate.taken,
+      source,
+      kept_row: chosen_row else matched_row(kept_side(fix), source),
+      kept_fields: fix.basis.keys(),
+      duplicate_row: chosen_duplicate else matched_row(duplicate_side(duplicate), source),
+      duplicate_fields: duplicate.basis.keys(),
+    )
+    _ if chosen_duplicate is not none => fail Refusal.not_a_merge
+    :add(_) if chosen_row is not none => fail Refusal.addition_has_no_row
+    :add(added) => tie_addition(fix, added, source)
+    :correct(_) | :suppress =>
+      tie_to_row(fix, source, chosen_row else matched_row(fix, source), fix.basis.keys())
+  }
+
+  tied.without_history()
+}
+
+fn matched_row(fix: Fix, source: Source) -> Size fails Refusal {
+  :one(row) = fix.locate(source) else fail Refusal.row_needed
+  row
+}
+
+// Whether the fix says what it did and watches the same fields, and is written for this source.
 spec fn is_renewal(fix: Fix, was: Fix, source: Source, chosen_row: Int?) -> Bool {
   fix.id == was.id
     and fix.note == was.note
@@ -56,26 +92,7 @@ spec fn is_renewal(fix: Fix, was: Fix, source: Source, chosen_row: Int?) -> Bool
     }
 }
 
-fn renewed(fix: Fix, source: Source, chosen_row: Int?) -> Fix fails Refusal {
-  proved require fix.is_sound() and fix.action is not :merge(_)
-
-  claim if succeeds { result.is_sound() }
-  claim if succeeds { is_renewal(result, fix, source, chosen_row) }
-
-  if fix.action is :add(added) {
-    if chosen_row is not none { fail Refusal.addition_has_no_row }
-    clues = identify_addition(source, added)
-    return with_fresh_marks(Fix { ..fix, clues, is_retired: false }, added, source)
-  }
-
-  row = chosen_row else matched_row(fix, source)
-  record = source.records.get(row) else fail Refusal.no_such_row(row)
-  changes = fix.changes()
-  if fix.is_made_in(record) { fail Refusal.nothing_to_change }
-  clues = clues_to(source, row, changes) else fail Refusal.not_identifiable
-  Fix { ..fix, clues, basis: pick(record, fix.basis.keys()), is_retired: false }
-}
-
+// The same, for a merge.
 spec fn is_merge_renewal(
   fix: Fix,
   was: Fix,
@@ -111,36 +128,4 @@ spec fn is_merge_renewal(
 // Whether this is the row that the reviewer chose, or else the one that the clues find.
 spec fn is_meant(row: Int, chosen: Int?, clues: [Clue], source: Source) -> Bool {
   if chosen is none { stands_out(clues, row, source) } else { chosen == row }
-}
-
-fn renewed_merge(
-  fix: Fix,
-  was: Duplicate,
-  source: Source,
-  chosen_kept: Int?,
-  chosen_duplicate: Int?,
-) -> Fix fails Refusal {
-  proved require fix.is_sound() and fix.action is :merge(own) and identical(own, was)
-
-  claim if succeeds { result.is_sound() }
-  claim if succeeds {
-    is_merge_renewal(result, fix, source, chosen_kept, chosen_duplicate)
-  }
-
-  kept_row = chosen_kept else matched_row(kept_side(fix), source)
-  duplicate_row = chosen_duplicate else matched_row(duplicate_side(was), source)
-  (clues, duplicate_clues) = identify_pair(source, kept_row, duplicate_row)
-  duplicate = Duplicate {
-    ..was,
-    clues: duplicate_clues,
-    basis: pick(source.records[duplicate_row], was.basis.keys()),
-  }
-
-  basis = pick(source.records[kept_row], fix.basis.keys())
-  Fix { ..fix, action: :merge(duplicate), clues, basis, is_retired: false }
-}
-
-fn matched_row(fix: Fix, source: Source) -> Size fails Refusal {
-  :one(row) = fix.locate(source) else fail Refusal.row_needed
-  row
 }

@@ -72,16 +72,12 @@ pub fn Ledger.correct(
     fail Refusal.conflicts_with(rival)
   }
 
-  if changes.is_empty() { fail Refusal.nothing_to_change }
-  clues = clues_to(source, row, changes) else fail Refusal.not_identifiable
-  basis = pick(record, changes.keys() + also_based_on)
-  prove every field, _ in changes { basis.has(field) }
-  prove every clue in clues { is_old(clue.values, basis) == holds(record, clue.values) }
   prove every other in @fixes {
     if changes == values and agrees_with_merge(changes, other) { agrees_with_merge(values, other) }
   }
 
-  @store(new_fix(note, :correct(changes), clues, basis), source)
+  watched = changes.keys() + also_based_on
+  @store(tie_to_row(draft(:correct(changes), note), source, row, watched), source)
 }
 
 // Leaves a source row out of the corrected data. The fix is based on the fields that `based_on`
@@ -109,10 +105,8 @@ pub fn Ledger.suppress(
 
   claim if succeeds { @gained(old self, result, source, row) } else { identical(self, old self) }
 
-  record = source.records.get(row) else fail Refusal.no_such_row(row)
-  clues = clues_to(source, row) else fail Refusal.not_identifiable
   all_but_key = source.fields.filter(field => not source.key.has(field))
-  @store(new_fix(note, :suppress, clues, pick(record, based_on else all_but_key)), source)
+  @store(tie_to_row(draft(:suppress, note), source, row, based_on else all_but_key), source)
 }
 
 // Adds a record that the source lacks. If you don't know what key the source will give it, leave
@@ -125,20 +119,7 @@ pub fn Ledger.add(edit self, source: Source, record: Record, note: Str = "") -> 
 
   claim if succeeds { @gained(old self, result, source, none) } else { identical(self, old self) }
 
-  clues = identify_addition(source, record)
-  @store(with_fresh_marks(new_fix(note, :add(record), clues, Record()), record, source), source)
-}
-
-fn identify_addition(source: Source, record: Record) -> List<Clue> fails Refusal {
-  claim if succeeds {
-    every other in source.records { not holds(other, record) }
-  }
-
-  clues = clues_to_absent(source, record)
-  best = clues.first() else fail Refusal.not_identifiable
-  if best.namesakes > 0 { fail Refusal.already_in_source }
-  prove every other in source.records { not holds(other, best.values) }
-  clues
+  @store(tie_addition(draft(:add(record), note), record, source), source)
 }
 
 // Leaves a duplicate out of the corrected data, and gives the kept record its values for the
@@ -173,38 +154,22 @@ pub fn Ledger.merge(
       }
   }
 
-  (clues, duplicate_clues) = identify_pair(source, kept_row, duplicate_row)
   watched = taken + also_based_on
-  duplicate = Duplicate {
-    taken: copy taken,
-    clues: duplicate_clues,
-    basis: pick(source.records[duplicate_row], watched),
-  }
-
-  @store(new_fix(note, :merge(duplicate), clues, pick(source.records[kept_row], watched)), source)
+  fix = draft(:merge(Duplicate { taken: copy taken, clues: [], basis: Record() }), note)
+  @store(tie_merge(fix, taken, source, kept_row, watched, duplicate_row, watched), source)
 }
 
-// Returns the clues to a merge's kept record, and those to its duplicate.
-fn identify_pair(source: Source, kept_row: Int, duplicate_row: Int) -> (List<Clue>, List<Clue>)
-    fails Refusal {
-  if kept_row == duplicate_row { fail Refusal.same_row }
-  if source.records.get(kept_row) is none { fail Refusal.no_such_row(kept_row) }
-  if source.records.get(duplicate_row) is none { fail Refusal.no_such_row(duplicate_row) }
-  to_kept = clues_to(source, kept_row) else fail Refusal.not_identifiable
-  to_duplicate = clues_to(source, duplicate_row) else fail Refusal.not_identifiable
-  (to_kept, to_duplicate)
+// Returns a fix that has yet to be tied to a source and given an id.
+fn draft(take action: Action, note: Str) -> Fix {
+  Fix { id: 0, note, action, clues: [], basis: Record(), is_retired: false }
 }
 
-// It gets its id when it's stored.
-fn new_fix(note: Str, take action: Action, take clues: List<Clue>, take basis: Record) -> Fix {
-  Fix { id: 0, note, action, clues, basis, is_retired: false }
-}
-
-fn Ledger.store(edit self, take draft: Fix, source: Source) -> FixId fails Refusal {
-  proved require draft.is_sound()
+// Gives the fix an id and keeps it, unless it has a rival.
+fn Ledger.store(edit self, take tied: Fix, source: Source) -> FixId fails Refusal {
+  proved require tied.is_sound()
 
   id = @last_id.checked_add(1) else fail Refusal.out_of_ids
-  fix = Fix { ..draft, id }
+  fix = Fix { ..tied, id }
   if rival_of(fix, @fixes, source) is some(rival) { fail Refusal.conflicts_with(rival) }
   @fixes.push(fix)
   @last_id = id
