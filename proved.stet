@@ -123,14 +123,13 @@ proof fn settles_as_side(before: Fix, source: Source) {
   claim after.locate(source) == before.locate(source)
   claim identical(with_namesakes(after.clues, Record(), source), after.clues)
   claim if before.locate(source) is :one(row) {
-    is_doubtful(after, source.records[row], source)
-        == is_doubtful(before, source.records[row], source)
-      and reason_for_doubt(after, row, source, true) == reason_for_doubt(before, row, source, true)
-      and reason_for_doubt(after, row, source, false)
-        == reason_for_doubt(before, row, source, false)
+    record = source.records[row]
+    is_doubtful(after, record, source) == is_doubtful(before, record, source)
   }
 
-  prove identical(after.identities(), before.identities())
+  // So a doubt has the same reason too.
+  claim identical(after.identities(), before.identities())
+
   if before.locate(source) is :one(row) {
     doubts_as_before(before, source, row)
     prove is_doubtful(after, source.records[row], source)

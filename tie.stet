@@ -1,9 +1,10 @@
 // Ties a fix to a source, by giving it clues and a basis from the records that a person saw there.
 // Writing a fix and confirming one both do that, and so are refused for the same causes.
 
+import ./doubt { is_old }
 import ./fix { Fix }
 import ./lookalikes { with_clues_and_marks }
-import ./merge { Duplicate }
+import ./merge { Duplicate, is_merge_written_for }
 import ./record { Record, holds, pick }
 import ./refusal { Refusal }
 import ./source { Source }
@@ -11,10 +12,28 @@ import ./target { clues_to, clues_to_absent }
 
 // Ties a correction or a suppression to a row, and bases it on the `watched` fields.
 pub fn tie_to_row(fix: Fix, source: Source, row: Int, watched: [Text]) -> Fix fails Refusal {
+  proved require fix.action is :correct(_) | :suppress
+  proved require every field, _ in fix.changes() { watched.has(field) }
+
+  claim if succeeds {
+    identical(result, Fix { ..fix, clues: result.clues, basis: result.basis })
+  }
+
+  claim if succeeds {
+    every field: Text { result.basis.has(field) == watched.has(field) }
+  }
+
+  claim if succeeds {
+    result.is_sound() and result.without_history().is_written_for(source, row)
+  }
+
   record = source.records.get(row) else fail Refusal.no_such_row(row)
   if fix.is_made_in(record) { fail Refusal.nothing_to_change }
   clues = clues_to(source, row, fix.changes()) else fail Refusal.not_identifiable
-  Fix { ..fix, clues, basis: pick(record, watched) }
+  basis = pick(record, watched)
+  prove every field, _ in fix.changes() { basis.has(field) }
+  prove every clue in clues { is_old(clue.values, basis) == holds(record, clue.values) }
+  Fix { ..fix, clues, basis }
 }
 
 // Ties an addition to a source that lacks its record, and marks the namesakes that are there.
@@ -40,6 +59,17 @@ pub fn tie_merge(
   duplicate_row: Int,
   duplicate_fields: [Text],
 ) -> Fix fails Refusal {
+  claim if succeeds {
+    is_merge_written_for(result.without_history(), source, kept_row, duplicate_row)
+  }
+
+  claim if succeeds {
+    result.action is :merge(stored) and every field: Text {
+      result.basis.has(field) == kept_fields.has(field)
+        and stored.basis.has(field) == duplicate_fields.has(field)
+    }
+  }
+
   if kept_row == duplicate_row { fail Refusal.same_row }
   kept = source.records.get(kept_row) else fail Refusal.no_such_row(kept_row)
   other = source.records.get(duplicate_row) else fail Refusal.no_such_row(duplicate_row)

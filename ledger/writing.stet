@@ -73,11 +73,13 @@ pub fn Ledger.correct(
   }
 
   prove every other in @fixes {
-    if changes == values and agrees_with_merge(changes, other) { agrees_with_merge(values, other) }
+    if changes == values and agrees_with(changes, other) { agrees_with(values, other) }
   }
 
   watched = changes.keys() + also_based_on
-  @store(tie_to_row(draft(:correct(changes), note), source, row, watched), source)
+  tied = tie_to_row(draft(:correct(changes), note), source, row, watched)
+  prove tied.is_written_for(source, row)
+  @store(tied, source)
 }
 
 // Leaves a source row out of the corrected data. The fix is based on the fields that `based_on`
@@ -168,10 +170,27 @@ fn draft(take action: Action, note: Str) -> Fix {
 fn Ledger.store(edit self, take tied: Fix, source: Source) -> FixId fails Refusal {
   proved require tied.is_sound()
 
+  // This puts having no rival in the terms that `correct` promises.
+  claim every other in old @fixes {
+    every row in 0..source.records.size {
+      if succeeds
+          and tied.action is :correct(changes)
+          and tied.is_written_for(source, row)
+          and other.judge(source) returns verdict {
+        not verdict.is_due_on(row) or agrees_with(changes, other)
+      }
+    }
+  }
+
   id = @last_id.checked_add(1) else fail Refusal.out_of_ids
   fix = Fix { ..tied, id }
   if rival_of(fix, @fixes, source) is some(rival) { fail Refusal.conflicts_with(rival) }
   @fixes.push(fix)
   @last_id = id
   id
+}
+
+// Whether the fix gives none of these fields another value.
+spec fn agrees_with(values: Record, fix: Fix) -> Bool {
+  every field, value in values { (fix.given_value(field) else value) == value }
 }
