@@ -1,7 +1,20 @@
 # handfixes
-A Stet package that keeps manual fixes on top of records that an import regenerates. It stores each correction, suppression, merge or added record with the source values that prompted it. Give it a fresh dataset, and it returns the corrected data, a review queue, and the fixes that the source has made unnecessary. It reads no files and needs no permissions.
+Every night an import overwrites the mistakes that someone fixed by hand the day before. This Stet package keeps those fixes, and lays them over each fresh dataset. It returns the corrected data, the fixes that a person has to review, and those that are no longer needed. It reads no files, and needs no trust or permissions.
 
-Add it to your project with `stet add PATH/TO/THIS/FOLDER local/handfixes`, and then:
+## Terms
+- A **record** maps field names to text. A **source** is one dataset of records, and a **row** is a position in it, counting from 0.
+- The **key** is the fields that tell a record from the others, such as `id`. A **fallback**, such as `email`, finds a record whose key has changed. A record's values for either are one of its **identities**.
+- A **fix** is one of four things. A **correction** changes some fields, a **suppression** leaves a record out, an **addition** adds one, and a **merge** folds a duplicate into the record to keep. A **ledger** holds the fixes.
+- A fix's **basis** is the source values that prompted it. The fix only applies while they're unchanged.
+- A record **matches** a fix if it has one of the identities that the fix stored. A **namesake** is a match other than the fix's own record. Once a fix has noted a namesake, that identity is **shared**, and no longer picks a record.
+
+## The nightly routine
+1. Load the ledger, and make a `Source` of the new data.
+2. Call `reconcile`, and use the `records` of the report that it returns.
+3. Have someone look at the report's `review` list, and confirm or remove those fixes.
+4. Save the ledger, since an import updates it.
+
+Add the package to your project with `stet add PATH/TO/THIS/FOLDER local/handfixes`. This program writes one fix, and carries it through three nights:
 
 ```stet
 import local/handfixes { Ledger, Record, Source }
@@ -36,173 +49,110 @@ York
 Bath
   fix 1 is no longer needed
 ```
-demo/main.stet goes further, with CSV input, corrections, a suppression, an addition and a review.
+On the first night Ann has a new id, and the fix finds her by her e-mail. On the second her city has changed, so a person is asked. On the third the source has mended the typo itself. demo/main.stet goes further, with CSV input and a review.
+
+The report puts each fix in one of four lists:
+- An `applied` fix has taken effect.
+- A fix in `review` is **held**. It has no effect until it's confirmed, or the cause goes away.
+- A `retired` fix is one that the source has made itself. It won't apply again unless it's confirmed. A suppression never retires.
+- A `missing` fix can't find its record, and is kept until that's back. Its `missed_imports` counts the imports in a row that have missed it. Importing the same data again doesn't add to that count, though the same records in another order do.
+
+`report.origins` says which row or addition each corrected record came from. `report.merged` gives each applied merge's `id`, `duplicate_row` and `kept_row`, so that you can repoint references.
 
 ## Calls
-A `Record` maps field names to text. A `row` is a position in the **source**, counting from 0. For a record of the corrected data, `report.origins` says which row or addition it came from.
-
 | Call | What it does |
 |-|-|
-| `Source(records, key, fallbacks)` | Indexes one dataset. The key and each fallback are lists of field names. |
+| `Source(records, key, fallbacks)` | Indexes one dataset. An import tries the key, and then each fallback in order. |
 | `source.rows_with(values)` | Returns the rows that have these values. |
 | `ledger.correct(source, row, values, note, also_based_on)` | Changes some fields. It's based on those fields, and any others that you name. |
 | `ledger.suppress(source, row, note, based_on)` | Leaves a record out. It's based on every field but the key, unless you name some. Do that if the data has a field such as a timestamp. |
 | `ledger.add(source, record, note)` | Adds a record after the source's. Leave its key blank if you don't know it. |
-| `ledger.merge(source, kept_row, duplicate_row, taken, note, also_based_on)` | Leaves a duplicate out, and gives the kept record its values for the `taken` fields. It's based on those fields in both records, and any others that you name. |
+| `ledger.merge(source, kept_row, duplicate_row, taken, note, also_based_on)` | Leaves a duplicate out, and gives the kept record its values for the `taken` fields, even blank ones. It's based on those fields in both records, and any others that you name. |
 | `ledger.reconcile(source)` | Runs an import, and returns a `Report`. |
-| `ledger.confirm(id, source, row, duplicate_row)` | Says that a fix is still right, and bases it on this source. Give `row` if it matches several records or none. For a merge, that's the kept record, and `duplicate_row` is the duplicate. |
+| `ledger.confirm(id, source, row, duplicate_row)` | Says that a fix is still right, and takes its basis and identities from this source. Give `row` if it matches several records or none. For a merge, that's the kept record. |
 | `ledger.remove(id)` | Drops a fix. Nothing else does, so call it for the retired ones when you're done with them. |
 | `ledger.fixes` | Lists the fixes, oldest first. |
-| `fix.missed_imports` | Says how many imports in a row have reported the fix as missing. |
 | `ledger.to_json()`, `Ledger.from_json(text)` | Save and load the ledger. |
 
-`correct`, `suppress`, `add` and `merge` return the fix's id. A call that can't work fails with a `Refusal`, and changes nothing.
+The four calls that write a fix return its id. A change that can't work fails with a `Refusal`, and leaves the ledger as it was. `from_json` refuses a damaged ledger, as in `"fixes[2]": fix 2 breaks a rule: its id is repeated`, but it can't notice every edit.
 
-## What an import does with a fix
-It looks for the record by its key, and then by each fallback in order.
+## Reviewing a held fix
+Confirm a fix on the source that the reviewer saw. Removing it is always possible too.
 
-| It finds | A correction or suppression | An addition |
+| Reason | What happened | What a reviewer can do |
 |-|-|-|
-| One record that says what the fix says | `retired` (a correction only), unless the match is doubtful | `retired` |
-| One record whose basis is unchanged | `applied`, unless the match is doubtful | |
-| One other record | `review`, as `:changed`, unless the match is doubtful | `review`, as `:now_in_source` |
-| Several, or the key and a fallback find different ones | `review`, as `:several_matches` | the same, unless they're all known namesakes |
-| None, or just one that may be a known namesake | `missing`, and kept | `applied`, but `:now_in_source` if that one isn't a namesake that a person saw |
+| `:changed` | The record no longer has the fix's basis. | Confirm the fix if it's still right. A merge then takes the duplicate's present values. |
+| `:several_matches` | More than one row could be its record. The reason lists every match. | Confirm it with the right `row`, or `duplicate_row`. For an addition, remove it if one of the rows is its record, and otherwise do as for `:now_in_source`. |
+| `:doubtful_match` | The record may be a stranger. It has only identities that the fix corrected, or a fallback differs and no unshared one agrees. | If it's the right record, confirm the fix, or remove it if the source has made the change. If it's a stranger, wait for the record, or confirm with the right row. |
+| `:now_in_source` | A row may be the record that was added. | Remove the addition if so, and otherwise confirm it. If that's refused, remove it and add the record again with another key. |
+| `:conflict` | Two fixes can't both apply. They give one field different values, or one leaves out a record that a merge needs. | Remove one of them. |
+| `:mistake_returned` | The fix had retired, but the source has gone back to how it was. | Confirm it if that's a mistake again, and remove it if it's a real change. |
+| `:kept_record_gone` | A merge finds only its duplicate, which stays in the data. | Wait for the kept record, or confirm with the `row` of another. |
+| `:duplicate_gone` | A merge finds only its kept record, which lacks the taken values. | Confirm with the `duplicate_row`. If it has gone for good, remove the merge, and write a correction for the values that you want. |
 
-Corrections that give one field different values are held as `:conflict`. A retired fix that would apply again is held as `:mistake_returned`, unless the match is doubtful. A `:several_matches` reason lists, in order, every row that has any of the fix's identities, shared or not. A fix that's held has no effect on the data. NOTES.md has the finer rules.
+NOTES.md has the exact rules.
 
-### How long a fix has been missing
-Each fix in a report or in `ledger.fixes` has `missed_imports`, which counts the imports in a row, up to the latest, that have reported it as missing. A report's counts include that import. The count is 0 for a new or confirmed fix, and after an import that applies it, holds it or lists it as retired. It's saved with the ledger, and one from an earlier version loads with every count at 0. It's only there for you to read, so removing a fix is still up to you.
+## What to watch for
+**Finding a record is a guess.**
+- A stranger with the old key is taken for the record when no fallback contradicts it. So is anyone who takes on an unshared fallback, even if the key and the other fallbacks differ.
+- If just one of several matches is left later, the fix can apply to it without review, though its own record may be one that left.
+- A real change of e-mail or name can cost a review.
+- Changing the key turns off a fix's check for doubtful matches, and an identity that its record gains later doesn't protect it, until the fix is confirmed.
+- A count of missed imports can grow while the record is there, if all it has left is a shared identity. Look before you remove the fix.
 
-**Importing the same data again doesn't add to a count,** since that has to change nothing. So a rerun is safe, but a night on which the source didn't change at all isn't counted either. The same records in another order count as new data. To tell, a missing fix keeps a 64-bit fingerprint of the data in `last_missed_in`.
+**Retiring can surprise you.**
+- A retired fix stays retired while only part of its mistake is back.
+- One wrong import, such as one that lacks a column, can retire fixes until each is confirmed.
 
-### Doubtful matches
-A fix's *old* identities are the key and fallback values that the source gave its record when the fix was written or last confirmed. A correction or suppression that would apply to a record, retire on it, or be held on it as changed or as a returned mistake, goes to `review` as `:doubtful_match` if either of these is true:
-- The record has none of the old identities, but only corrected ones.
-- The record has none of the fix's unshared fallbacks, old or corrected, and has an old one filled in with values that are neither the old nor the corrected ones. A fallback is shared if the fix has noted a namesake for it, or another record in this import has it. One with a blank part isn't filled in. Any stored identity that isn't for this source's key counts as a fallback.
+**Some mistakes aren't caught.**
+- A misspelt field is accepted, and counts as a blank one.
+- A correction or a merge can set a key that another record has.
+- A suppression hides a duplicate even when its original has gone. Use a merge for a duplicate.
 
-The reason lists each differing field of the old identities and of the basis, once, as in `row 0 may be another record: name is "Zed" instead of "Ann"`. It leaves out the basis if the fix would have retired on that record. The fix applies by itself when its record is back, unless it had already retired. If this is its record, confirm it, which needs no row, or remove it if the source has made the change. Additions are never doubted.
+**Versions differ.**
+- Earlier versions of this package can't load a ledger that has a merge, a count of missed imports above 0, or an addition that this version wrote or confirmed beside a namesake.
+- Confirm the additions that an earlier version wrote beside namesakes. Until you do, a record with a namesake's old key is taken for that namesake, even if it's the added one.
 
-These rules are guesses, and have limits:
-- A namesake with the old key, or any other stranger, is still taken for the record when no fallback contradicts it.
-- So is a newcomer with an unshared fallback, even if the key and the other fallbacks differ.
-- A real change of e-mail or of name can cost a review. So does the source's making a correction that changes all of a record's identities.
-
-### An addition's namesakes
-An addition stands beside the namesakes that a person saw, which it keeps in `lookalikes`. It knows each again by a key or fallback that was that record's alone. But the key isn't enough when the record has none of those fallbacks, and has one of them filled in with other values. So a namesake's real change of e-mail can cost a review, and a record with a namesake's key is still taken for it when no fallback contradicts that.
-
-### Merges
-When a merge applies, the kept record keeps its place and origin, and gets the duplicate's source value for each taken field, even a blank. `report.merged` gives each applied merge's `id`, `duplicate_row` and `kept_row`, oldest first, so that you can repoint references. Several duplicates can go into one record, by a merge each.
-
-An import looks for each of the two records as it would for a suppression's. The first line that fits decides.
-
-| It finds | The merge is |
-|-|-|
-| Several rows for either record | held as `:several_matches`, with every row that matches that record, or the kept one if both have several |
-| Neither record | `missing` |
-| Only the duplicate | held as `:kept_record_gone` |
-| Only the kept record, or both in one row | `missing` if it gave that record no new value. Otherwise it's `retired` if the row has every taken value, unless the match is doubtful, and held as `:duplicate_gone` if the row doesn't |
-| That either has changed or is doubtful | held for that. It names a doubtful record before one that has merely changed, and otherwise the kept record first |
-| Both as they were | *due*, and `applied` unless it conflicts |
-
-A retired merge is held as `:mistake_returned` whenever its records are each found alone, in different rows, or as `:doubtful_match` if either of them is doubtful. Confirming a merge takes the duplicate's present values, and needs two records. So if the duplicate has gone for good, remove the merge, and write a correction for any values that you still want.
-
-A due merge conflicts with another due fix that:
-- suppresses its kept record;
-- is a merge with the same duplicate, or one where either's duplicate is the other's kept record;
-- corrects either record, or merges into the same kept record, and gives one of its taken fields a different value.
-
-Both are held as `:conflict`, except that a suppression still applies. A new or confirmed fix that would be in such a conflict is refused, and so is a new correction that asks for a value back which a due merge replaces. Other fixes apply alongside a merge. Those on the duplicate count as applied, and don't reach the kept record.
-
-### What to watch for
-- **Keys in the corrected data needn't be unique.** A correction or a merge can set a key that another record or an addition has.
-- **The last of several matches can get a fix.** If just one of them is left later, and the basis holds, the fix can apply without review, though its own record may be one that left.
-- **A suppression hides a duplicate whose original has gone,** which leaves neither in the data. Use a merge for a duplicate.
-- **Earlier versions of this package can't load a ledger that has a merge, a fix whose count of missed imports is above 0, or an addition that this version wrote or confirmed beside a namesake.**
-- **Confirm the additions that an earlier version wrote beside namesakes.** Until you do, a record with a namesake's old key is taken for that namesake, even if it's the added one.
-
-### Time and memory
-Everything is in memory. With a million five-field records and 20,000 fixes, an import took 4 seconds, and a run that held two such datasets peaked at 1.4 GB. Writing a fix looks at all the others, which took about 0.4 ms each over those 20,000. A merge took about 1 ms. A source's fingerprint takes about 0.1 seconds for each million records. An addition adds about 0.1 seconds to an import for each 20,000 of its namesakes, whatever tells them apart. Three things cost more:
+**Everything is in memory.** With a million five-field records and 20,000 fixes, an import took 4 seconds, and a run that held two such datasets peaked at 1.4 GB. Writing a fix looks at all the others, which took up to 1 ms at that size. Four things cost more:
 - If you drop or change a key or a fallback, each fix that has the old one takes a pass over the records in every import, until you confirm it. That was 5 to 30 seconds for 2,000 fixes on 200,000 records.
-- An addition stores a mark for each of its namesakes, and a `:several_matches` reason lists every row that matches, namesakes included. So leave an unknown value blank. A placeholder that 20,000 records share makes each such addition take 2 MB or more.
-- An import compares each pair of fixes that are due on one record. With 2,000 merges into a single record that took 0.2 seconds, and with 20,000 it took 15.
+- An addition remembers each of its namesakes, so leave an unknown value blank. A placeholder that 20,000 records share makes each such addition take 2 MB or more.
+- An import compares each pair of fixes on one record, which took 15 seconds for 20,000 merges into one.
+- Sparse data with many field names makes default suppressions large, since each stores every name. Give them `based_on`.
 
 ## What's proved
-These hold for every call that returns, on a ledger that nobody has edited by hand. They use these words:
-- A fix's *identities* are the key and fallback values that it stores. A record *matches* if it has any of them.
-- An identity is *shared* if the fix has noted that another record had it, and otherwise *unshared*.
-- A fix's *basis* is the source values that it's based on.
-- A fix is *due* if it would apply, were there no other fixes.
-
-Several rules depend on an identity being unshared. It's only tested that a fix never notes one as shared without cause. So **following a record to a new key is tested, and not proved.**
+These hold for every call that returns, on a ledger that nobody has edited by hand. `stet prove --list-claims` lists the exact claims.
 
 **Writing a fix**
-- `rows_with` returns exactly the rows that have your values.
-- A correction stores just the values that you gave, apart from those that the record already has. An addition stores your record. A fix stores each of its record's identities that has no blank in it.
-- Every correction is based on each field that it overwrites. A new fix is also based on the fields that you name, and a suppression without `based_on` on all but the key. Confirming keeps the same fields. The basis has the record's values at the time.
-- A new correction is refused if an earlier one that's due on the record gives another value to a field that you named, even one that you set to the source's value.
-- A new or confirmed fix is due in the data that it was written for, and the other fixes are left alone.
-- `remove` drops only the fix that you name, and a refused call changes nothing. No two fixes share an id.
+- A fix stores what you asked for, though a correction leaves out values that the record already has. It's based on every field that it overwrites or that you name.
+- A new or confirmed fix would apply to the data that it was written for, were there no other fixes.
+- A refused call changes nothing, `remove` drops only the fix that you name, and no two fixes share an id.
 
-**What an import decides,** for a fix that isn't a merge and hasn't retired
-- A correction or suppression applies only to a record that has all of its basis values, and that alone has one of its unshared identities.
-- If several records match a correction or suppression, it's held, unless one stands out. That one must be alone in having an unshared identity, and have every other unshared one that's in the source.
-- A correction or suppression is missing exactly when no record matches, or just one does and only by a shared identity.
-- A fix never applies to a record, or retires on it, while another record has one of the fix's identities that this one lacks, even a shared one. Fields that the fix corrects are left out of that comparison.
-- If just one record matches, by an unshared identity, and its basis is unchanged, a correction or suppression is due, retires or is held as a doubtful match.
-- A due correction is held as a conflict exactly when another correction or a merge that's due on that record gives one of its fields a different value.
-- An addition is added exactly when each record that matches it is known again by its *marks*, and none of its identities fits more records than it has noted. The marks, in `lookalikes`, are values of the records that matched when it was written or confirmed, kept together for each record. Each is an identity or a whole record, and none fits the added record. Which marks are enough to know a record again, and so that a contradicted key isn't, is only tested.
+**An import**
+- A correction, suppression or merge applies only to records that have its whole basis, and that each alone have one of its unshared identities.
+- Unless it has retired, such a fix is held when several records match, except where one stands out. That one must be alone in having an unshared identity, and have every other unshared one that's in the source. The reason lists just the rows that match. A merge's two records are looked for separately.
+- If this version wrote or confirmed it, such a fix never applies to a doubtful match, retires on one, or is held on one as changed or as a returned mistake.
+- An addition is added only if it recognizes every record that matches it as one of the namesakes that a person saw. What's enough to recognize one is only tested.
 - A fix retires only when the record that it finds says what the fix says.
-
-**Merges**
-- A new merge takes the fields that you gave, and is based on just those and the others that you name, in both records. Confirming keeps the same fields, and uses the rows that you give.
-- A merge looks for each of its records, and notes its namesakes, as a suppression with the same identities and basis would. Unless it has retired, it's due exactly when both suppressions would be, on different rows, and it's held for several matches exactly when either would be.
-- A merge applies only while both of its records have all of their basis values.
-- A merge never leaves a record out unless the record that it went into is in the corrected data.
-- A due merge is held exactly when it's in one of the conflicts that are listed above. A suppression is never held for one.
-- A merge retires only if it gave a new value, and the kept record that it finds has every taken value.
-
-**Reasons and doubts**
-- A correction, suppression or merge never applies to a record that meets either condition under "Doubtful matches", and never retires on one, though a fix that has already retired may stay so. A merge retires on its kept record.
-- It's never held as changed, or as a returned mistake, while a record that it has found meets either condition.
-- A correction or suppression is only held as doubtful if its record meets one. These three rules are for a fix that this version wrote or confirmed.
-- A reason for several matches lists just the rows that match, in order. For a merge, those are the kept record's if that's held for several, and otherwise the duplicate's.
-
-**The report**
-- Each fix is in just one of `applied`, `review`, `retired` and `missing`, as the import decided.
-- A source record is left out exactly when a suppression applies to it, or it's an applied merge's duplicate. Each applied addition is in the data. That no record is listed twice is only tested.
-- A source record in the data has each value that an applied correction or merge gives it. Every other value is the source's.
-- `merged` has the id and rows of each applied merge, and of nothing else.
-
-**Counts of missed imports**
-- After an import, a fix's count is above 0 exactly when that import reported it as missing. An addition's is 0, and so is that of a fix that has just been written or confirmed.
-- An import that misses a fix adds one to its count, up to the largest Int, unless it takes the data for a repeat of the import that it last counted. Telling new data from a repeat is only tested, so it isn't proved that a count ever gets past 1.
-- However high its count, a fix is kept, and is due, held, retired or missing just as it would be with a count of 0.
+- A fix that would otherwise apply is held exactly when it conflicts with another, except that a suppression never is.
+- A source record in the corrected data has each value that an applied fix gives it, and every other value is the source's. Each applied addition is in the data.
+- A record is left out only by a suppression, or by a merge into a record that's in the data.
+- Each fix is in just one of the report's four lists. Its count of missed imports is above 0 exactly when it's in `missing`, and never affects what becomes of it.
 
 **From night to night**
-- An import drops no fix. It changes only what a fix has noted of namesakes and missed imports, and whether it's marked as retired.
-- A fix that's marked as retired never applies until it's confirmed. That an import marks each fix that it lists as retired is only tested.
-- After any number of imports, a correction, suppression or merge that hasn't retired is due again if the whole dataset that it was written for comes back.
-- Until it's next confirmed, such a fix never applies to another record that was there when it was written, or in an import that found its record. **The exception is a record that takes on one of the fix's unshared identities,** as when renumbering gives it the old key. With only that key, it's taken only when no old fallback contradicts it.
-- Loading gives the very ledger that was saved, so all of this holds across a save and a load. That relies on Stet's model of Maps, and on its JSON library's claims.
-- Importing the same data twice in a row returns the same report, and leaves the same fixes, with the same counts. With a save and a load between, it saves the same text too.
-
-## What's checked when a ledger is loaded
-`from_json` refuses a ledger that has repeated ids, a correction that isn't based on a field that it sets, a merge that isn't based on a taken field in both records, a negative count, or a fix whose identities are missing, empty or blank, even a duplicate's. NOTES.md has the whole list. It can't tell that someone has otherwise edited a value or a count, or cut down a suppression's basis.
-
-For a well-formed ledger, its `json.Error` gives the position and id of the first fix that breaks a rule, and says which, as in `"fixes[2]": fix 2 breaks a rule: its id is repeated`. The search is proved to find that fix. The message, and which rule it names, are only tested. Decoding a `Ledger` with the json module yourself refuses the same damage, but doesn't name the fix.
+- An import drops no fix, and changes no basis. A fix that's marked as retired never applies until it's confirmed.
+- A correction, suppression or merge that hasn't retired applies again, unless it conflicts, when the whole dataset that it was written for comes back.
+- Until it's next confirmed, such a fix never jumps to another record that was there when it was written, or in an import that found its own, unless that record takes on one of its unshared identities.
+- Importing the same data twice in a row returns the same report, and leaves the same fixes.
+- Loading gives the very ledger that was saved. That relies on Stet's model of Maps, and on its JSON library's claims.
 
 ## What's only tested
-Besides the gaps that are named under "What's proved":
-- Which other calls of `correct`, `suppress`, `add`, `merge` and `confirm` are refused, and which are accepted. That includes adding a record twice.
-- That what `to_json` wrote is never refused. It's proved for the same JSON without its indentation.
-- That a fix which an earlier version saved is doubted in the same way, has a count of 0, and stands beside the namesakes in its `distinct_from`.
-- How long an import takes. test/many_namesakes.stet times additions beside many namesakes.
-- That equal data has the same fingerprint, and other data has another. Two datasets could share one by chance or design, which would leave one missed import uncounted.
-- The order in which a fix tries its identities, that a correction also looks for its corrected ones, the exact counts of namesakes, and whether an addition marks a namesake by its identities or by all of its values.
-- Whether a merge that isn't due is missing, held or retired, and for what reason, beyond the points above. That includes which record a doubt names.
-- The order of the records and of the report's lists, the differences that a reason lists, the rows that the other reasons name, and when a retired fix goes back to review.
+- A fix follows its record to a new key. That depends on the order of its identities, and on its noting none as shared without cause.
+- An import marks each fix that it lists as retired, and sends it back to review at the right time.
+- A merge that doesn't apply is missing, held or retired as NOTES.md says.
+- A count of missed imports gets past 1. New data is told from a repeat by a 64-bit fingerprint, and a collision would leave one miss uncounted.
+- No record is in the corrected data twice, and the records and lists are in order.
+- The right calls are refused and accepted, and each message and reason has the right words and differences.
+- What `to_json` wrote is never refused, and ledgers from earlier versions still work.
+- An import is quick enough, even beside many namesakes.
 
-These have example tests. tests/model.tests also runs generated histories through a plain model, which has to agree on every report, count and refusal. That model finds records by the same method as the package, so tests/tracking.tests keeps track of which record is which, and checks that a fix stays with its own, that a merge loses nobody and that an addition isn't doubled.
-
-test/outside.sh adds the package to a new project, by the command at the top of this page. It checks that no trust or grant is asked for, that the first example prints what's shown, and that three damaged ledgers are refused there in the exact words.
+These have example tests. tests/model.tests also runs generated histories through a plain model, which finds records by the same method as the package. So tests/tracking.tests keeps track of which record is which, and checks that a fix stays with its own. test/outside.sh runs the example above in a new project that doesn't trust the package.
