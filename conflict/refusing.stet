@@ -20,7 +20,10 @@ pub fn rival_of(fix: Fix, fixes: [Fix], source: Source) -> FixId? {
   }
 
   match demands_of(fix, verdict) {
-    // This arm is only for speed.
+    // These two arms are only for speed. The last would give the same answers.
+    [demand] if demand.role is :suppresses => oldest_other(fix.id, fixes, other => {
+      other.action is :merge(_) and demand.is_opposed_by(other, source)
+    })
     [demand] => oldest_other(fix.id, fixes, other => demand.is_opposed_by(other, source))
     demands => oldest_other(fix.id, fixes, other => {
       demands.any(demand => demand.is_opposed_by(other, source))
